@@ -1,0 +1,125 @@
+// Exact fractions of any size.
+import big { Integer, Nat }
+
+// A fraction in lowest terms, so `==` compares values.
+pub type Ratio { pub readonly numerator: Integer, pub readonly denominator: Integer }
+  claim @denominator.value() > 0
+
+pub Ratio is Equal
+
+// A Ratio's two parts as plain numbers, for claims.
+pub spec fn Ratio.n(self) -> Int { @numerator.value() }
+pub spec fn Ratio.d(self) -> Int { @denominator.value() }
+
+pub spec fn less(a: Ratio, b: Ratio) -> Bool { a.n() * b.d() < b.n() * a.d() }
+pub spec fn same(a: Ratio, b: Ratio) -> Bool { a.n() * b.d() == b.n() * a.d() }
+
+pub fn Ratio.reduced(numerator: Integer, denominator: Integer) -> Ratio {
+  require not denominator.is_zero()
+  claim result.n() * denominator.value() == numerator.value() * result.d()
+
+  common = numerator.magnitude.gcd(denominator.magnitude)
+  factor = Integer.from_sign_and_magnitude(denominator.negative, common)
+  Ratio { numerator: divided(numerator, factor), denominator: divided(denominator, factor) }
+}
+
+fn divided(number: Integer, factor: Integer) -> Integer {
+  claim result.value() * factor.value() == number.value()
+
+  division = number.div_rem_floor(factor) else panic("a common factor is never 0")
+  if not division.remainder.is_zero() { panic("a common factor leaves no remainder") }
+  division.quotient
+}
+
+pub fn Ratio.new(numerator: Int, denominator: Int = 1) -> Ratio {
+  require denominator != 0
+  claim result.n() * denominator == numerator * result.d()
+
+  Ratio.reduced(Integer.from_int(numerator), Integer.from_int(denominator))
+}
+
+pub fn Ratio.add(self, other: Ratio) -> Ratio {
+  claim result.n() * (@d() * other.d()) == (@n() * other.d() + other.n() * @d()) * result.d()
+
+  sum = @numerator.mul(other.denominator).add(other.numerator.mul(@denominator))
+  Ratio.reduced(sum, @denominator.mul(other.denominator))
+}
+
+pub fn Ratio.sub(self, other: Ratio) -> Ratio {
+  claim result.n() * (@d() * other.d()) == (@n() * other.d() - other.n() * @d()) * result.d()
+
+  difference = @numerator.mul(other.denominator).sub(other.numerator.mul(@denominator))
+  Ratio.reduced(difference, @denominator.mul(other.denominator))
+}
+
+pub fn Ratio.mul(self, other: Ratio) -> Ratio {
+  claim result.n() * (@d() * other.d()) == @n() * other.n() * result.d()
+
+  Ratio.reduced(@numerator.mul(other.numerator), @denominator.mul(other.denominator))
+}
+
+pub fn Ratio.div(self, other: Ratio) -> Ratio {
+  require not other.is_zero()
+  claim result.n() * (@d() * other.n()) == @n() * other.d() * result.d()
+
+  Ratio.reduced(@numerator.mul(other.denominator), @denominator.mul(other.numerator))
+}
+
+pub fn Ratio.midway_to(self, other: Ratio) -> Ratio {
+  claim result.n() * (2 * @d() * other.d()) == (@n() * other.d() + other.n() * @d()) * result.d()
+
+  sum = @numerator.mul(other.denominator).add(other.numerator.mul(@denominator))
+  Ratio.reduced(sum, @denominator.mul(other.denominator).mul_int(2))
+}
+
+pub fn Ratio.abs(self) -> Ratio {
+  Ratio { numerator: @numerator.abs(), denominator: @denominator }
+}
+
+pub fn Ratio.is_zero(self) -> Bool { @numerator.is_zero() }
+pub fn Ratio.is_positive(self) -> Bool { @numerator.sign() > 0 }
+
+pub fn Ratio.is_below(self, other: Ratio) -> Bool {
+  claim result == less(self, other)
+
+  @numerator.mul(other.denominator).compare(other.numerator.mul(@denominator)) < 0
+}
+
+pub fn smaller(a: Ratio, b: Ratio) -> Ratio {
+  if b.is_below(a) { b } else { a }
+}
+
+pub fn larger(a: Ratio, b: Ratio) -> Ratio {
+  if a.is_below(b) { b } else { a }
+}
+
+// Returns the nearest float, or an infinity if the value is beyond every float.
+pub fn Ratio.to_float(self) -> F64 {
+  @numerator.divide_to_float(@denominator) else (F64(@numerator.sign()) * F64.infinity())
+}
+
+pub Ratio is Shown {
+  fn text(self) -> Text {
+    if @denominator.to_int() == 1 { "{@numerator}" } else { "{@numerator}/{@denominator}" }
+  }
+}
+
+// Reads 12, 8.5 or 3/7. No measure of a sheet is negative, so there's no sign.
+pub Ratio is FromText {
+  misfit = "has to be a number with no sign, such as 12, 8.5 or 3/7"
+  fn read(text: Str) -> Ratio? { parse(text) }
+}
+
+pub fn parse(text: Str) -> Ratio? {
+  (before, after) = text.cut('/')
+  dividend = try parse_decimal(before)
+  divisor = try parse_decimal(after else "1")
+  if divisor.is_zero() { none } else { dividend.div(divisor) }
+}
+
+fn parse_decimal(text: Str) -> Ratio? {
+  (whole, after_point) = text.cut('.')
+  places = after_point else ""
+  digits = try Nat.parse_decimal("{whole}{places}", max_digits: text.size)
+  Ratio.reduced(digits.to_integer(), Integer.from_int(10).pow(places.size))
+}
