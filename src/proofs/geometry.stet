@@ -1,0 +1,81 @@
+// The algebra behind geometry's claims.
+part of geometry
+
+proof fn cancel(factor: Int, value: Int) {
+  claim if factor != 0 and factor * value == 0 { value == 0 }
+}
+
+proof fn keeps_sign(value: Int, factor: Int) {
+  claim if factor > 0 {
+    (value * factor > 0) == (value > 0) and (value * factor < 0) == (value < 0)
+  }
+}
+
+// `a * along + c == 0` has just one solution.
+proof fn one_solution(a: Int, c: Int, along: Ratio, across: Ratio, position: Ratio) {
+  require a != 0, position.n() * a == -c * position.d()
+  claim if a * along.n() * across.d() + c * along.d() * across.d() == 0 { same(along, position) }
+
+  if a * along.n() * across.d() + c * along.d() * across.d() == 0 {
+    cancel(across.d(), a * along.n() + c * along.d())
+    multiply_both_sides(a * along.n(), -c * along.d(), position.d())
+    multiply_both_sides(position.n() * a, -c * position.d(), along.d())
+    cancel(a, along.n() * position.d() - position.n() * along.d())
+  }
+}
+
+// If the point (px/w, py/w) is on the line, so is the same point in lowest terms.
+proof fn on_when_reduced(line: Line, px: Int, py: Int, w: Int, x: Ratio, y: Ratio) {
+  require w != 0, x.n() * w == px * x.d(), y.n() * w == py * y.d()
+  require line.a.value() * px + line.b.value() * py + line.c.value() * w == 0
+  claim offset(line, x, y) == 0
+
+  (a, b, c) = (line.a.value(), line.b.value(), line.c.value())
+  multiply_both_sides(x.n() * w, px * x.d(), a * y.d())
+  multiply_both_sides(y.n() * w, py * y.d(), b * x.d())
+  multiply_both_sides(a * px + b * py + c * w, 0, x.d() * y.d())
+  cancel(w, offset(line, x, y))
+}
+
+spec fn minor(a: Integer, b: Integer, c: Integer, d: Integer) -> Int {
+  a.value() * d.value() - b.value() * c.value()
+}
+
+proof fn cramers_rule(first: Line, second: Line, x: Ratio, y: Ratio) {
+  spec w = minor(first.a, first.b, second.a, second.b)
+  spec px = minor(first.b, first.c, second.b, second.c)
+  spec py = minor(first.c, first.a, second.c, second.a)
+
+  require w != 0, x.n() * w == px * x.d(), y.n() * w == py * y.d()
+
+  claim offset(first, x, y) == 0 and offset(second, x, y) == 0
+
+  on_when_reduced(first, px, py, w, x, y)
+  on_when_reduced(second, px, py, w, x, y)
+}
+
+// The step from `from` to `to` doesn't go against the sign of the coefficient.
+spec fn is_uphill(coefficient: Integer, from: Ratio, to: Ratio) -> Bool {
+  if coefficient.value() < 0 { less(to, from) } else { less(from, to) }
+}
+
+// Going uphill in both x and y makes a*x + b*y + c larger.
+proof fn offset_grows(line: Line, x: Ratio, y: Ratio, next_x: Ratio, next_y: Ratio) {
+  spec before = offset(line, x, y)
+  spec after = offset(line, next_x, next_y)
+  claim if is_uphill(line.a, x, next_x) and is_uphill(line.b, y, next_y) {
+    (before < 0 or after > 0)
+  }
+
+  if is_uphill(line.a, x, next_x) and is_uphill(line.b, y, next_y) {
+    x_gain = line.a.value() * (next_x.n() * x.d() - x.n() * next_x.d())
+    y_gain = line.b.value() * (next_y.n() * y.d() - y.n() * next_y.d())
+    prove x_gain >= 0 and y_gain >= 0 and (x_gain > 0 or y_gain > 0)
+    keeps_sign(x_gain, y.d() * next_y.d())
+    keeps_sign(y_gain, x.d() * next_x.d())
+    keeps_sign(before, next_x.d() * next_y.d())
+    keeps_sign(after, x.d() * y.d())
+    prove after * (x.d() * y.d()) - before * (next_x.d() * next_y.d())
+      == x_gain * (y.d() * next_y.d()) + y_gain * (x.d() * next_x.d())
+  }
+}
