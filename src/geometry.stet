@@ -111,11 +111,21 @@ fn Line.turn_to(self, other: Line) -> Integer { @a.mul(other.b).sub(@b.mul(other
 // The squared sine of the angle between two lines. Unlike the angle, it's an exact fraction, and it
 // grows with the angle from 0 to 90 degrees.
 pub fn Line.steepness(self, other: Line) -> Ratio {
+  spec exact_turn = @a.value() * other.b.value() - @b.value() * other.a.value()
+  claim result.n() * (squared_norm(self) * squared_norm(other))
+    == exact_turn * exact_turn * result.d()
+
   turn = @turn_to(other)
-  Ratio.reduced(turn.mul(turn), @norm().mul(other.norm()))
+  Ratio.reduced(turn.mul(turn), @squared_norm().mul(other.squared_norm()))
 }
 
-fn Line.norm(self) -> Integer { @a.mul(@a).add(@b.mul(@b)) }
+pub spec fn squared_norm(line: Line) -> Int {
+  claim result > 0
+
+  line.a.value() * line.a.value() + line.b.value() * line.b.value()
+}
+
+fn Line.squared_norm(self) -> Integer { @a.mul(@a).add(@b.mul(@b)) }
 
 // Returns -1 or 1 for a point on either side of the line, and 0 for one that's on it.
 fn Line.side(self, x: Ratio, y: Ratio) -> Int {

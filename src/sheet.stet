@@ -1,0 +1,115 @@
+// The sheet, and what the designer allows on it. Its bottom left corner is at (0, 0).
+import ./angle { AngleLimit }
+import ./geometry { Axis, Line, Point, Rect, stays_out }
+import ./ratio { Ratio, smaller }
+
+pub table Edge | axis: Axis | is_far: Bool {
+  left         | :width     | false
+  right        | :width     | true
+  bottom       | :height    | false
+  top          | :height    | true
+}
+
+// Returns the edge at the near or the far end of the axis.
+pub fn Edge.of(axis: Axis, is_far: Bool) -> Edge {
+  claim result.axis == axis and result.is_far == is_far
+
+  match axis {
+    :width => if is_far { :right } else { :left }
+    :height => if is_far { :top } else { :bottom }
+  }
+}
+
+// A pinch that's placed by eye is this many times as long, so that it can be a little off.
+pub const by_eye_factor = 2
+
+pub type Sheet {
+  pub readonly bounds: Rect,
+  pub readonly protected: List<Rect>,
+  pub readonly limit: AngleLimit,
+  pub readonly reach: Ratio,  // how far a pinch runs from its center, along each axis
+}
+
+pub table SheetError | message: LogLine {
+  no_size            | "the sheet's width and height have to be above 0"
+  bad_pinch          | "a pinch has to be above 0, and shorter than the sheet's shorter side"
+  empty_area         | "a protected area's left has to be below its right, and its bottom below its top"
+  area_off_sheet     | "a protected area has to be inside the sheet"
+}
+
+// With no `reach`, a pinch runs 1/40 of the shorter side, which is about 5 mm on A4.
+pub fn Sheet.new(
+  width: Ratio,
+  height: Ratio,
+  areas: [Rect],
+  limit: AngleLimit,
+  reach: Ratio?,
+) -> Sheet {
+  claim if succeeds {
+    areas.is_prefix_of(result.protected) and result.limit == limit
+  }
+
+  shorter = smaller(width, height)
+  if not shorter.is_positive() { fail SheetError.no_size }
+  pinch = reach else shorter.div(Ratio(40))
+  if not (pinch.is_positive() and pinch.is_below(shorter)) { fail SheetError.bad_pinch }
+
+  bounds = Rect { left: Ratio(0), bottom: Ratio(0), right: width, top: height }
+  for area in areas {
+    if area.is_empty() { fail SheetError.empty_area }
+    if area.overlap(bounds) != area { fail SheetError.area_off_sheet }
+  }
+
+  var protected = copy areas
+  protected.append(seams(areas))
+  Sheet { bounds, protected, limit, reach: pinch }
+}
+
+// A crease may run along an area's border, so each border that two areas share gets an area of its
+// own that straddles it.
+fn seams(areas: [Rect]) -> List<Rect> {
+  var found = List<Rect>()
+  for first in areas {
+    for second in areas {
+      if first.right == second.left {
+        found.push(Rect { ..first.overlap(second), left: first.left, right: second.right })
+      }
+
+      if first.top == second.bottom {
+        found.push(Rect { ..first.overlap(second), bottom: first.bottom, top: second.top })
+      }
+    }
+  }
+
+  found.filter(seam => not seam.is_empty())
+}
+
+pub fn Sheet.length(self, axis: Axis) -> Ratio { @bounds.span(axis).1 }
+
+pub fn Sheet.position_of(self, edge: Edge) -> Ratio {
+  if edge.is_far { @length(edge.axis) } else { Ratio(0) }
+}
+
+pub fn Sheet.line_of(self, edge: Edge) -> Line { Line.square_to(edge.axis, @position_of(edge)) }
+
+// A pinch is the part of its fold that's inside this square.
+pub fn Sheet.pinch_at(self, center: Point) -> Rect { Rect.around(center, @reach) }
+
+pub fn Sheet.pinch_by_eye_at(self, center: Point) -> Rect {
+  Rect.around(center, @reach.mul(Ratio(by_eye_factor)))
+}
+
+pub spec fn keeps_clean(sheet: Sheet, line: Line, extent: Rect) -> Bool {
+  every area in sheet.protected { stays_out(line, extent, area) }
+}
+
+// Returns true if the part of the line that's inside `extent` may be creased.
+pub fn Sheet.may_crease(self, line: Line, extent: Rect) -> Bool {
+  claim if result { keeps_clean(self, line, extent) }
+
+  for area in @protected {
+    if line.enters(extent, area) { return false }
+  }
+
+  true
+}
