@@ -1,0 +1,173 @@
+// A sheet as it's being folded. This is the only place where creases are made, and it refuses any
+// step that breaks a rule, so the code that proposes steps doesn't have to be trusted.
+import ./angle { is_steep_enough }
+import ./geometry { Axis, Line, Point, Rect, is_inside, is_on }
+import ./ratio { Ratio }
+import ./sheet { Edge, Sheet, keeps_clean }
+
+// A line that can be seen on the paper. Creases are numbered from 0, in the order they were made.
+pub type Trace = edge(Edge) | crease(Size)
+
+// Where two traces cross: a corner, a pinch at an edge, or two creases.
+pub data Landmark { first: Trace, second: Trace }
+
+// How the paper is lined up. The first two halve a distance.
+pub type Fold =
+  | edge_to_line(Edge, Trace)
+  | edge_to_landmark(Edge, Landmark)
+  | square_to(Axis, Landmark)
+  | through(Landmark, Landmark)
+
+// Where the fold is pressed: where it meets a trace, or near a point that has no mark yet.
+pub type Press = pinch(Trace) | by_eye(Point)
+
+pub data Step { fold: Fold, presses: List<Press> }
+
+// The paper is creased only where `line` is inside one of the `extents`.
+pub data Crease { step: Step, line: Line, extents: List<Rect> }
+
+pub type Refusal =
+  | no_such_mark
+  | too_shallow
+  | no_such_fold
+  | nothing_pressed
+  | enters_protected_area
+
+pub type Paper { pub readonly sheet: Sheet, pub readonly creases: List<Crease> }
+  // No crease enters a protected area.
+  claim every crease in @creases {
+    every extent in crease.extents { keeps_clean(@sheet, crease.line, extent) }
+  }
+
+spec fn exists(paper: Paper, trace: Trace) -> Bool {
+  match trace {
+    :edge(_) => true
+    :crease(index) => index < paper.creases.size
+  }
+}
+
+// The trace exists and runs along `line`, and if it's a crease, the paper was pressed at `point`.
+spec fn is_seen(paper: Paper, trace: Trace, line: Line, point: Point) -> Bool {
+  is_on(line, point) and match trace {
+    :edge(edge) => line == paper.sheet.line_of(edge)
+    :crease(index) => index < paper.creases.size
+      and line == paper.creases[index].line
+      and any extent in paper.creases[index].extents { is_inside(extent, point) }
+  }
+}
+
+spec fn is_landmark_at(paper: Paper, landmark: Landmark, point: Point) -> Bool {
+  paper.sheet.bounds.has_or_touches(point)
+    and paper.line_of(landmark.first) is some(first)
+    and paper.line_of(landmark.second) is some(second)
+    and is_seen(paper, landmark.first, first, point)
+    and is_seen(paper, landmark.second, second, point)
+    and is_steep_enough(paper.sheet.limit, first, second)
+}
+
+spec fn is_landmark(paper: Paper, landmark: Landmark) -> Bool {
+  any point: Point { is_landmark_at(paper, landmark, point) }
+}
+
+// All that the fold refers to is on the paper, and none of its landmarks is too shallow.
+pub spec fn has_guides(paper: Paper, fold: Fold) -> Bool {
+  match fold {
+    :edge_to_line(_, trace) => exists(paper, trace)
+    :edge_to_landmark(_, landmark) | :square_to(_, landmark) => is_landmark(paper, landmark)
+    :through(start, end) => is_landmark(paper, start) and is_landmark(paper, end)
+  }
+}
+
+pub fn Paper.new(sheet: Sheet) -> Paper { Paper { sheet, creases: [] } }
+
+pub fn Paper.fold(edit self, step: Step) {
+  claim if succeeds { has_guides(old self, step.fold) }
+  claim if succeeds {
+    @creases.size == (old @creases).size + 1
+      and (old @creases).is_prefix_of(@creases)
+      and @creases[@creases.size - 1].step == step
+  }
+
+  claim if fails { @creases == old @creases }
+  claim @sheet == old @sheet
+
+  line = @line_for(step.fold)
+  if not line.cuts(@sheet.bounds) { fail Refusal.no_such_fold }
+  if step.presses.is_empty() { fail Refusal.nothing_pressed }
+
+  var extents = List<Rect>()
+  for press in step.presses {
+    invariant every done in extents { keeps_clean(@sheet, line, done) }
+
+    extent = @extent_of(line, press)
+    if not @sheet.may_crease(line, extent) { fail Refusal.enters_protected_area }
+    extents.push(extent)
+  }
+
+  @creases.push(Crease { step, line, extents })
+}
+
+fn Paper.line_for(self, fold: Fold) -> Line {
+  claim if succeeds { has_guides(self, fold) }
+
+  match fold {
+    :edge_to_line(edge, trace) => {
+      line = @line_of(trace) else fail Refusal.no_such_mark
+      @halfway(edge, line.position(edge.axis) else fail Refusal.no_such_fold)
+    }
+    :edge_to_landmark(edge, landmark) => @halfway(edge, @locate(landmark).along(edge.axis))
+    :square_to(axis, landmark) => Line.square_to(axis, @locate(landmark).along(axis))
+    :through(start, end) =>
+      Line.through(@locate(start), @locate(end)) else fail Refusal.no_such_fold
+  }
+}
+
+fn Paper.halfway(self, edge: Edge, position: Ratio) -> Line {
+  Line.square_to(edge.axis, @sheet.position_of(edge).midway_to(position))
+}
+
+fn Paper.extent_of(self, line: Line, press: Press) -> Rect {
+  match press {
+    :pinch(trace) => {
+      other = @line_of(trace) else fail Refusal.no_such_mark
+      center = line.crossing(other) else fail Refusal.no_such_mark
+      if not @shows(trace, center) { fail Refusal.no_such_mark }
+      @sheet.pinch_at(center)
+    }
+    :by_eye(center) => {
+      if not (line.has(center) and @sheet.bounds.has(center)) { fail Refusal.nothing_pressed }
+      @sheet.pinch_by_eye_at(center)
+    }
+  }
+}
+
+// Returns where a landmark is, if it may be used.
+pub fn Paper.locate(self, landmark: Landmark) -> Point {
+  claim if succeeds { is_landmark_at(self, landmark, result) }
+
+  first = @line_of(landmark.first) else fail Refusal.no_such_mark
+  second = @line_of(landmark.second) else fail Refusal.no_such_mark
+  point = first.crossing(second) else fail Refusal.no_such_mark
+  if not (@shows(landmark.first, point) and @shows(landmark.second, point)) {
+    fail Refusal.no_such_mark
+  }
+
+  if not @sheet.limit.allows(first, second) { fail Refusal.too_shallow }
+  point
+}
+
+// Returns none for a crease that hasn't been made.
+pub fn Paper.line_of(self, trace: Trace) -> Line? {
+  match trace {
+    :edge(edge) => @sheet.line_of(edge)
+    :crease(index) => (try @creases.get(index)).line
+  }
+}
+
+// Returns true if a trace that exists can be seen at this point of its line.
+fn Paper.shows(self, trace: Trace, point: Point) -> Bool {
+  @sheet.bounds.has_or_touches(point) and match trace {
+    :edge(_) => true
+    :crease(index) => @creases[index].extents.any(extent => extent.has(point))
+  }
+}

@@ -1,0 +1,89 @@
+import ./samples { area, at, sheet_of }
+
+fn corner(side: Edge, end: Edge) -> Landmark { Landmark { first: :edge(side), second: :edge(end) } }
+
+fn mark(index: Size, edge: Edge) -> Landmark {
+  Landmark { first: :crease(index), second: :edge(edge) }
+}
+
+const crossing = Landmark { first: :crease(1), second: :crease(2) }
+
+fn half_height() -> Step {
+  Step { fold: :edge_to_line(:bottom, :edge(:top)), presses: [:pinch(:edge(:right))] }
+}
+
+// On a sheet of 120 by 120, the diagonals cross at (80, 40), at 71.6 degrees.
+fn with_two_diagonals(sheet: Sheet, first_pinch: Point = at(80, 40)) -> Paper {
+  var paper = Paper(sheet)
+  paper.fold(half_height())
+  paper.fold(Step {
+    fold: :through(corner(:left, :bottom), mark(0, :right)),
+    presses: [:by_eye(first_pinch)],
+  })
+
+  paper.fold(Step {
+    fold: :through(corner(:left, :top), corner(:right, :bottom)),
+    presses: [:by_eye(at(80, 40))],
+  })
+
+  paper
+}
+
+fn at_bottom(fold: Fold) -> Step { Step { fold, presses: [:pinch(:edge(:bottom))] } }
+
+test "a crossing can be carried to an edge, or halved toward one" {
+  var paper = with_two_diagonals(sheet_of(120, 120))
+  expect paper.locate(crossing) == at(80, 40)
+
+  paper.fold(at_bottom(:square_to(:width, crossing)))
+  paper.fold(at_bottom(:edge_to_landmark(:right, crossing)))
+  paper.fold(at_bottom(:edge_to_line(:left, :crease(4))))
+  expect [3, 4, 5].map(index => paper.creases[index].line.position(:width))
+    == [Ratio(80), Ratio(100), Ratio(50)]
+}
+
+test "a fold can't use a crease that hasn't been made" {
+  var paper = Paper(sheet_of(120, 120))
+  expect paper.fold(at_bottom(:edge_to_line(:left, :crease(0)))) fails :no_such_mark
+  expect paper.fold(at_bottom(:square_to(:width, mark(0, :top)))) fails :no_such_mark
+}
+
+test "a fold can't use a part of an earlier fold that wasn't pressed" {
+  var paper = with_two_diagonals(sheet_of(120, 120), first_pinch: at(20, 10))
+  expect paper.locate(mark(0, :right)) == at(120, 60)
+  expect paper.locate(mark(0, :left)) fails :no_such_mark
+  expect paper.fold(at_bottom(:square_to(:width, crossing))) fails :no_such_mark
+
+  across_first = Step { fold: :edge_to_line(:left, :edge(:right)), presses: [:pinch(:crease(1))] }
+  expect paper.fold(across_first) fails :no_such_mark
+}
+
+test "a crossing that's shallower than the limit isn't a landmark" {
+  expect with_two_diagonals(sheet_of(120, 120, degrees: 71)).locate(crossing) == at(80, 40)
+
+  var paper = with_two_diagonals(sheet_of(120, 120, degrees: 72))
+  expect paper.fold(at_bottom(:square_to(:width, crossing))) fails :too_shallow
+}
+
+test "a pinch can't enter a protected area, and one by eye needs more room" {
+  expect with_two_diagonals(sheet_of(120, 120, [area(84, 30, 100, 50)])).creases.size == 3
+  expect with_two_diagonals(sheet_of(120, 120, [
+    area(83, 30, 100, 50),
+  ])) fails :enters_protected_area
+
+  var paper = Paper(sheet_of(120, 120, [area(10, 10, 119, 110)]))
+  expect paper.fold(half_height()) fails :enters_protected_area
+  expect paper.creases.is_empty()
+}
+
+test "a step has to crease the sheet" {
+  var paper = Paper(sheet_of(120, 120))
+  origin = corner(:left, :bottom)
+  expect paper.fold(at_bottom(:through(origin, origin))) fails :no_such_fold
+  expect paper.fold(at_bottom(:through(origin, corner(:left, :top)))) fails :no_such_fold
+  expect paper.fold(
+    at_bottom(:edge_to_line(:left, :edge(each(Edge.left, Edge.top))))
+  ) fails :no_such_fold
+  expect paper.fold(Step { ..half_height(), presses: [] }) fails :nothing_pressed
+  expect paper.fold(Step { ..half_height(), presses: [:by_eye(at(5, 5))] }) fails :nothing_pressed
+}
