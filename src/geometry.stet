@@ -42,7 +42,7 @@ pub fn Point.new(axis: Axis, along: Ratio, across: Ratio) -> Point {
   if axis == :width { Point { x: along, y: across } } else { Point { x: across, y: along } }
 }
 
-pub fn Point.along(self, axis: Axis) -> Ratio {
+pub fn Point.along(self, axis: Axis) -> read Ratio {
   if axis == :width { @x } else { @y }
 }
 

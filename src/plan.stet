@@ -1,0 +1,77 @@
+// A finished sequence of folds, and the share of the sheet that its last crease marks.
+import ./geometry { Axis, Point, is_on }
+import ./paper { Paper, Refusal, Step }
+import ./ratio { Ratio, same }
+import ./sheet { Sheet }
+
+pub type Plan { pub readonly paper: Paper, pub readonly axis: Axis, pub readonly share: Ratio }
+  claim lands_on(@paper, @axis, @share)
+
+// Every point of the last crease is this share of the way along the axis.
+pub spec fn lands_on(paper: Paper, axis: Axis, share: Ratio) -> Bool {
+  paper.creases.size > 0 and every point: Point {
+    if is_on(paper.creases[paper.creases.size - 1].line, point) {
+      is_share(point.along(axis), share, paper.sheet.length(axis))
+    }
+  }
+}
+
+spec fn is_share(position: Ratio, share: Ratio, length: Ratio) -> Bool {
+  position.n() * (share.d() * length.d()) == share.n() * length.n() * position.d()
+}
+
+// Takes the steps on a fresh sheet. The share is measured from the paper, whatever was intended.
+pub fn Plan.new(sheet: Sheet, axis: Axis, steps: [Step]) -> Plan {
+  claim if succeeds { result.paper.sheet == sheet and result.axis == axis }
+
+  var paper = Paper(sheet)
+  for step in steps {
+    invariant paper.sheet == sheet
+
+    paper.fold(step)
+  }
+
+  last = paper.creases.last() else fail Refusal.nothing_pressed
+  position = last.line.position(axis) else fail Refusal.no_such_fold
+  length = paper.sheet.length(axis)
+  share = position.div(length)
+  prove every point: Point {
+    if same(point.along(axis), position) { is_share(point.along(axis), share, length) }
+  } by {
+    share_of_same(point.along(axis), position, share, length)
+  }
+
+  Plan { paper, axis, share }
+}
+
+pub fn Plan.fold_count(self) -> Size { @paper.creases.size }
+
+// Returns how far past the target the last crease is, as a share of the sheet.
+pub fn Plan.error(self, target: Ratio) -> Ratio {
+  claim result.n() * (@share.d() * target.d())
+    == (@share.n() * target.d() - target.n() * @share.d()) * result.d()
+
+  @share.sub(target)
+}
+
+pub fn Plan.is_exact(self, target: Ratio) -> Bool {
+  claim if result { lands_on(@paper, @axis, target) }
+
+  @share == target
+}
+
+proof fn share_of_same(other: Ratio, position: Ratio, share: Ratio, length: Ratio) {
+  require share.n() * (position.d() * length.n()) == position.n() * length.d() * share.d()
+  claim if same(other, position) { is_share(other, share, length) }
+
+  if same(other, position) {
+    multiply_both_sides(other.n() * position.d(), position.n() * other.d(), share.d() * length.d())
+    multiply_both_sides(
+      share.n() * (position.d() * length.n()),
+      position.n() * length.d() * share.d(),
+      other.d(),
+    )
+    prove (other.n() * (share.d() * length.d()) - share.n() * length.n() * other.d()) * position.d()
+      == 0
+  }
+}
