@@ -133,3 +133,15 @@ fn parse_decimal(text: Str) -> Ratio? {
   digits = try Nat.parse_decimal("{whole}{places}", max_digits: text.size)
   Ratio.reduced(digits.to_integer(), Integer.from_int(10).pow(places.size))
 }
+
+// Rounds to this many decimal places, and leaves out trailing zeros. The value can't be negative.
+pub fn Ratio.decimal(self, places: Size) -> Text {
+  require not @numerator.negative
+
+  scaled = @numerator.mul(Integer.from_int(10).pow(places))
+  rounded = scaled.div_rounded(@denominator, :half_even) else panic("a denominator is never 0")
+  digits = rounded.decimal().pad_start(places + 1, '0')
+  var text = "{digits[..digits.size - places]}.{digits[digits.size - places..]}"
+  while text.ends_with("0") { _ = text.pop() }
+  text.trim_suffix(".")
+}

@@ -30,3 +30,9 @@ test "a value beyond every float becomes an infinity" {
   expect Ratio(1, 4).to_float() == 0.25
   expect parse("9".repeat(400))?.to_float() == F64.infinity()
 }
+
+test "rounds to a decimal" {
+  expect [Ratio(2, 3), Ratio(17, 2), Ratio(100), Ratio(0), Ratio(1, 200)].map(x => x.decimal(3))
+    == ["0.667", "8.5", "100", "0", "0.005"]
+  expect Ratio(299, 3).decimal(0) == "100"
+}

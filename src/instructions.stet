@@ -1,0 +1,83 @@
+// Puts a plan's steps into words. A pinch is named by the step that made it.
+import ./angle { degrees_between }
+import ./geometry { Axis, Line, Point }
+import ./paper { Crease, Fold, Landmark, Paper, Press, Trace }
+import ./ratio { Ratio }
+import ./sheet { Edge, Sheet }
+
+// Returns two lines for each step: how to line the paper up, and where to press it.
+pub fn instructions(paper: Paper) -> Text {
+  var text = ""
+  number_width = "{paper.creases.size}".size + 2
+  for index, crease in paper.creases {
+    number = "{index + 1}".pad_start(number_width)
+    text.add("{number}. {fold_text(crease.step.fold)}{position_text(paper.sheet, crease.line)}.\n")
+
+    presses = crease.step.presses.map(press => press_text(paper, crease, press))
+    text.add("{" ".repeat(number_width)}  Pinch {presses.join(", and ")}.\n")
+  }
+
+  text
+}
+
+fn fold_text(fold: Fold) -> Text {
+  match fold {
+    :edge_to_line(edge, trace) => "Bring the {edge.name} edge to {trace_text(trace)}"
+    :edge_to_landmark(edge, landmark) => "Bring the {edge.name} edge to {landmark_text(landmark)}"
+    :square_to(axis, landmark) => {
+      edge = Edge.of(axis.other(), false)
+      "Fold the {edge.name} edge onto itself, through {landmark_text(landmark)}"
+    }
+    :through(start, end) => "Fold through {landmark_text(start)} and {landmark_text(end)}"
+  }
+}
+
+fn trace_text(trace: Trace) -> Text {
+  match trace {
+    :edge(edge) => "the {edge.name} edge"
+    :crease(index) => "pinch {index + 1}"
+  }
+}
+
+fn landmark_text(landmark: Landmark) -> Text {
+  match (landmark.first, landmark.second) {
+    (:edge(first), :edge(second)) => "the {first.name} {second.name} corner"
+    (:crease(index), :edge(edge)) | (:edge(edge), :crease(index)) =>
+      "pinch {index + 1} at the {edge.name} edge"
+    (:crease(first), :crease(second)) => "the crossing of pinches {first + 1} and {second + 1}"
+  }
+}
+
+// Says where a fold that's parallel to an edge lies, so that the designer can check it.
+fn position_text(sheet: Sheet, line: Line) -> Text {
+  for axis in Axis.all {
+    position = line.position(axis) else continue
+    return " ({position.div(sheet.length(axis))} {direction(axis)})"
+  }
+
+  ""
+}
+
+fn direction(axis: Axis) -> Str {
+  if axis == :width { "across" } else { "up" }
+}
+
+fn press_text(paper: Paper, crease: Crease, press: Press) -> Text {
+  match press {
+    :pinch(:edge(edge)) => "at the {edge.name} edge"
+    :pinch(:crease(index)) => {
+      degrees = degrees_between(crease.line, paper.creases[index].line)
+      "where it crosses pinch {index + 1}, at {degrees.to_fixed(1)} degrees"
+    }
+    :by_eye(center) => {
+      (across, up) =
+        (share_text(paper.sheet, center, :width), share_text(paper.sheet, center, :height))
+      "by eye around {across} and {up}"
+    }
+  }
+}
+
+fn share_text(sheet: Sheet, point: Point, axis: Axis) -> Text {
+  share = point.along(axis).div(sheet.length(axis))
+  "{share} {direction(axis)} ({share.mul(Ratio(100)).decimal(0)}%)"
+}
