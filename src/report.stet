@@ -1,0 +1,56 @@
+// All that the command prints on standard output.
+import ./geometry { Axis }
+import ./instructions { instructions }
+import ./plan { Plan }
+import ./ratio { Ratio, parse }
+import ./recipe { place_pinch }
+import ./sheet { Edge, Sheet, by_eye_factor }
+
+pub fn report(sheet: Sheet, axis: Axis, target: Ratio, exact: Plan?) -> Text {
+  var sections: List<Text> = [introduction(sheet, axis, target)]
+  sections.push(
+    if exact is some(plan) { section(plan, target) } else { no_exact(sheet, axis, target) }
+  )
+  sections.join("\n")
+}
+
+fn introduction(sheet: Sheet, axis: Axis, target: Ratio) -> Text {
+  size = "{measure(sheet.length(:width))} x {measure(sheet.length(:height))}"
+  distance = measure(target.mul(sheet.length(axis)))
+  by_eye = sheet.reach.mul(Ratio(by_eye_factor))
+  """
+    Target: {target} of the {axis.name} of a {size} sheet, {distance} from the {Edge.of(axis, false).name} edge.
+    Line each fold up loosely, press only where it says, and unfold.
+    A pinch runs {measure(sheet.reach)} each way from its center, or {measure(by_eye)} if it's placed by eye.
+
+    """
+}
+
+fn section(plan: Plan, target: Ratio) -> Text {
+  folds = plan.fold_count().with_noun("fold", "folds")
+  "Exact, in {folds}: {target}\n{instructions(plan.paper)}"
+}
+
+fn no_exact(sheet: Sheet, axis: Axis, target: Ratio) -> Text {
+  if place_pinch(sheet, axis, target) is none {
+    "No exact sequence: the protected areas leave no room to mark {target} of the {axis.name}.\n"
+  } else {
+    "No exact sequence was found. A shorter --pinch, a lower --min-angle or less to keep clean may help.\n"
+  }
+}
+
+// Gives a length as a decimal if that's short and exact. If not, it gives the fraction too.
+fn measure(length: Ratio) -> Text {
+  short = length.decimal(6)
+  if parse(short) == length { return short }
+
+  // Beyond the zeros that it starts with, a small length needs a few places.
+  zeros = max("{length.denominator}".size - "{length.numerator}".size, 0)
+  "{length} (about {length.decimal(zeros + 3)})"
+}
+
+test "a length is never rounded without saying so" {
+  expect measure(Ratio(17, 2)) == "8.5"
+  expect measure(Ratio(210, 13)) == "210/13 (about 16.154)"
+  expect measure(Ratio(1, 3_000_000)) == "1/3000000 (about 0.000000333)"
+}
