@@ -1,0 +1,47 @@
+import ./geometry { Line, Point }
+import ./samples { area, at, sheet_of }
+
+// On a small grid, lines often touch areas exactly, which is where floats could go wrong.
+type Tick = Int where 0 <= it <= 10
+type Slant = Int where -3 <= it <= 3
+data Patchwork { left: Tick, bottom: Tick, right: Tick, top: Tick }
+
+fn sheet_with(patches: [Patchwork]) -> Sheet {
+  areas = patches.map(p => area(3 * p.left, 7 * p.bottom, 3 * p.right, 7 * p.top))
+  sheet_of(30, 70, areas.filter(rect => not rect.is_empty()), reach: 7)
+}
+
+fn turned(axis: Axis, x: F64, y: F64) -> Vector {
+  if axis == :width { Vector { x, y } } else { Vector { x: y, y: x } }
+}
+
+test "agrees with the exact sheet about a pinch" (
+  patches: [Patchwork; 4],
+  axis: Axis,
+  x: Tick,
+  y: Tick,
+  run: Slant,
+  rise: Slant,
+) {
+  sheet = sheet_with(patches)
+  center = at(3 * x, 7 * y)
+  line = Line.through(center, at(3 * (x + run), 7 * (y + rise))) else return
+  spot = turned(axis, F64(x) / 10.0, F64(y) / 10.0)
+  expect Sketch(sheet, axis).can_pinch(spot, turned(axis, F64(run), F64(rise)))
+    == sheet.may_crease(line, sheet.pinch_at(center))
+}
+
+test "knows where a straight fold has no room" {
+  sketch = Sketch(sheet_of(100, 200, [area(20, 0, 60, 120), area(40, 100, 80, 200)]), :width)
+  expect [0.3, 0.4, 0.5, 0.6].map(x => sketch.has_room_at_x(x)) == [true, true, false, true]
+  expect sketch.has_room_at_y(0.55)
+}
+
+test "measures angles on the real proportions" {
+  (center, flat, diagonal) =
+    (turned(:width, 0.5, 0.5), turned(:width, 1.0, 0.0), turned(:width, 1.0, 1.0))
+  wide = sheet_of(300, 100)
+  expect Sketch(wide, :width).rate_crossing(center, flat, diagonal) is none
+  expect Sketch(wide, :height).rate_crossing(center, flat, diagonal) is some(steepness)
+    and (steepness - 0.9).abs() < 1e-12
+}
