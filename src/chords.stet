@@ -1,0 +1,118 @@
+// The chords that searches choose from, and what each costs in folds. Their ends lie on a grid, so
+// that the arithmetic fits in an Int. As in a sketch, the target is measured along x.
+import ./geometry { Axis, Point }
+import ./ratio { Ratio }
+import ./recipe { Chord }
+import ./sketch { Sketch, Vector }
+
+// Each line of the grid takes at most this many halvings.
+pub const grid_depth = 10
+pub const grid_size = 1 << grid_depth
+
+pub type Tick = Int where 0 <= it <= grid_size
+pub data Node { x: Tick, y: Tick }
+
+// It runs from left to right, so it crosses any x between its ends just once.
+pub data GridChord { start: Node, end: Node } where start.x < end.x
+
+pub fn share_of(tick: Tick) -> F64 { F64(tick) / F64(grid_size) }
+
+// Returns how many halvings reach the tick.
+fn depth(tick: Tick) -> Int {
+  if tick == 0 { 0 } else { grid_depth - tick.trailing_zeros() }
+}
+
+// Returns how many halvings the ways to two ticks begin with in common. Each halving gives one
+// binary digit of a tick, starting from its last.
+fn shared_depth(a: Tick, b: Tick) -> Int {
+  if a == 0 or b == 0 { return 0 }
+  differences = (a >> a.trailing_zeros()) ^ (b >> b.trailing_zeros())
+  shallower = min(depth(a), depth(b))
+  if differences == 0 { shallower } else { min(shallower, differences.trailing_zeros()) }
+}
+
+// Returns how many folds it takes to mark all of the nodes.
+pub fn halvings(nodes: [Node]) -> Int {
+  var total = 0
+  for index, node in nodes {
+    var shared_x = 0, shared_y = 0
+    for earlier in nodes[..index] {
+      shared_x = max(shared_x, shared_depth(node.x, earlier.x))
+      shared_y = max(shared_y, shared_depth(node.y, earlier.y))
+    }
+
+    total += depth(node.x) - shared_x + depth(node.y) - shared_y
+  }
+
+  total
+}
+
+// Returns the chords that take just this many halvings, and whose ends the sheet has room to mark.
+pub fn chords_costing(sketch: Sketch, cost: Int) -> List<GridChord> {
+  require 0 <= cost <= grid_depth
+
+  var chords = List<GridChord>(), nodes = List<Node>()
+  for tick in 0..=grid_size by grid_size >> cost {
+    for side in [0, grid_size] {
+      if can_mark_x(sketch, tick, side) { nodes.push(Node { x: tick, y: side }) }
+      if depth(tick) > 0 and can_mark_y(sketch, side, tick) {
+        nodes.push(Node { x: side, y: tick })
+      }
+    }
+
+    // A level chord is a halving fold itself, so it needs no marks at the edges.
+    if cost > 0 and depth(tick) == cost and has_way_to(tick, y => sketch.has_room_at_y(y)) {
+      chords.push(GridChord { start: Node { x: 0, y: tick }, end: Node { x: grid_size, y: tick } })
+    }
+  }
+
+  for start in nodes {
+    for end in nodes {
+      if start.x < end.x and start.y != end.y and halvings([start, end]) == cost {
+        chords.push(GridChord { start, end })
+      }
+    }
+  }
+
+  chords
+}
+
+fn can_mark_x(sketch: Sketch, x: Tick, y: Tick) -> Bool {
+  depth(x) == 0
+    or (has_way_to(x, share => sketch.has_room_at_x(share))
+      and sketch.can_pinch(Node { x, y }.vector(), Vector { x: 0.0, y: 1.0 }))
+}
+
+fn can_mark_y(sketch: Sketch, x: Tick, y: Tick) -> Bool {
+  has_way_to(y, share => sketch.has_room_at_y(share))
+    and sketch.can_pinch(Node { x, y }.vector(), Vector { x: 1.0, y: 0.0 })
+}
+
+// Returns true if there's room for each of the halvings that lead to the tick.
+fn has_way_to(tick: Tick, has_room: fn(F64) -> Bool) -> Bool {
+  for doublings in 0..depth(tick) {
+    if not has_room(share_of((tick << doublings) % grid_size)) { return false }
+  }
+
+  true
+}
+
+fn Node.vector(self) -> Vector { Vector { x: share_of(@x), y: share_of(@y) } }
+
+pub fn GridChord.is_diagonal(self) -> Bool { @start.y != @end.y }
+
+pub fn GridChord.heading(self) -> Vector {
+  Vector { x: F64(@end.x - @start.x), y: F64(@end.y - @start.y) }
+}
+
+// Returns the chord as it lies on the real sheet.
+pub fn GridChord.chord(self, axis: Axis) -> Chord {
+  Chord { start: @start.point(axis), end: @end.point(axis) }
+}
+
+fn Node.point(self, axis: Axis) -> Point { Point(axis, Ratio(@x, grid_size), Ratio(@y, grid_size)) }
+
+// Returns how many folds it takes to cross `first` with the diagonal `second`.
+pub fn folds_to_cross(first: GridChord, second: GridChord) -> Int {
+  halvings([first.start, first.end, second.start, second.end]) + Int(first.is_diagonal()) + 1
+}
