@@ -1,0 +1,30 @@
+// A crossing needn't lie on the target. It can be anywhere that more halving leads there from.
+import ./geometry { Axis }
+import ./ratio { Ratio }
+import ./recipe { unhalve }
+import ./sheet { Edge }
+import ./sketch { Sketch }
+
+// From a mark at `share`, bringing each of these edges to the latest mark ends on the target.
+pub data Approach { share: Ratio, moves: List<Edge> }
+
+// Even with no moves, one fold has to carry the crossing to an edge.
+pub fn Approach.fold_count(self) -> Int { max(@moves.size, 1) }
+
+// Works back from the target, for as long as there's room for each fold. The shortest comes first.
+pub fn approaches(sketch: Sketch, axis: Axis, target: Ratio, most_moves: Int) -> List<Approach> {
+  var found = List<Approach>(), next = Approach { share: target, moves: [] }
+  if not sketch.has_room_at_x(target.to_float()) { return found }
+
+  loop {
+    found.push(next)
+    if next.moves.size >= most_moves or not sketch.has_room_at_x(next.share.to_float()) { break }
+
+    (edge, guide) = unhalve(axis, next.share)
+    if guide == Ratio(1) or found.any(earlier => earlier.share == guide) { break }
+    next.share = guide
+    next.moves.insert(0, edge)
+  }
+
+  found
+}
