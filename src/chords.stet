@@ -116,3 +116,20 @@ fn Node.point(self, axis: Axis) -> Point { Point(axis, Ratio(@x, grid_size), Rat
 pub fn folds_to_cross(first: GridChord, second: GridChord) -> Int {
   halvings([first.start, first.end, second.start, second.end]) + Int(first.is_diagonal()) + 1
 }
+
+// No two chords cross at an x whose denominator is above this.
+pub const largest_denominator = 2 * grid_size * grid_size * grid_size
+
+// Returns the chord's y where x is `numerator / denominator`, if that's between its ends. It's an
+// exact fraction in lowest terms, in units of 1 / (grid_size * denominator).
+pub fn GridChord.height_at(self, numerator: Int, denominator: Int) -> (Int, Int)? {
+  require 0 < numerator < denominator <= largest_denominator
+
+  (run, rise) = (@end.x - @start.x, @end.y - @start.y)
+  from_start = numerator * grid_size - @start.x * denominator
+  if not (0 < from_start < run * denominator) { return none }
+
+  height = @start.y * denominator * run + rise * from_start
+  common = run.gcd(height % run)
+  (height / common, run / common)
+}

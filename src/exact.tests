@@ -1,0 +1,83 @@
+import ./geometry { Point, Rect }
+import ./recipe { Chord }
+import ./samples { area, sheet_of }
+import ./sheet { Edge }
+
+fn folds_for(sheet: Sheet, target: Ratio, axis: Axis = :width, effort: Int = grid_depth) -> Int? {
+  find_exact(sheet, axis, target, effort).map(plan => plan.fold_count())
+}
+
+test "halving alone marks eighths" {
+  expect folds_for(sheet_of(210, 297), Ratio(each(1, 3, 5, 7), 8)) == 3
+}
+
+// The textbook way to 8/13 halves three times to 5/8, folds two diagonals and carries their
+// crossing to an edge.
+test "thirds, sevenths and thirteenths take no more folds than the textbook way" {
+  (power, denominator, most) = each((2, 3, 4), (4, 5, 5), (4, 7, 5), (8, 13, 6))
+  for numerator in 1..denominator {
+    expect folds_for(sheet_of(210, 297), Ratio(numerator, denominator)) is some(folds)
+      and folds <= most + Int(numerator != power)
+  }
+}
+
+test "the crossing moves into the margin to keep a face clean" {
+  sheet = sheet_of(210, 297, [area(25, 25, 185, 272)], reach: 5)
+  expect find_exact(sheet, each(Axis.all), Ratio(3, each(7, 13))) is not none
+}
+
+test "a crossing stands in for a halving that has no room" {
+  sheet = sheet_of(100, 100, [area(45, 0, 55, 100)])
+  expect folds_for(sheet, Ratio(1, 4)) is some(folds) and folds > 2
+  expect folds_for(sheet, Ratio(1, 2)) is none
+}
+
+// Every chord between marks at the halves of the edges, with no thought for symmetry or order.
+fn chords_between_halves() -> List<Chord> {
+  var marks = List<Point>()
+  for x in 0..=2 {
+    for y in 0..=2 {
+      if (x, y) != (1, 1) { marks.push(Point { x: Ratio(x, 2), y: Ratio(y, 2) }) }
+    }
+  }
+
+  marks
+    .flat_map(start => marks.map(end => Chord { start, end }))
+    .filter(
+      chord => (chord.start.x, chord.start.y) != (chord.end.x, chord.end.y)
+        and not chord.end.x.is_below(chord.start.x)
+    )
+}
+
+table Layout | width: Int | degrees: Int | left: Int | bottom: Int | right: Int | top: Int {
+  corner     | 100        | 30           | 0         | 0           | 1          | 1
+  steep      | 160        | 60           | 70        | 60          | 90         | 100
+  middle     | 70         | 45           | 20        | 30          | 40         | 70
+  low_half   | 100        | 20           | 0         | 0           | 100        | 45
+}
+
+// This tries recipes on the exact paper, and so uses neither the sketch nor the grid.
+test "no two simple chords beat what the search finds" {
+  set_time_limit(120s)
+  layout = each(Layout.all)
+  protected = area(layout.left, layout.bottom, layout.right, layout.top)
+  sheet = sheet_of(layout.width, 100, [protected], layout.degrees)
+
+  var fewest = Map<Ratio, Int>()
+  chords = chords_between_halves()
+  endings: List<List<Edge>> = [[], [:left], [:right]]
+  for first in chords {
+    for second in chords.filter(chord => chord.start.y != chord.end.y) {
+      for moves in endings {
+        plan = Recipe.crossing(first, second, moves).plan(sheet, :width) catch _ { continue }
+        edit folds = fewest.get_or_insert(plan.share, plan.fold_count())
+        folds = min(folds, plan.fold_count())
+      }
+    }
+  }
+
+  expect fewest.size >= 10
+  for target, most in fewest {
+    expect folds_for(sheet, target, effort: 2) is some(folds) and folds <= most
+  }
+}
