@@ -11,14 +11,23 @@ pub data Approach { share: Ratio, moves: List<Edge> }
 // Even with no moves, one fold has to carry the crossing to an edge.
 pub fn Approach.fold_count(self) -> Int { max(@moves.size, 1) }
 
-// Works back from the target, for as long as there's room for each fold. The shortest comes first.
-pub fn approaches(sketch: Sketch, axis: Axis, target: Ratio, most_moves: Int) -> List<Approach> {
-  var found = List<Approach>(), next = Approach { share: target, moves: [] }
+// A crossing is easiest to make away from the edges, and with no factor of 2 left to halve out.
+fn is_promising(share: Ratio) -> Bool {
+  share.denominator.magnitude.trailing_zeros() == 0
+    and Ratio(1, 4).is_below(share)
+    and share.is_below(Ratio(3, 4))
+}
+
+// Works back from the target while there's room for each fold, until `enough` of the marks are
+// promising. The shortest approach comes first.
+pub fn approaches(sketch: Sketch, axis: Axis, target: Ratio, enough: Int) -> List<Approach> {
+  var found = List<Approach>(), next = Approach { share: target, moves: [] }, promising = 0
   if not sketch.has_room_at_x(target.to_float()) { return found }
 
   loop {
     found.push(next)
-    if next.moves.size >= most_moves or not sketch.has_room_at_x(next.share.to_float()) { break }
+    promising += Int(is_promising(next.share))
+    if promising >= enough or not sketch.has_room_at_x(next.share.to_float()) { break }
 
     (edge, guide) = unhalve(axis, next.share)
     if guide == Ratio(1) or found.any(earlier => earlier.share == guide) { break }

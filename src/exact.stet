@@ -3,6 +3,7 @@ import ./approach { Approach, approaches }
 import ./chords {
   GridChord, chords_costing, folds_to_cross, grid_depth, grid_size, largest_denominator,
 }
+import ./direct { proposals }
 import ./geometry { Axis }
 import ./plan { Plan, lands_on }
 import ./ratio { Ratio }
@@ -10,12 +11,12 @@ import ./recipe { Recipe }
 import ./sheet { Sheet }
 import ./sketch { Sketch, Vector }
 
-// The most halvings to try after a crossing, beyond those that the target's denominator calls for.
-const spare_moves = 12
+// How many promising places for the crossing to try. About every other approach is one.
+const places = 8
 
 // The target is a share of the axis, strictly between 0 and 1. The search tries every two chords
 // that take up to `effort` halvings each. Of the shortest sequences, it picks the one whose
-// crossing is steepest.
+// crossing is steepest. If there are none, it works a crossing out from the fraction.
 pub fn find_exact(sheet: Sheet, axis: Axis, target: Ratio, effort: Int = grid_depth) -> Plan? {
   require 0 <= effort <= grid_depth
   claim if result is some(plan) {
@@ -26,9 +27,9 @@ pub fn find_exact(sheet: Sheet, axis: Axis, target: Ratio, effort: Int = grid_de
   var search = Search { sheet, axis, target }
   if target.denominator.magnitude.count_ones() == 1 { search.offer(:halving(target), 1.0) }
 
-  twos = target.denominator.magnitude.trailing_zeros() else panic("a denominator is never 0")
-  ways = approaches(sketch, axis, target, twos + spare_moves)
+  ways = approaches(sketch, axis, target, places)
   search.cross_grid_chords(sketch, ways, effort)
+  if search.best is none { search.cross_directly(sketch, ways.last_items(2 * places)) }
 
   plan = try search.best
   if not (plan.is_exact(target) and plan.axis == axis and plan.paper.sheet == sheet) {
@@ -115,5 +116,12 @@ fn Search.try_crossing(
   steepness = sketch.rate_crossing(center, first.heading(), second.heading()) else return
   if @would_prefer(folds, steepness) {
     @offer(:crossing(first.chord(@axis), second.chord(@axis), approach.moves), steepness)
+  }
+}
+
+fn Search.cross_directly(edit self, sketch: Sketch, ways: [Approach]) {
+  for proposal in proposals(@sheet, sketch, @axis, ways) {
+    @offer(proposal.recipe, proposal.steepness)
+    if @best is not none { return }
   }
 }

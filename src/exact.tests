@@ -32,6 +32,23 @@ test "a crossing stands in for a halving that has no room" {
   expect folds_for(sheet, Ratio(1, 2)) is none
 }
 
+type Part = Int where 1 <= it <= 1_000_000
+type Side = Int where 3 <= it <= 3000
+
+test "any fraction of a bare sheet can be marked, even beyond the grid" (
+  before: Part,
+  after: Part,
+  width: Side,
+  height: Side,
+  axis: Axis,
+) {
+  expect folds_for(sheet_of(width, height), Ratio(before, before + after), axis, 0) is not none
+}
+
+test "a tiny fraction is halved down from a crossing in the middle" {
+  expect folds_for(sheet_of(5, 3), Ratio(2, 27467), effort: 0) is not none
+}
+
 // Every chord between marks at the halves of the edges, with no thought for symmetry or order.
 fn chords_between_halves() -> List<Chord> {
   var marks = List<Point>()
