@@ -133,3 +133,23 @@ pub fn GridChord.height_at(self, numerator: Int, denominator: Int) -> (Int, Int)
   common = run.gcd(height % run)
   (height / common, run / common)
 }
+
+// Returns the x where the chords cross, as a numerator and a denominator, if they do so inside the
+// sheet.
+pub fn GridChord.crossing_x(self, other: GridChord) -> (Int, Int)? {
+  (run, rise) = (@end.x - @start.x, @end.y - @start.y)
+  (other_run, other_rise) = (other.end.x - other.start.x, other.end.y - other.start.y)
+  turn = run * other_rise - rise * other_run
+
+  // The crossing is `part / whole` of the way along this chord.
+  part =
+    turn.sign() * ((other.start.x - @start.x) * other_rise - (other.start.y - @start.y) * other_run)
+  whole = turn.abs()
+  if not (0 < part < whole) { return none }
+  (@start.x * whole + run * part, grid_size * whole)
+}
+
+pub fn GridChord.point_at(self, x: F64) -> Vector {
+  heading = @heading()
+  Vector { x, y: share_of(@start.y) + (x - share_of(@start.x)) * heading.y / heading.x }
+}

@@ -75,7 +75,6 @@ table Layout | width: Int | degrees: Int | left: Int | bottom: Int | right: Int 
 
 // This tries recipes on the exact paper, and so uses neither the sketch nor the grid.
 test "no two simple chords beat what the search finds" {
-  set_time_limit(120s)
   layout = each(Layout.all)
   protected = area(layout.left, layout.bottom, layout.right, layout.top)
   sheet = sheet_of(layout.width, 100, [protected], layout.degrees)
