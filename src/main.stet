@@ -4,6 +4,7 @@
 import cli
 import io
 import ./angle { AngleLimit }
+import ./approximate { approximations }
 import ./exact { find_exact }
 import ./geometry { Axis, Rect }
 import ./ratio { Ratio, parse }
@@ -68,7 +69,7 @@ fn main() -> u8 {
   }
 
   exact = find_exact(sheet, axis, target)
-  text = report(sheet, axis, target, exact)
+  text = report(sheet, axis, target, exact, approximations(sheet, axis, target, exact))
   io.with_stdout(print => print(text)) catch e {
     return io.report(3, "foldmark: the output is incomplete: {e}")
   }

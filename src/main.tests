@@ -24,11 +24,27 @@ test "marks three eighths by halving" with scenarios {
   })
 }
 
+test "prints the three closest approximations, with their errors" with scenarios {
+  with_tool(() => {
+    lines = run_command("3/7 -s 210x297").stdout.lines()
+    expect lines.filter(line => line.contains(", in ") or line.starts_with("Error")) == [
+      "Exact, in 5 folds: 3/7",
+      "Approximate, in 4 folds: 7/16",
+      "Error: 1/112 of the width, which is 1.875 right of the target.",
+      "Approximate, in 3 folds: 3/8",
+      "Error: -3/56 of the width, which is 11.25 left of the target.",
+      "Approximate, in 1 fold: 1/2",
+      "Error: 1/14 of the width, which is 15 right of the target.",
+    ]
+  })
+}
+
 test "says so if the target itself is protected" with scenarios {
   with_tool(() => {
     result = run_command("1/2 -s 100x100 -k 40,0,60,100")
     expect result.exit_code == 1
     expect result.stdout.contains("the protected areas leave no room to mark 1/2 of the width")
+    expect result.stdout.contains("Error: -1/10 of the width, which is 10 left of the target.")
   })
 }
 

@@ -6,11 +6,24 @@ import ./ratio { Ratio, parse }
 import ./recipe { place_pinch }
 import ./sheet { Edge, Sheet, by_eye_factor }
 
-pub fn report(sheet: Sheet, axis: Axis, target: Ratio, exact: Plan?) -> Text {
+const most_approximations = 3
+
+// The approximations come with the simplest first, and are printed with the closest first.
+pub fn report(
+  sheet: Sheet,
+  axis: Axis,
+  target: Ratio,
+  exact: Plan?,
+  approximations: [Plan],
+) -> Text {
   var sections: List<Text> = [introduction(sheet, axis, target)]
   sections.push(
     if exact is some(plan) { section(plan, target) } else { no_exact(sheet, axis, target) }
   )
+  for plan in reverse approximations.last_items(most_approximations) {
+    sections.push(section(plan, target))
+  }
+
   sections.join("\n")
 }
 
@@ -28,7 +41,26 @@ fn introduction(sheet: Sheet, axis: Axis, target: Ratio) -> Text {
 
 fn section(plan: Plan, target: Ratio) -> Text {
   folds = plan.fold_count().with_noun("fold", "folds")
-  "Exact, in {folds}: {target}\n{instructions(plan.paper)}"
+  heading = if plan.is_exact(target) {
+    "Exact, in {folds}: {target}"
+  } else {
+    "Approximate, in {folds}: {plan.share}\n{error_text(plan, target)}"
+  }
+
+  "{heading}\n{instructions(plan.paper)}"
+}
+
+fn error_text(plan: Plan, target: Ratio) -> Text {
+  error = plan.error(target)
+  distance = measure(error.abs().mul(plan.paper.sheet.length(plan.axis)))
+  side = match Edge.of(plan.axis, error.is_positive()) {
+    :left => "left of"
+    :right => "right of"
+    :bottom => "below"
+    :top => "above"
+  }
+
+  "Error: {error} of the {plan.axis.name}, which is {distance} {side} the target."
 }
 
 fn no_exact(sheet: Sheet, axis: Axis, target: Ratio) -> Text {

@@ -18,5 +18,7 @@ check() {
 
 check 0 usage --help
 check 0 'Exact, in 3 folds: 3/8' 3/8
+check 0 'Exact, in 5 folds: 1/7' 1/7
+check 0 'Error: -1/56 of the height, which is 2.5 below' 1/7 --sheet 100x140 --along height
 check 1 'no room to mark 1/2' 1/2 --keep-clean 0,0,1,1
 check 2 'between 0 and 1' 8/7
