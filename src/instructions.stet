@@ -14,7 +14,8 @@ pub fn instructions(paper: Paper) -> Text {
     text.add("{number}. {fold_text(crease.step.fold)}{position_text(paper.sheet, crease.line)}.\n")
 
     presses = crease.step.presses.map(press => press_text(paper, crease, press))
-    text.add("{" ".repeat(number_width)}  Pinch {presses.join(", and ")}.\n")
+    verb = if crease.step.presses.has(:full) { "Crease" } else { "Pinch" }
+    text.add("{" ".repeat(number_width)}  {verb} {presses.join(", and ")}.\n")
   }
 
   text
@@ -74,6 +75,7 @@ fn press_text(paper: Paper, crease: Crease, press: Press) -> Text {
         (share_text(paper.sheet, center, :width), share_text(paper.sheet, center, :height))
       "by eye around {across} and {up}"
     }
+    :full => "from edge to edge"
   }
 }
 

@@ -19,6 +19,7 @@ data Options {
   keep_clean: List<Area>,  // an area that no crease may enter, from the bottom left corner
   min_angle: AngleLimit = default_limit(),  // the shallowest crossing to use as a landmark
   pinch: Ratio?,  // how far a pinch runs each way (default: 1/40 of the shorter side)
+  crease: Bool,  // crease the last fold from edge to edge, if that keeps the areas clean
 } where fraction.is_positive() and fraction.is_below(Ratio(1)), "FRACTION has to be between 0 and 1"
 
 Options is cli.Cli {
@@ -28,6 +29,7 @@ Options is cli.Cli {
   keep_clean as "-k --keep-clean LEFT,BOTTOM,RIGHT,TOP"
   min_angle as "-a --min-angle DEGREES"
   pinch as "-p --pinch LENGTH"
+  crease as "-c --crease"
 }
 
 fn default_limit() -> AngleLimit { AngleLimit.of(Ratio(30)) else panic("30 is from 0 to 90") }
@@ -69,7 +71,8 @@ fn main() -> u8 {
   }
 
   exact = find_exact(sheet, axis, target)
-  text = report(sheet, axis, target, exact, approximations(sheet, axis, target, exact))
+  simpler = approximations(sheet, axis, target, exact)
+  text = report(sheet, axis, target, exact, simpler, options.crease)
   io.with_stdout(print => print(text)) catch e {
     return io.report(3, "foldmark: the output is incomplete: {e}")
   }

@@ -39,6 +39,26 @@ test "prints the three closest approximations, with their errors" with scenarios
   })
 }
 
+test "the last fold is a full crease only if it's asked for and stays clean" with scenarios {
+  with_tool(() => {
+    expect not run_command("1/4").stdout.contains("Crease")
+    expect run_command("1/4 -s 8x8 -k 2,2,6,6 --crease").stdout.ends_with("""
+      Exact, in 2 folds: 1/4
+        1. Bring the left edge to the right edge (1/2 across).
+           Pinch at the bottom edge.
+        2. Bring the left edge to pinch 1 (1/4 across).
+           Crease from edge to edge.
+
+      Approximate, in 1 fold: 1/2
+      Error: 1/4 of the width, which is 2 right of the target.
+        1. Bring the left edge to the right edge (1/2 across).
+           Pinch at the bottom edge.
+      The last fold stays a pinch, since a full crease would enter a protected area.
+
+      """)
+  })
+}
+
 test "says so if the target itself is protected" with scenarios {
   with_tool(() => {
     result = run_command("1/2 -s 100x100 -k 40,0,60,100")

@@ -18,8 +18,9 @@ pub type Fold =
   | square_to(Axis, Landmark)
   | through(Landmark, Landmark)
 
-// Where the fold is pressed: where it meets a trace, or near a point that has no mark yet.
-pub type Press = pinch(Trace) | by_eye(Point)
+// Where the fold is pressed: where it meets a trace, near a point that has no mark yet, or all
+// along.
+pub type Press = pinch(Trace) | by_eye(Point) | full
 
 pub data Step { fold: Fold, presses: List<Press> }
 
@@ -138,6 +139,7 @@ fn Paper.extent_of(self, line: Line, press: Press) -> Rect {
       if not (line.has(center) and @sheet.bounds.has(center)) { fail Refusal.nothing_pressed }
       @sheet.pinch_by_eye_at(center)
     }
+    :full => @sheet.bounds.grown(@sheet.reach)
   }
 }
 

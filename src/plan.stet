@@ -44,6 +44,15 @@ pub fn Plan.new(sheet: Sheet, axis: Axis, steps: [Step]) -> Plan {
   Plan { paper, axis, share }
 }
 
+// Returns the same plan with its last fold creased from edge to edge, if that's allowed.
+pub fn Plan.with_full_crease(self) -> Plan? {
+  claim if result is some(plan) { plan.paper.sheet == @paper.sheet and plan.axis == @axis }
+
+  var steps = @paper.creases.map(crease => crease.step)
+  steps[steps.size - 1].presses = [:full]
+  Plan(@paper.sheet, @axis, steps) catch _ { none }
+}
+
 pub fn Plan.fold_count(self) -> Size { @paper.creases.size }
 
 // Returns how far past the target the last crease is, as a share of the sheet.

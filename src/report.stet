@@ -15,13 +15,18 @@ pub fn report(
   target: Ratio,
   exact: Plan?,
   approximations: [Plan],
+  wants_crease: Bool,
 ) -> Text {
   var sections: List<Text> = [introduction(sheet, axis, target)]
   sections.push(
-    if exact is some(plan) { section(plan, target) } else { no_exact(sheet, axis, target) }
+    if exact is some(plan) {
+      finished(plan, target, wants_crease)
+    } else {
+      no_exact(sheet, axis, target)
+    }
   )
   for plan in reverse approximations.last_items(most_approximations) {
-    sections.push(section(plan, target))
+    sections.push(finished(plan, target, wants_crease))
   }
 
   sections.join("\n")
@@ -37,6 +42,13 @@ fn introduction(sheet: Sheet, axis: Axis, target: Ratio) -> Text {
     A pinch runs {measure(sheet.reach)} each way from its center, or {measure(by_eye)} if it's placed by eye.
 
     """
+}
+
+fn finished(plan: Plan, target: Ratio, wants_crease: Bool) -> Text {
+  if not wants_crease { return section(plan, target) }
+  if plan.with_full_crease() is some(creased) { return section(creased, target) }
+  section(plan, target)
+    + "The last fold stays a pinch, since a full crease would enter a protected area.\n"
 }
 
 fn section(plan: Plan, target: Ratio) -> Text {
