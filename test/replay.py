@@ -1,0 +1,273 @@
+#!/usr/bin/env python3
+"""Does what a designer would: runs $PROGRAM, and follows its printed words on a model of paper.
+
+The model is written from the rules in NOTES.md, and shares no code or arithmetic with the program.
+"""
+import math
+import os
+import random
+import re
+import subprocess
+from collections import namedtuple
+from fractions import Fraction as F
+
+Job = namedtuple("Job", "target size axis areas limit reach crease")
+Segment = namedtuple("Segment", "start end")
+EDGES = {"left": (0, 0), "right": (0, 1), "bottom": (1, 0), "top": (1, 1)}
+AXES = ["width", "height"]
+DIRECTIONS = ["across", "up"]
+
+
+class Broken(Exception):
+    pass
+
+
+def need(condition, rule):
+    if not condition:
+        raise Broken(rule)
+
+
+def read(pattern, text):
+    match = re.fullmatch(pattern, text)
+    need(match, f"can't read {text!r}")
+    return match.groups()
+
+
+def point(axis, along, across):
+    return (along, across) if axis == 0 else (across, along)
+
+
+def cross(u, v):
+    return u[0] * v[1] - u[1] * v[0]
+
+
+def minus(p, q):
+    return (p[0] - q[0], p[1] - q[1])
+
+
+def part_way(segment, t):
+    return tuple(a + t * (b - a) for a, b in zip(*segment))
+
+
+def meet(first, second):
+    """Returns the point that two segments share, if there's just one."""
+    u, v, gap = minus(*first[::-1]), minus(*second[::-1]), minus(second.start, first.start)
+    if cross(u, v) == 0:
+        return None
+    s, t = F(cross(gap, v), cross(u, v)), F(cross(gap, u), cross(u, v))
+    return part_way(first, s) if 0 <= s <= 1 and 0 <= t <= 1 else None
+
+
+def degrees(first, second):
+    u, v = minus(*first), minus(*second)
+    sine, cosine = abs(cross(u, v)), abs(u[0] * v[0] + u[1] * v[1])
+    return math.degrees(math.atan2(F(sine, sine + cosine), F(cosine, sine + cosine)))
+
+
+def times_at(segment, axis, positions):
+    run = segment.end[axis] - segment.start[axis]
+    return [F(position - segment.start[axis], run) for position in positions if run]
+
+
+def pinch(fold, center, reach):
+    spans = [sorted(times_at(fold, a, [center[a] - reach, center[a] + reach])) for a in (0, 1)]
+    low = max([0] + [span[0] for span in spans if span])
+    high = min([1] + [span[1] for span in spans if span])
+    return Segment(part_way(fold, low), part_way(fold, high))
+
+
+def is_protected(spot, areas):
+    """A spot is protected if there's protected paper on every side of it."""
+    def covers(low, high, at, is_after):
+        return low <= at < high if is_after else low < at <= high
+
+    return all(
+        any(covers(l, r, spot[0], right) and covers(b, t, spot[1], up) for l, b, r, t in areas)
+        for right in (False, True) for up in (False, True))
+
+
+def is_clean(crease, areas):
+    cuts = [t for area in areas for a in (0, 1) for t in times_at(crease, a, area[a::2])]
+    cuts = sorted({F(0), F(1), *(t for t in cuts if 0 < t < 1)})
+    middles = (part_way(crease, (a + b) / 2) for a, b in zip(cuts, cuts[1:]))
+    return not any(is_protected(middle, areas) for middle in middles)
+
+
+class Paper:
+    def __init__(self, job):
+        self.job = job
+        self.marks = {f"the {name} edge": [self.straight(axis, far * job.size[axis])]
+                      for name, (axis, far) in EDGES.items()}
+
+    def straight(self, axis, position):
+        return Segment(point(axis, position, 0), point(axis, position, self.job.size[1 - axis]))
+
+    def mark(self, name):
+        need(name in self.marks, "uses a mark that isn't there")
+        return self.marks[name]
+
+    def landmark(self, words):
+        if match := re.fullmatch(r"the (\w+) (\w+) corner", words):
+            names = [f"the {edge} edge" for edge in match.groups()]
+        elif match := re.fullmatch(r"the crossing of pinches (\d+) and (\d+)", words):
+            names = [f"pinch {number}" for number in match.groups()]
+        else:
+            names = read(r"(pinch \d+) at (the \w+ edge)", words)
+        pairs = [(a, b) for a in self.mark(names[0]) for b in self.mark(names[1]) if meet(a, b)]
+        need(pairs, "uses a mark that isn't there")
+        need(degrees(*pairs[0]) >= self.job.limit - 1e-12, "uses a shallow crossing")
+        return meet(*pairs[0])
+
+    def line_up(self, words):
+        if match := re.fullmatch(r"Fold through (.+) and (.+)\.", words):
+            return Segment(*map(self.landmark, match.groups()))
+
+        if words.startswith("Bring"):
+            edge, guide, said = read(r"Bring the (\w+) edge to (.+) \((.+)\)\.", words)
+            axis, far = EDGES[edge]
+            if re.fullmatch(r"pinch \d+|the \w+ edge", guide):
+                start, end = self.mark(guide)[0]
+                need(start[axis] == end[axis], "brings an edge to a slanted line")
+            else:
+                start = self.landmark(guide)
+            position = F(far * self.job.size[axis] + start[axis], 2)
+        else:
+            edge, guide, said = read(
+                r"Fold the (\w+) edge onto itself, through (.+) \((.+)\)\.", words)
+            axis = 1 - EDGES[edge][0]
+            position = self.landmark(guide)[axis]
+
+        need(said == f"{position / self.job.size[axis]} {DIRECTIONS[axis]}", "misplaces a fold")
+        return self.straight(axis, position)
+
+    def press(self, fold, words):
+        if words == "from edge to edge":
+            need(self.job.crease, "makes a full crease unasked")
+            return fold
+
+        if match := re.fullmatch(r"by eye around (\S+) across \S+ and (\S+) up \S+", words):
+            center = tuple(F(share) * side for share, side in zip(match.groups(), self.job.size))
+            need(cross(minus(*fold), minus(center, fold.start)) == 0, "pinches off the fold")
+            return pinch(fold, center, 2 * self.job.reach)
+
+        name, said = read(
+            r"(?:at|where it crosses) (the \w+ edge|pinch \d+)(?:, at (\S+) degrees)?", words)
+        met = [mark for mark in self.mark(name) if meet(fold, mark)]
+        need(met, "uses a mark that isn't there")
+        need(not said or abs(float(said) - degrees(fold, met[0])) < 0.0501, "misstates an angle")
+        return pinch(fold, meet(fold, met[0]), self.job.reach)
+
+    def follow(self, lines):
+        """Returns the share of the sheet that the last fold marks."""
+        for count, (how, where) in enumerate(zip(lines[::2], lines[1::2]), 1):
+            fold = self.line_up(*read(rf" +{count}\. (.+)", how))
+            (presses,) = read(r" +(?:Pinch|Crease) (.+)\.", where)
+            creases = [self.press(fold, words) for words in presses.split(", and ")]
+            need(all(is_clean(c, self.job.areas) for c in creases), "creases a protected area")
+            self.marks[f"pinch {count}"] = creases
+
+        axis = self.job.axis
+        need(fold.start[axis] == fold.end[axis], "ends on a slant")
+        return fold.start[axis] / self.job.size[axis]
+
+
+def check_error(job, error, line):
+    said, distance, side = read(
+        rf"Error: (\S+) of the {AXES[job.axis]}, which is (\S+)(?: \(about \S+\))? (.+) the target\.",
+        line)
+    sides = [["left of", "right of"], ["below", "above"]][job.axis]
+    need(error != 0 and F(said) == error and side == sides[error > 0], "misstates an error")
+    need(F(distance) == abs(error) * job.size[job.axis], "misstates an error")
+
+
+def check(job, output):
+    """Follows each sequence, and returns whether one is exact."""
+    has_exact, last_folds, last_error = False, math.inf, -1
+    for section in output.split("\n\n")[1:]:
+        heading, *lines = section.splitlines()
+        if heading.startswith("No exact"):
+            continue
+
+        kind, folds, said = read(r"(Exact|Approximate), in (\d+) folds?: (\S+)", heading)
+        steps = [line for line in lines if line.startswith(" ")]
+        share = Paper(job).follow(steps)
+        need(share == F(said) and len(steps) == 2 * int(folds), "has the wrong heading")
+        if kind == "Exact":
+            need(share == job.target, "isn't exact")
+            has_exact = True
+        else:
+            check_error(job, share - job.target, lines[0])
+
+        error = abs(share - job.target)
+        need(int(folds) < last_folds and error > last_error, "isn't simpler than the one before")
+        last_folds, last_error = int(folds), error
+    return has_exact
+
+
+def run(job):
+    arguments = [str(job.target), "-s", "{}x{}".format(*job.size), "--along", AXES[job.axis],
+                 "-a", str(job.limit), "-p", str(job.reach)] + ["--crease"] * job.crease
+    for area in job.areas:
+        arguments += ["-k", ",".join(map(str, area))]
+    done = subprocess.run([os.environ["PROGRAM"], *arguments], capture_output=True, text=True)
+    try:
+        need(done.returncode == (0 if check(job, done.stdout) else 1), "has the wrong exit code")
+    except Broken as rule:
+        raise SystemExit(f"{' '.join(arguments)}: {rule}\n{done.stdout}{done.stderr}")
+    return done
+
+
+def random_job(rng):
+    size = rng.choice([(210, 297), (11, F(17, 2)), (1, 1), (600, 40), (rng.randint(1, 99), 30)])
+    size = tuple(map(F, size))
+
+    # On a coarse grid, areas often share borders with each other and with folds.
+    parts, areas = rng.choice([4, 8, 14, 40]), []
+    for _ in range(rng.randint(0, 5)):
+        (l, r), (b, t) = (
+            [side * tick / parts for tick in sorted(rng.sample(range(parts + 1), 2))]
+            for side in size)
+        areas.append((l, b, r, t))
+
+    denominator = rng.randint(2, rng.choice([16, 16, 100, 10**6]))
+    return Job(F(rng.randrange(1, denominator), denominator), size, rng.randrange(2), areas,
+               rng.choice([0, 20, 30, 30, 45, 60, F(145, 2), 90]),
+               min(size) / rng.choice([10, 40, 200]), rng.random() < 0.3)
+
+
+def check_the_model():
+    """The model has to object when a job's folds are used for a stricter one."""
+    job = Job(F(1, 7), (F(8), F(8)), 0, [], 30, F(1, 5), False)
+    output = run(job).stdout
+    for stricter, text, rule in [
+        (job, output.replace("to pinch 1", "to pinch 3"), "uses a mark that isn't there"),
+        (job._replace(target=F(2, 7)), output, "isn't exact"),
+        (job._replace(areas=[(0, 3, 1, 4), (0, 4, 1, 5)]), output, "creases a protected area"),
+        (job._replace(limit=60), output, "uses a shallow crossing"),
+        (job, output.replace("-1/56", "1/56"), "misstates an error"),
+    ]:
+        try:
+            check(stricter, text)
+        except Broken as broken:
+            assert str(broken) == rule, (broken, rule)
+        else:
+            raise SystemExit(f"the model didn't notice that it {rule}")
+
+
+def main():
+    check_the_model()
+
+    # The designer's own job: each seventh and thirteenth of A4, around a clean face.
+    for parts in (7, 13):
+        for count in range(1, parts):
+            for axis in (0, 1):
+                job = Job(F(count, parts), (F(210), F(297)), axis, [(20, 20, 190, 277)], 30, 5, True)
+                assert run(job).returncode == 0, job
+
+    rng = random.Random(1)
+    exact = sum(run(random_job(rng)).returncode == 0 for _ in range(200))
+    assert exact >= 130, f"only {exact} of the jobs had an exact sequence"
+
+
+if __name__ == "__main__":
+    main()
