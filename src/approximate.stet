@@ -7,7 +7,7 @@ import ./recipe { Recipe }
 import ./sheet { Edge, Sheet }
 import ./sketch { Sketch }
 
-// On a bare sheet, this many folds come closer to any target than a hand can fold.
+// On a bare sheet, this many folds come within 1/256 of any target that isn't right beside an edge.
 const most_simple_folds = 7
 
 // Returns plans with fewer folds than `exact`, the simplest first. Each is closer than the last.

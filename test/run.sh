@@ -22,3 +22,17 @@ check 0 'Exact, in 5 folds: 1/7' 1/7
 check 0 'Error: -1/56 of the height, which is 2.5 below' 1/7 --sheet 100x140 --along height
 check 1 'no room to mark 1/2' 1/2 --keep-clean 0,0,1,1
 check 2 'between 0 and 1' 8/7
+
+# Nothing limits the size of a job, so these are far beyond any real one.
+zeros=$(printf '%0300d' 0)
+check 0 'Exact, in' "1/1${zeros}1"
+check 0 'Exact, in' "0.3${zeros}7"
+check 0 'Exact, in' 1/7 --sheet 100000000000000000000x1
+
+tiles=$(for x in $(seq 10 4 86); do for y in $(seq 10 4 86); do
+  echo "--keep-clean $x,$y,$((x + 4)),$((y + 4))"
+done; done)
+check 0 'Exact, in' 3/7 --sheet 100x100 $tiles
+
+# A search that finds nothing has to try everything first.
+check 1 'No exact sequence was found' 1/3 --min-angle 90
