@@ -12,3 +12,19 @@
 3. No crease enters an area that I protected.
 4. No crossing that's shallower than my limit is used as a landmark.
 5. An approximation takes fewer folds than the exact sequence, and its error is just what's printed.
+
+## Other rules
+- Fewer folds come first, and then the steeper crossing. One fold may be pinched in several places.
+- The first line of a crossing has nothing to meet yet, so it's pinched by eye, for twice the usual
+  length. Only its extent is by eye: the line itself is set by marks.
+- A pinch is the part of its fold that's inside a square, so a slanted one is a little longer.
+- A fold that's parallel to an edge is pinched at the bottom or left edge, or else at the opposite
+  one, or else by eye between two protected areas.
+- A crossing right at the limit is allowed. A limit other than 0, 30, 45, 60 or 90 degrees is
+  rounded up by a hair, since its sine can't be held exactly.
+- The search tries halving alone, and each pair of lines that take up to ten halvings each. If none
+  lands on the target, a longer crossing is worked out from the fraction.
+- Up to three approximations are printed, the closest first, even if there's no exact sequence. Each
+  has at most seven folds, and is closer than any shorter one.
+- An error is positive if the mark is to the right of the target, or above it.
+- A protected area has to be inside the sheet, which catches one that's given in another unit.
