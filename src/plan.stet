@@ -25,11 +25,7 @@ pub fn Plan.new(sheet: Sheet, axis: Axis, steps: [Step]) -> Plan {
   claim if succeeds { result.paper.sheet == sheet and result.axis == axis }
 
   var paper = Paper(sheet)
-  for step in steps {
-    invariant paper.sheet == sheet
-
-    paper.fold(step)
-  }
+  for step in steps { paper.fold(step) }
 
   last = paper.creases.last() else fail Refusal.nothing_pressed
   position = last.line.position(axis) else fail Refusal.no_such_fold
@@ -74,12 +70,6 @@ proof fn share_of_same(other: Ratio, position: Ratio, share: Ratio, length: Rati
   claim if same(other, position) { is_share(other, share, length) }
 
   if same(other, position) {
-    multiply_both_sides(other.n() * position.d(), position.n() * other.d(), share.d() * length.d())
-    multiply_both_sides(
-      share.n() * (position.d() * length.n()),
-      position.n() * length.d() * share.d(),
-      other.d(),
-    )
     prove (other.n() * (share.d() * length.d()) - share.n() * length.n() * other.d()) * position.d()
       == 0
   }

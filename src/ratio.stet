@@ -89,10 +89,6 @@ pub fn Ratio.is_below(self, other: Ratio) -> Bool {
 pub proof fn compares_alike(reduced: Ratio, n: Int, d: Int, other: Ratio) {
   require d > 0, reduced.n() * d == n * reduced.d()
   claim less(reduced, other) == (n * other.d() < other.n() * d)
-
-  multiply_both_sides(reduced.n() * d, n * reduced.d(), other.d())
-  prove (reduced.n() * other.d() - other.n() * reduced.d()) * d
-    == (n * other.d() - other.n() * d) * reduced.d()
 }
 
 pub fn smaller(a: Ratio, b: Ratio) -> Ratio {

@@ -1,10 +1,6 @@
 // The algebra behind geometry's claims.
 part of geometry
 
-proof fn cancel(factor: Int, value: Int) {
-  claim if factor != 0 and factor * value == 0 { value == 0 }
-}
-
 proof fn keeps_sign(value: Int, factor: Int) {
   claim if factor > 0 {
     (value * factor > 0) == (value > 0) and (value * factor < 0) == (value < 0)
@@ -15,13 +11,6 @@ proof fn keeps_sign(value: Int, factor: Int) {
 proof fn one_solution(a: Int, c: Int, along: Ratio, across: Ratio, position: Ratio) {
   require a != 0, position.n() * a == -c * position.d()
   claim if a * along.n() * across.d() + c * along.d() * across.d() == 0 { same(along, position) }
-
-  if a * along.n() * across.d() + c * along.d() * across.d() == 0 {
-    cancel(across.d(), a * along.n() + c * along.d())
-    multiply_both_sides(a * along.n(), -c * along.d(), position.d())
-    multiply_both_sides(position.n() * a, -c * position.d(), along.d())
-    cancel(a, along.n() * position.d() - position.n() * along.d())
-  }
 }
 
 // If the point (px/w, py/w) is on the line, so is the same point in lowest terms.
@@ -29,12 +18,6 @@ proof fn on_when_reduced(line: Line, px: Int, py: Int, w: Int, x: Ratio, y: Rati
   require w != 0, x.n() * w == px * x.d(), y.n() * w == py * y.d()
   require line.a.value() * px + line.b.value() * py + line.c.value() * w == 0
   claim offset(line, x, y) == 0
-
-  (a, b, c) = (line.a.value(), line.b.value(), line.c.value())
-  multiply_both_sides(x.n() * w, px * x.d(), a * y.d())
-  multiply_both_sides(y.n() * w, py * y.d(), b * x.d())
-  multiply_both_sides(a * px + b * py + c * w, 0, x.d() * y.d())
-  cancel(w, offset(line, x, y))
 }
 
 spec fn minor(a: Integer, b: Integer, c: Integer, d: Integer) -> Int {
