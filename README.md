@@ -56,7 +56,8 @@ Every sequence is folded on an exact model of the paper before it's printed. For
   fraction. A sequence's error is exactly where that crease lies, less the target.
 
 ## What's checked on every run
-The search's exact sequence passes that test, and each approximation has fewer folds than it does.
+- The exact sequence passes that test, and each approximation has fewer folds than the exact one.
+- Reducing a fraction to lowest terms leaves its value alone, which the proofs above rely on.
 
 ## What's only tested
 - That the printed words and numbers match the model, including where each fold lands and how far
