@@ -24,6 +24,8 @@
   rounded up by a hair, since its sine can't be held exactly.
 - The search tries halving alone, and each pair of lines that take up to ten halvings each. If none
   lands on the target, a longer crossing is worked out from the fraction.
+- "No room" is said only if a pinch of the usual length fits nowhere on the target's line. If one
+  fits, but only in a gap that's too narrow for a pinch by eye, it says that none was found.
 - Up to three approximations are printed, the closest first, even if there's no exact sequence. Each
   has at most seven folds, and is closer than any shorter one.
 - An error is positive if the mark is to the right of the target, or above it.

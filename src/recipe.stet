@@ -1,6 +1,6 @@
 // The two constructions, and the steps that carry them out. Positions here are shares of the
 // sheet, from 0 to 1.
-import ./geometry { Axis, Line, Point }
+import ./geometry { Axis, Line, Point, Rect }
 import ./paper { Fold, Landmark, Press, Refusal, Step, Trace }
 import ./plan { Plan }
 import ./ratio { Ratio }
@@ -33,6 +33,16 @@ pub fn unhalve(axis: Axis, share: Ratio) -> (Edge, Ratio) {
 // Chooses where to pinch a fold that's square to the axis: at an edge if there's room, or else
 // between two protected areas. Returns none if there's no room anywhere along it.
 pub fn place_pinch(sheet: Sheet, axis: Axis, share: Ratio) -> Press? {
+  find_room(sheet, axis, share, center => sheet.pinch_by_eye_at(center))
+}
+
+// Returns false only if no sequence at all could mark this share. A gap that's too narrow for a
+// pinch by eye may still hold one of the usual length, made where it crosses another.
+pub fn has_room_to_mark(sheet: Sheet, axis: Axis, share: Ratio) -> Bool {
+  find_room(sheet, axis, share, center => sheet.pinch_at(center)) is not none
+}
+
+fn find_room(sheet: Sheet, axis: Axis, share: Ratio, extent_in_gap: fn(Point) -> Rect) -> Press? {
   position = share.mul(sheet.length(axis))
   line = Line.square_to(axis, position)
   for is_far in [false, true] {
@@ -46,7 +56,7 @@ pub fn place_pinch(sheet: Sheet, axis: Axis, share: Ratio) -> Press? {
   for (_, gap_start) in spans {
     (gap_end, _) = spans.first_where(span => gap_start.is_below(span.0)) else continue
     center = Point(axis, position, gap_start.midway_to(gap_end))
-    if sheet.may_crease(line, sheet.pinch_by_eye_at(center)) { return :by_eye(center) }
+    if sheet.may_crease(line, extent_in_gap(center)) { return :by_eye(center) }
   }
 
   none

@@ -3,7 +3,7 @@ import ./geometry { Axis }
 import ./instructions { instructions }
 import ./plan { Plan }
 import ./ratio { Ratio, parse }
-import ./recipe { place_pinch }
+import ./recipe { has_room_to_mark }
 import ./sheet { Edge, Sheet, by_eye_factor }
 
 const most_approximations = 3
@@ -76,7 +76,7 @@ fn error_text(plan: Plan, target: Ratio) -> Text {
 }
 
 fn no_exact(sheet: Sheet, axis: Axis, target: Ratio) -> Text {
-  if place_pinch(sheet, axis, target) is none {
+  if not has_room_to_mark(sheet, axis, target) {
     "No exact sequence: the protected areas leave no room to mark {target} of the {axis.name}.\n"
   } else {
     "No exact sequence was found. A shorter --pinch, a lower --min-angle or less to keep clean may help.\n"

@@ -180,14 +180,36 @@ def check_error(job, error, line):
     need(F(distance) == abs(error) * job.size[job.axis], "misstates an error")
 
 
+def has_room(job):
+    """Says whether a pinch of the usual length fits anywhere on the target's line."""
+    fold = Paper(job).straight(job.axis, job.target * job.size[job.axis])
+    length = job.size[1 - job.axis]
+
+    # A pinch that fits can be slid along until it reaches the edge or touches an area.
+    spots = [0] + [area[3 - job.axis] + job.reach for area in job.areas]
+    return any(is_clean(pinch(fold, part_way(fold, spot / length), job.reach), job.areas)
+               for spot in spots if spot <= length)
+
+
+def check_no_exact(job, lines):
+    no_room = ("No exact sequence: the protected areas leave no room to mark "
+               f"{job.target} of the {AXES[job.axis]}.")
+    not_found = ("No exact sequence was found. "
+                 "A shorter --pinch, a lower --min-angle or less to keep clean may help.")
+    need(lines == [not_found if has_room(job) else no_room], "is wrong about the room")
+
+
 def check(job, output):
     """Follows each sequence, and returns whether one is exact."""
     has_exact, last_folds, last_error = False, math.inf, -1
-    for section in output.split("\n\n")[1:]:
-        heading, *lines = section.splitlines()
-        if heading.startswith("No exact"):
-            continue
+    sections = output.split("\n\n")[1:]
+    need(sections and sections[0].startswith(("Exact", "No exact")), "gives no verdict")
+    if sections[0].startswith("No exact"):
+        check_no_exact(job, sections.pop(0).splitlines())
+        last_error = 0  # Whatever follows has to miss the target.
 
+    for section in sections:
+        heading, *lines = section.splitlines()
         kind, folds, said = read(r"(Exact|Approximate), in (\d+) folds?: (\S+)", heading)
         steps = [line for line in lines if line.startswith(" ")]
         share = Paper(job).follow(steps)
@@ -239,12 +261,18 @@ def check_the_model():
     """The model has to object when a job's folds are used for a stricter one."""
     job = Job(F(1, 7), (F(8), F(8)), 0, [], 30, F(1, 5), False)
     output = run(job).stdout
+    blocked = job._replace(areas=[(1, 0, 2, 8)])
+    square_only = job._replace(target=F(1, 3), limit=90)
     for stricter, text, rule in [
         (job, output.replace("to pinch 1", "to pinch 3"), "uses a mark that isn't there"),
         (job._replace(target=F(2, 7)), output, "isn't exact"),
         (job._replace(areas=[(0, 3, 1, 4), (0, 4, 1, 5)]), output, "creases a protected area"),
         (job._replace(limit=60), output, "uses a shallow crossing"),
         (job, output.replace("-1/56", "1/56"), "misstates an error"),
+        (job, "", "gives no verdict"),
+        (job, run(blocked).stdout, "is wrong about the room"),
+        (square_only._replace(areas=[(2, 0, 3, 8)]), run(square_only).stdout,
+         "is wrong about the room"),
     ]:
         try:
             check(stricter, text)
@@ -254,8 +282,28 @@ def check_the_model():
             raise SystemExit(f"the model didn't notice that it {rule}")
 
 
+def check_narrow_gaps():
+    """Leaves one gap on the target's line, just under or just at the size that a pinch needs."""
+    hair = F(1, 10**20)
+    for low, high, verdict in [
+        (48, 52 - hair, "no room"), (48, 52, "was found"),
+        (46, 54 - hair, "was found"), (46, 54, "Exact"),
+        (0, 2 - hair, "no room"), (0, 2, "Exact"),
+        (98 + hair, 100, "no room"), (98, 100, "Exact"),
+    ]:
+        for axis in (0, 1):
+            # The target runs through the areas, or else along the border that they share.
+            for columns in [(40, 60)], [(40, 50), (50, 60)]:
+                areas = [point(axis, near, start) + point(axis, far, end)
+                         for near, far in columns
+                         for start, end in [(high, 100), (0, low)] if start < end]
+                job = Job(F(1, 2), (F(100), F(100)), axis, areas, 30, 2, False)
+                assert verdict in run(job).stdout, job
+
+
 def main():
     check_the_model()
+    check_narrow_gaps()
 
     # The designer's own job: each seventh and thirteenth of A4, around a clean face.
     for parts in (7, 13):
