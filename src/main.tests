@@ -68,6 +68,14 @@ test "says so if the target itself is protected" with scenarios {
   })
 }
 
+test "the limit is 30 degrees unless another is given" with scenarios {
+  with_tool(() => {
+    job = "4/7 -s 210x297 -k 20,20,190,277"
+    expect default_limit().degrees == Ratio(30)
+    expect run_command(job).stdout.contains("at 30.2 degrees")
+  })
+}
+
 table Mistake        | arguments: Str         | message: Str {
   no_fraction        | ""                     | "too few arguments for FRACTION"
   zero               | "0"                    | "FRACTION has to be between 0 and 1"

@@ -148,6 +148,10 @@ class Paper:
         if match := re.fullmatch(r"by eye around (\S+) across \S+ and (\S+) up \S+", words):
             center = tuple(F(share) * side for share, side in zip(match.groups(), self.job.size))
             need(cross(minus(*fold), minus(center, fold.start)) == 0, "pinches off the fold")
+            need(all(0 < at < side for at, side in zip(center, self.job.size)),
+                 "pinches off the sheet")
+            need(re.findall(r"(\d+)%", words) == [str(round(100 * F(s))) for s in match.groups()],
+                 "misstates a percentage")
             return pinch(fold, center, 2 * self.job.reach)
 
         name, said = read(
@@ -171,13 +175,36 @@ class Paper:
         return fold.start[axis] / self.job.size[axis]
 
 
+def check_length(words, length):
+    said, about = read(r"(\S+)(?: \(about (\S+)\))?", words)
+    need(F(said) == length, "misstates a length")
+    need(not about or abs(F(about) - length) <= min(F(1, 2000), length / 200), "misstates a length")
+
+
+def check_introduction(job, text):
+    target, *said = read(
+        rf"Target: (\S+) of the {AXES[job.axis]} of a (.+) x (.+) sheet, "
+        rf"(.+) from the {['left', 'bottom'][job.axis]} edge\.\n.+\n"
+        r"A pinch runs (.+) each way from its center, or (.+) if it's placed by eye\.", text)
+    need(F(target) == job.target, "misstates the target")
+    lengths = [*job.size, job.target * job.size[job.axis], job.reach, 2 * job.reach]
+    for words, length in zip(said, lengths):
+        check_length(words, length)
+
+
 def check_error(job, error, line):
     said, distance, side = read(
-        rf"Error: (\S+) of the {AXES[job.axis]}, which is (\S+)(?: \(about \S+\))? (.+) the target\.",
-        line)
+        rf"Error: (\S+) of the {AXES[job.axis]}, which is (.+?) ([a-z ]+) the target\.", line)
     sides = [["left of", "right of"], ["below", "above"]][job.axis]
     need(error != 0 and F(said) == error and side == sides[error > 0], "misstates an error")
-    need(F(distance) == abs(error) * job.size[job.axis], "misstates an error")
+    check_length(distance, abs(error) * job.size[job.axis])
+
+
+def check_full_crease(job, share, lines):
+    fits = is_clean(Paper(job).straight(job.axis, share * job.size[job.axis]), job.areas)
+    need(not any("edge to edge" in line for line in lines[:-1]), "creases an early fold in full")
+    need(("edge to edge" in lines[-1], lines[-1].startswith("The last fold stays a pinch"))
+         == (job.crease and fits, job.crease and not fits), "is wrong about the full crease")
 
 
 def has_room(job):
@@ -202,7 +229,7 @@ def check_no_exact(job, lines):
 def check(job, output):
     """Follows each sequence, and returns whether one is exact."""
     has_exact, last_folds, last_error = False, math.inf, -1
-    sections = output.split("\n\n")[1:]
+    introduction, *sections = output.split("\n\n")
     need(sections and sections[0].startswith(("Exact", "No exact")), "gives no verdict")
     if sections[0].startswith("No exact"):
         check_no_exact(job, sections.pop(0).splitlines())
@@ -219,16 +246,23 @@ def check(job, output):
             has_exact = True
         else:
             check_error(job, share - job.target, lines[0])
+            need(int(folds) <= 7, "has too long an approximation")
 
+        check_full_crease(job, share, lines)
         error = abs(share - job.target)
         need(int(folds) < last_folds and error > last_error, "isn't simpler than the one before")
         last_folds, last_error = int(folds), error
+
+    need(len(sections) - has_exact <= 3, "has too many approximations")
+    check_introduction(job, introduction)
     return has_exact
 
 
 def run(job):
     arguments = [str(job.target), "-s", "{}x{}".format(*job.size), "--along", AXES[job.axis],
-                 "-a", str(job.limit), "-p", str(job.reach)] + ["--crease"] * job.crease
+                 "-a", str(job.limit)] + ["--crease"] * job.crease
+    if job.reach != min(job.size) / 40:  # Otherwise the default has to give this length.
+        arguments += ["-p", str(job.reach)]
     for area in job.areas:
         arguments += ["-k", ",".join(map(str, area))]
     done = subprocess.run([os.environ["PROGRAM"], *arguments], capture_output=True, text=True)
@@ -269,6 +303,9 @@ def check_the_model():
         (job._replace(areas=[(0, 3, 1, 4), (0, 4, 1, 5)]), output, "creases a protected area"),
         (job._replace(limit=60), output, "uses a shallow crossing"),
         (job, output.replace("-1/56", "1/56"), "misstates an error"),
+        (job._replace(reach=F(1, 6)), output, "misstates a length"),
+        (job._replace(crease=True), output, "is wrong about the full crease"),
+        (job, output.replace("%", "1%"), "misstates a percentage"),
         (job, "", "gives no verdict"),
         (job, run(blocked).stdout, "is wrong about the room"),
         (square_only._replace(areas=[(2, 0, 3, 8)]), run(square_only).stdout,
