@@ -197,7 +197,13 @@ pub fn Rect.overlap(self, other: Rect) -> Rect {
   }
 }
 
-pub fn Rect.is_empty(self) -> Bool { not (@left.is_below(@right) and @bottom.is_below(@top)) }
+pub fn Rect.is_empty(self) -> Bool {
+  claim if result {
+    every point: Point { not is_inside(self, point) }
+  }
+
+  not (@left.is_below(@right) and @bottom.is_below(@top))
+}
 
 // Returns the low and the high side along the axis.
 pub fn Rect.span(self, axis: Axis) -> (Ratio, Ratio) {

@@ -85,10 +85,23 @@ pub fn Ratio.is_below(self, other: Ratio) -> Bool {
   @numerator.mul(other.denominator).compare(other.numerator.mul(@denominator)) < 0
 }
 
+// This agrees with `==`, but only this can be proved to, since lowest terms rest on an unproved
+// gcd.
+pub fn Ratio.equals(self, other: Ratio) -> Bool {
+  claim result == same(self, other)
+
+  @numerator.mul(other.denominator).compare(other.numerator.mul(@denominator)) == 0
+}
+
 // A fraction compares the same way before and after it's reduced.
 pub proof fn compares_alike(reduced: Ratio, n: Int, d: Int, other: Ratio) {
   require d > 0, reduced.n() * d == n * reduced.d()
   claim less(reduced, other) == (n * other.d() < other.n() * d)
+}
+
+pub proof fn order_chains(a: Ratio, b: Ratio, c: Ratio) {
+  claim if less(a, b) and not less(c, b) { less(a, c) }
+  claim if not less(b, a) and less(b, c) { less(a, c) }
 }
 
 pub fn smaller(a: Ratio, b: Ratio) -> Ratio {

@@ -26,3 +26,23 @@ test "the border that two areas share is protected" {
   stacked = sheet_of(100, 100, [area(20, 20, 80, 50), area(20, 50, 80, 80)])
   expect not stacked.may_crease(Line.square_to(:height, Ratio(50)), stacked.pinch_at(at(50, 50)))
 }
+
+// The claims leave out the ends of a shared border, where three or four areas can meet.
+test "an area that's given in pieces is protected just as the whole is" {
+  whole = sheet_of(8, 8, [area(2, 2, 6, 6)], reach: 1)
+  pieces: List<Rect> = each(
+    [area(2, 2, 4, 4), area(4, 4, 6, 6), area(4, 2, 6, 4), area(2, 4, 4, 6)],
+    [area(4, 4, 6, 6), area(2, 2, 4, 6), area(4, 2, 6, 4)],
+    [area(2, 2, 5, 4), area(3, 2, 6, 4), area(2, 4, 6, 6), area(2, 4, 6, 6)],
+  )
+  pieced = sheet_of(8, 8, pieces, reach: 1)
+  for x in 1..=7 {
+    for y in 1..=7 {
+      for (run, rise) in [(1, 0), (0, 1), (1, 1), (2, -1)] {
+        line = Line.through(at(x, y), at(x + run, y + rise)) else panic("the points differ")
+        extent = whole.pinch_at(at(x, y))
+        expect pieced.may_crease(line, extent) == whole.may_crease(line, extent)
+      }
+    }
+  }
+}
