@@ -20,6 +20,34 @@ pub spec fn offset(line: Line, x: Ratio, y: Ratio) -> Int {
 
 pub spec fn is_on(line: Line, point: Point) -> Bool { offset(line, point.x, point.y) == 0 }
 
+pub spec fn same_point(p: Point, q: Point) -> Bool { same(p.x, q.x) and same(p.y, q.y) }
+
+pub spec fn coordinate(point: Point, axis: Axis) -> Ratio {
+  match axis {
+    :width => point.x
+    :height => point.y
+  }
+}
+
+// The line is all of the points that are at this position along the axis, and no others.
+pub spec fn lies_at(line: Line, axis: Axis, position: Ratio) -> Bool {
+  every point: Point {
+    is_on(line, point) == same(coordinate(point, axis), position)
+  }
+}
+
+pub spec fn are_parallel(first: Line, second: Line) -> Bool {
+  first.a.value() * second.b.value() == first.b.value() * second.a.value()
+}
+
+// The point is inside the rectangle or on its border.
+pub spec fn is_within(rect: Rect, point: Point) -> Bool {
+  not less(point.x, rect.left)
+    and not less(rect.right, point.x)
+    and not less(point.y, rect.bottom)
+    and not less(rect.top, point.y)
+}
+
 pub spec fn is_inside(rect: Rect, point: Point) -> Bool {
   less(rect.left, point.x)
     and less(point.x, rect.right)
@@ -48,43 +76,40 @@ pub fn Point.along(self, axis: Axis) -> read Ratio {
 
 // Returns the line that's square to the axis at this position.
 pub fn Line.square_to(axis: Axis, position: Ratio) -> Line {
-  claim every point: Point { is_on(result, point) == same(point.along(axis), position) }
+  claim lies_at(result, axis, position)
 
   (zero, c) = (Integer.from_int(0), position.numerator.neg())
-  match axis {
+  line = match axis {
     :width => Line { a: position.denominator, b: zero, c }
     :height => Line { a: zero, b: position.denominator, c }
   }
+
+  proof square_line_lies_at(line, axis, position)
+  line
 }
 
 // Returns where the line is along the axis, or none if it isn't square to that axis.
 pub fn Line.position(self, axis: Axis) -> Ratio? {
-  claim if result is some(position) {
-    every point: Point {
-      if is_on(self, point) { same(point.along(axis), position) }
-    }
-  }
+  claim if result is some(position) { lies_at(self, axis, position) }
 
   (along, across) = if axis == :width { (@a, @b) } else { (@b, @a) }
   if not across.is_zero() { return none }
   position = Ratio.reduced(@c.neg(), along)
-  prove every point: Point {
-    if is_on(self, point) { same(point.along(axis), position) }
-  } by {
-    one_solution(along.value(), @c.value(), point.along(axis), point.along(axis.other()), position)
-  }
-
+  proof square_line_lies_at(self, axis, position)
   position
 }
 
 // Returns none if the two points are the same.
 pub fn Line.through(p: Point, q: Point) -> Line? {
   claim if result is some(line) { is_on(line, p) and is_on(line, q) }
+  claim (result is none) == same_point(p, q)
 
   (px, py, pw) = p.over_one_denominator()
   (qx, qy, qw) = q.over_one_denominator()
   a = py.mul(qw).sub(pw.mul(qy))
   b = pw.mul(qx).sub(px.mul(qw))
+  proof keeps_sign(p.y.n() * q.y.d() - q.y.n() * p.y.d(), p.x.d() * q.x.d())
+  proof keeps_sign(q.x.n() * p.x.d() - p.x.n() * q.x.d(), p.y.d() * q.y.d())
   if a.is_zero() and b.is_zero() { return none }
   Line { a, b, c: px.mul(qy).sub(py.mul(qx)) }
 }
@@ -97,6 +122,7 @@ fn Point.over_one_denominator(self) -> (Integer, Integer, Integer) {
 // Returns none if the lines are parallel.
 pub fn Line.crossing(self, other: Line) -> Point? {
   claim if result is some(point) { is_on(self, point) and is_on(other, point) }
+  claim (result is none) == are_parallel(self, other)
 
   turn = @turn_to(other)
   if turn.is_zero() { return none }
@@ -220,6 +246,8 @@ pub fn Rect.has(self, point: Point) -> Bool {
 }
 
 pub fn Rect.has_or_touches(self, point: Point) -> Bool {
+  claim result == is_within(self, point)
+
   not (point.x.is_below(@left)
     or @right.is_below(point.x)
     or point.y.is_below(@bottom)

@@ -1,7 +1,7 @@
 // A sheet as it's being folded. This is the only place where creases are made, and it refuses any
 // step that breaks a rule, so the code that proposes steps doesn't have to be trusted.
-import ./angle { is_steep_enough }
-import ./geometry { Axis, Line, Point, Rect, is_inside, is_on }
+import ./geometry { Axis, Line, Point, Rect, is_on }
+import ./meaning { brings_edge_to, is_landmark_at, is_lined_up, is_seen_at, runs_along }
 import ./ratio { Ratio }
 import ./sheet { Edge, Sheet, keeps_clean }
 
@@ -35,54 +35,18 @@ pub type Refusal =
   | enters_protected_area
 
 pub type Paper { pub readonly sheet: Sheet, pub readonly creases: List<Crease> }
+  // Each crease had its guides at its turn, and lies where lining the paper up by them puts it.
+  claim every turn, crease in @creases {
+    is_lined_up(@sheet, @creases[..turn], crease.step.fold, crease.line)
+  }
   // No crease enters a protected area.
   claim every crease in @creases {
     every extent in crease.extents { keeps_clean(@sheet, crease.line, extent) }
   }
 
-spec fn exists(paper: Paper, trace: Trace) -> Bool {
-  match trace {
-    :edge(_) => true
-    :crease(index) => index < paper.creases.size
-  }
-}
-
-// The trace exists and runs along `line`, and if it's a crease, the paper was pressed at `point`.
-spec fn is_seen(paper: Paper, trace: Trace, line: Line, point: Point) -> Bool {
-  is_on(line, point) and match trace {
-    :edge(edge) => line == paper.sheet.line_of(edge)
-    :crease(index) => index < paper.creases.size
-      and line == paper.creases[index].line
-      and any extent in paper.creases[index].extents { is_inside(extent, point) }
-  }
-}
-
-spec fn is_landmark_at(paper: Paper, landmark: Landmark, point: Point) -> Bool {
-  paper.sheet.bounds.has_or_touches(point)
-    and paper.line_of(landmark.first) is some(first)
-    and paper.line_of(landmark.second) is some(second)
-    and is_seen(paper, landmark.first, first, point)
-    and is_seen(paper, landmark.second, second, point)
-    and is_steep_enough(paper.sheet.limit, first, second)
-}
-
-spec fn is_landmark(paper: Paper, landmark: Landmark) -> Bool {
-  any point: Point { is_landmark_at(paper, landmark, point) }
-}
-
-// All that the fold refers to is on the paper, and none of its landmarks is too shallow.
-pub spec fn has_guides(paper: Paper, fold: Fold) -> Bool {
-  match fold {
-    :edge_to_line(_, trace) => exists(paper, trace)
-    :edge_to_landmark(_, landmark) | :square_to(_, landmark) => is_landmark(paper, landmark)
-    :through(start, end) => is_landmark(paper, start) and is_landmark(paper, end)
-  }
-}
-
 pub fn Paper.new(sheet: Sheet) -> Paper { Paper { sheet, creases: [] } }
 
 pub fn Paper.fold(edit self, step: Step) {
-  claim if succeeds { has_guides(old self, step.fold) }
   claim if succeeds {
     @creases.size == (old @creases).size + 1
       and (old @creases).is_prefix_of(@creases)
@@ -109,7 +73,7 @@ pub fn Paper.fold(edit self, step: Step) {
 }
 
 fn Paper.line_for(self, fold: Fold) -> Line {
-  claim if succeeds { has_guides(self, fold) }
+  claim if succeeds { is_lined_up(@sheet, @creases, fold, result) }
 
   match fold {
     :edge_to_line(edge, trace) => {
@@ -124,6 +88,8 @@ fn Paper.line_for(self, fold: Fold) -> Line {
 }
 
 fn Paper.halfway(self, edge: Edge, position: Ratio) -> Line {
+  claim brings_edge_to(@sheet, result, edge, position)
+
   Line.square_to(edge.axis, @sheet.position_of(edge).midway_to(position))
 }
 
@@ -145,7 +111,7 @@ fn Paper.extent_of(self, line: Line, press: Press) -> Rect {
 
 // Returns where a landmark is, if it may be used.
 pub fn Paper.locate(self, landmark: Landmark) -> Point {
-  claim if succeeds { is_landmark_at(self, landmark, result) }
+  claim if succeeds { is_landmark_at(@sheet, @creases, landmark, result) }
 
   first = @line_of(landmark.first) else fail Refusal.no_such_mark
   second = @line_of(landmark.second) else fail Refusal.no_such_mark
@@ -160,6 +126,8 @@ pub fn Paper.locate(self, landmark: Landmark) -> Point {
 
 // Returns none for a crease that hasn't been made.
 pub fn Paper.line_of(self, trace: Trace) -> Line? {
+  claim if result is some(line) { runs_along(@sheet, @creases, trace, line) }
+
   match trace {
     :edge(edge) => @sheet.line_of(edge)
     :crease(index) => (try @creases.get(index)).line
@@ -168,6 +136,12 @@ pub fn Paper.line_of(self, trace: Trace) -> Line? {
 
 // Returns true if a trace that exists can be seen at this point of its line.
 fn Paper.shows(self, trace: Trace, point: Point) -> Bool {
+  proved require any line: Line {
+    runs_along(@sheet, @creases, trace, line) and is_on(line, point)
+  }
+
+  claim result == is_seen_at(@sheet, @creases, trace, point)
+
   @sheet.bounds.has_or_touches(point) and match trace {
     :edge(_) => true
     :crease(index) => @creases[index].extents.any(extent => extent.has(point))

@@ -14,6 +14,12 @@ pub spec fn Ratio.d(self) -> Int { @denominator.value() }
 pub spec fn less(a: Ratio, b: Ratio) -> Bool { a.n() * b.d() < b.n() * a.d() }
 pub spec fn same(a: Ratio, b: Ratio) -> Bool { a.n() * b.d() == b.n() * a.d() }
 
+// `middle` is as far from `a` as it is from `b`.
+pub spec fn is_midway(middle: Ratio, a: Ratio, b: Ratio) -> Bool {
+  (middle.n() * a.d() - a.n() * middle.d()) * b.d()
+    == (b.n() * middle.d() - middle.n() * b.d()) * a.d()
+}
+
 pub fn Ratio.reduced(numerator: Integer, denominator: Integer) -> Ratio {
   require not denominator.is_zero()
   claim result.n() * denominator.value() == numerator.value() * result.d()
@@ -66,7 +72,7 @@ pub fn Ratio.div(self, other: Ratio) -> Ratio {
 }
 
 pub fn Ratio.midway_to(self, other: Ratio) -> Ratio {
-  claim result.n() * (2 * @d() * other.d()) == (@n() * other.d() + other.n() * @d()) * result.d()
+  claim is_midway(result, self, other)
 
   sum = @numerator.mul(other.denominator).add(other.numerator.mul(@denominator))
   Ratio.reduced(sum, @denominator.mul(other.denominator).mul_int(2))

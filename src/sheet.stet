@@ -1,6 +1,6 @@
 // The sheet, and what the designer allows on it. Its bottom left corner is at (0, 0).
 import ./angle { AngleLimit }
-import ./geometry { Axis, Line, Point, Rect, is_inside, stays_out }
+import ./geometry { Axis, Line, Point, Rect, is_inside, lies_at, stays_out }
 import ./ratio { Ratio, less, order_chains, same, smaller }
 
 pub table Edge | axis: Axis | is_far: Bool {
@@ -161,11 +161,27 @@ fn seam_between(first: Rect, second: Rect) -> Rect? {
 
 pub fn Sheet.length(self, axis: Axis) -> Ratio { @bounds.span(axis).1 }
 
-pub fn Sheet.position_of(self, edge: Edge) -> Ratio {
-  if edge.is_far { @length(edge.axis) } else { Ratio(0) }
+pub spec fn edge_position(sheet: Sheet, edge: Edge) -> Ratio {
+  match edge {
+    :left => sheet.bounds.left
+    :right => sheet.bounds.right
+    :bottom => sheet.bounds.bottom
+    :top => sheet.bounds.top
+  }
 }
 
-pub fn Sheet.line_of(self, edge: Edge) -> Line { Line.square_to(edge.axis, @position_of(edge)) }
+pub fn Sheet.position_of(self, edge: Edge) -> Ratio {
+  claim result == edge_position(self, edge)
+
+  (near, far) = @bounds.span(edge.axis)
+  if edge.is_far { far } else { near }
+}
+
+pub fn Sheet.line_of(self, edge: Edge) -> Line {
+  claim lies_at(result, edge.axis, edge_position(self, edge))
+
+  Line.square_to(edge.axis, @position_of(edge))
+}
 
 // A pinch is the part of its fold that's inside this square.
 pub fn Sheet.pinch_at(self, center: Point) -> Rect { Rect.around(center, @reach) }

@@ -10,7 +10,23 @@ proof fn keeps_sign(value: Int, factor: Int) {
 // `a * along + c == 0` has just one solution.
 proof fn one_solution(a: Int, c: Int, along: Ratio, across: Ratio, position: Ratio) {
   require a != 0, position.n() * a == -c * position.d()
-  claim if a * along.n() * across.d() + c * along.d() * across.d() == 0 { same(along, position) }
+  claim (a * along.n() * across.d() + c * along.d() * across.d() == 0) == same(along, position)
+}
+
+proof fn square_line_lies_at(line: Line, axis: Axis, position: Ratio) {
+  spec along = if axis == :width { line.a.value() } else { line.b.value() }
+  spec across = if axis == :width { line.b.value() } else { line.a.value() }
+
+  require across == 0, position.n() * along == -line.c.value() * position.d()
+
+  claim lies_at(line, axis, position)
+
+  prove every point: Point {
+    is_on(line, point) == same(coordinate(point, axis), position)
+  } by {
+    one_solution(along, line.c.value(), point.x, point.y, position)
+    one_solution(along, line.c.value(), point.y, point.x, position)
+  }
 }
 
 // If the point (px/w, py/w) is on the line, so is the same point in lowest terms.

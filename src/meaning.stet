@@ -1,0 +1,85 @@
+// What a step means to the designer who follows it. The paper's claims are stated in these terms,
+// so they call none of the code that folds it. `earlier` is the creases that she has made so far.
+import ./angle { is_steep_enough }
+import ./geometry {
+  Line, Point, are_parallel, coordinate, is_inside, is_on, is_within, lies_at, same_point,
+}
+import ./paper { Crease, Fold, Landmark, Trace }
+import ./ratio { Ratio, is_midway, same }
+import ./sheet { Edge, Sheet, edge_position }
+
+pub spec fn is_creased_at(crease: Crease, point: Point) -> Bool {
+  is_on(crease.line, point) and any extent in crease.extents { is_inside(extent, point) }
+}
+
+// The trace exists, and this is its line.
+pub spec fn runs_along(sheet: Sheet, earlier: [Crease], trace: Trace, line: Line) -> Bool {
+  match trace {
+    :edge(edge) => lies_at(line, edge.axis, edge_position(sheet, edge))
+    :crease(index) => index < earlier.size and line == earlier[index].line
+  }
+}
+
+// The point is on the sheet, and if the trace is a crease, the paper was pressed there.
+pub spec fn is_seen_at(sheet: Sheet, earlier: [Crease], trace: Trace, point: Point) -> Bool {
+  is_within(sheet.bounds, point) and match trace {
+    :edge(edge) => same(coordinate(point, edge.axis), edge_position(sheet, edge))
+    :crease(index) => index < earlier.size and is_creased_at(earlier[index], point)
+  }
+}
+
+// Both traces can be seen at the point, and they cross no shallower than the limit.
+pub spec fn is_landmark_at(
+  sheet: Sheet,
+  earlier: [Crease],
+  landmark: Landmark,
+  point: Point,
+) -> Bool {
+  is_seen_at(sheet, earlier, landmark.first, point)
+    and is_seen_at(sheet, earlier, landmark.second, point)
+    and any first: Line {
+      any second: Line {
+        runs_along(sheet, earlier, landmark.first, first)
+          and runs_along(sheet, earlier, landmark.second, second)
+          and not are_parallel(first, second)
+          and is_steep_enough(sheet.limit, first, second)
+      }
+    }
+}
+
+// Folding along the line lays the edge at this position.
+pub spec fn brings_edge_to(sheet: Sheet, line: Line, edge: Edge, position: Ratio) -> Bool {
+  any middle: Ratio {
+    is_midway(middle, edge_position(sheet, edge), position) and lies_at(line, edge.axis, middle)
+  }
+}
+
+// All of the fold's guides are on the paper, and lining it up by them folds it along `line`.
+pub spec fn is_lined_up(sheet: Sheet, earlier: [Crease], fold: Fold, line: Line) -> Bool {
+  match fold {
+    :edge_to_line(edge, trace) => any guide: Line {
+      any position: Ratio {
+        runs_along(sheet, earlier, trace, guide)
+          and lies_at(guide, edge.axis, position)
+          and brings_edge_to(sheet, line, edge, position)
+      }
+    }
+    :edge_to_landmark(edge, landmark) => any point: Point {
+      is_landmark_at(sheet, earlier, landmark, point)
+        and brings_edge_to(sheet, line, edge, coordinate(point, edge.axis))
+    }
+    :square_to(axis, landmark) => any point: Point {
+      is_landmark_at(sheet, earlier, landmark, point)
+        and lies_at(line, axis, coordinate(point, axis))
+    }
+    :through(start, end) => any from: Point {
+      any to: Point {
+        is_landmark_at(sheet, earlier, start, from)
+          and is_landmark_at(sheet, earlier, end, to)
+          and not same_point(from, to)
+          and is_on(line, from)
+          and is_on(line, to)
+      }
+    }
+  }
+}
