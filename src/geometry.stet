@@ -2,7 +2,7 @@
 part proofs/geometry
 
 import big { Integer }
-import ./ratio { Ratio, larger, less, same, smaller }
+import ./ratio { Ratio, close_if_between, is_close, keeps_sign, larger, less, same, smaller }
 
 pub type Axis = width | height
 pub data Point { x: Ratio, y: Ratio }
@@ -53,6 +53,14 @@ pub spec fn is_inside(rect: Rect, point: Point) -> Bool {
     and less(point.x, rect.right)
     and less(rect.bottom, point.y)
     and less(point.y, rect.top)
+}
+
+// The rectangle is the square that runs `count` times `reach` each way from the center.
+pub spec fn is_around(rect: Rect, center: Point, count: Int, reach: Ratio) -> Bool {
+  every point: Point {
+    is_inside(rect, point)
+      == (is_close(point.x, center.x, count, reach) and is_close(point.y, center.y, count, reach))
+  }
 }
 
 // No point of the line that's inside `extent` is inside `area` too.
@@ -198,10 +206,25 @@ pub fn Line.enters(self, extent: Rect, area: Rect) -> Bool {
 }
 
 pub fn Rect.around(center: Point, reach: Ratio) -> Rect {
-  Rect { left: center.x, bottom: center.y, right: center.x, top: center.y }.grown(reach)
+  claim is_around(result, center, 1, reach)
+
+  square = Rect { left: center.x, bottom: center.y, right: center.x, top: center.y }.grown(reach)
+  prove every point: Point {
+    is_inside(square, point)
+      == (is_close(point.x, center.x, 1, reach) and is_close(point.y, center.y, 1, reach))
+  } by {
+    close_if_between(point.x, center.x, reach, square.left, square.right)
+    close_if_between(point.y, center.y, reach, square.bottom, square.top)
+  }
+
+  square
 }
 
 pub fn Rect.grown(self, margin: Ratio) -> Rect {
+  claim every point: Point {
+    if margin.n() > 0 and is_within(self, point) { is_inside(result, point) }
+  }
+
   Rect {
     left: @left.sub(margin),
     bottom: @bottom.sub(margin),

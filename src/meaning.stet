@@ -2,9 +2,10 @@
 // so they call none of the code that folds it. `earlier` is the creases that she has made so far.
 import ./angle { is_steep_enough }
 import ./geometry {
-  Line, Point, are_parallel, coordinate, is_inside, is_on, is_within, lies_at, same_point,
+  Line, Point, Rect, are_parallel, coordinate, is_around, is_inside, is_on, is_within, lies_at,
+  same_point,
 }
-import ./paper { Crease, Fold, Landmark, Trace }
+import ./paper { Crease, Fold, Landmark, Press, Trace }
 import ./ratio { Ratio, is_midway, same }
 import ./sheet { Edge, Sheet, edge_position }
 
@@ -82,4 +83,40 @@ pub spec fn is_lined_up(sheet: Sheet, earlier: [Crease], fold: Fold, line: Line)
       }
     }
   }
+}
+
+// The press can be made on this line, and creases just the part of it that's inside `extent`.
+pub spec fn is_extent_of(
+  sheet: Sheet,
+  earlier: [Crease],
+  line: Line,
+  press: Press,
+  extent: Rect,
+) -> Bool {
+  match press {
+    :pinch(trace) => any center: Point {
+      is_on(line, center)
+        and is_seen_at(sheet, earlier, trace, center)
+        and is_around(extent, center, 1, sheet.reach)
+        and any other: Line {
+          runs_along(sheet, earlier, trace, other) and not are_parallel(line, other)
+        }
+    }
+    :by_eye(center) => is_on(line, center)
+      and is_inside(sheet.bounds, center)
+      and is_around(extent, center, 2, sheet.reach)
+    :full => every point: Point {
+      if is_within(sheet.bounds, point) { is_inside(extent, point) }
+    }
+  }
+}
+
+// The crease is what following its step leaves on the paper.
+pub spec fn follows_its_step(sheet: Sheet, earlier: [Crease], crease: Crease) -> Bool {
+  is_lined_up(sheet, earlier, crease.step.fold, crease.line)
+    and crease.step.presses.size > 0
+    and crease.extents.size == crease.step.presses.size
+    and every index, press in crease.step.presses {
+      is_extent_of(sheet, earlier, crease.line, press, crease.extents[index])
+    }
 }

@@ -1,7 +1,10 @@
 // A sheet as it's being folded. This is the only place where creases are made, and it refuses any
 // step that breaks a rule, so the code that proposes steps doesn't have to be trusted.
 import ./geometry { Axis, Line, Point, Rect, is_on }
-import ./meaning { brings_edge_to, is_landmark_at, is_lined_up, is_seen_at, runs_along }
+import ./meaning {
+  brings_edge_to, follows_its_step, is_extent_of, is_landmark_at, is_lined_up, is_seen_at,
+  runs_along,
+}
 import ./ratio { Ratio }
 import ./sheet { Edge, Sheet, keeps_clean }
 
@@ -35,10 +38,8 @@ pub type Refusal =
   | enters_protected_area
 
 pub type Paper { pub readonly sheet: Sheet, pub readonly creases: List<Crease> }
-  // Each crease had its guides at its turn, and lies where lining the paper up by them puts it.
-  claim every turn, crease in @creases {
-    is_lined_up(@sheet, @creases[..turn], crease.step.fold, crease.line)
-  }
+  // Each crease had its guides at its turn, and is folded and pressed just as its step says.
+  claim every turn, crease in @creases { follows_its_step(@sheet, @creases[..turn], crease) }
   // No crease enters a protected area.
   claim every crease in @creases {
     every extent in crease.extents { keeps_clean(@sheet, crease.line, extent) }
@@ -61,7 +62,12 @@ pub fn Paper.fold(edit self, step: Step) {
   if step.presses.is_empty() { fail Refusal.nothing_pressed }
 
   var extents = List<Rect>()
-  for press in step.presses {
+  for count, press in step.presses {
+    invariant extents.size == count
+    invariant every index in 0..count {
+      is_extent_of(@sheet, @creases, line, step.presses[index], extents[index])
+    }
+
     invariant every done in extents { keeps_clean(@sheet, line, done) }
 
     extent = @extent_of(line, press)
@@ -94,6 +100,8 @@ fn Paper.halfway(self, edge: Edge, position: Ratio) -> Line {
 }
 
 fn Paper.extent_of(self, line: Line, press: Press) -> Rect {
+  claim if succeeds { is_extent_of(@sheet, @creases, line, press, result) }
+
   match press {
     :pinch(trace) => {
       other = @line_of(trace) else fail Refusal.no_such_mark

@@ -48,6 +48,13 @@ test "a fold can't use a crease that hasn't been made" {
   expect paper.fold(at_bottom(:square_to(:width, mark(0, :top)))) fails :no_such_mark
 }
 
+test "a pinch or a landmark needs two lines that exist and cross" {
+  var paper = Paper(sheet_of(120, 120, degrees: 0))
+  guide = each(Trace.crease(0), Trace.edge(:top))
+  expect paper.fold(Step { ..half_height(), presses: [:pinch(guide)] }) fails :no_such_mark
+  expect paper.locate(Landmark { first: :edge(:top), second: guide }) fails :no_such_mark
+}
+
 test "a fold can't use a part of an earlier fold that wasn't pressed" {
   var paper = with_two_diagonals(sheet_of(120, 120), first_pinch: at(20, 10))
   expect paper.locate(mark(0, :right)) == at(120, 60)

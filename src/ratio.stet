@@ -1,4 +1,6 @@
 // Exact fractions of any size.
+part proofs/ratio
+
 import big { Integer, Nat }
 
 // A fraction in lowest terms, so `==` compares values.
@@ -18,6 +20,13 @@ pub spec fn same(a: Ratio, b: Ratio) -> Bool { a.n() * b.d() == b.n() * a.d() }
 pub spec fn is_midway(middle: Ratio, a: Ratio, b: Ratio) -> Bool {
   (middle.n() * a.d() - a.n() * middle.d()) * b.d()
     == (b.n() * middle.d() - middle.n() * b.d()) * a.d()
+}
+
+// The distance from `a` to `b` is less than `count` times `length`.
+pub spec fn is_close(a: Ratio, b: Ratio, count: Int, length: Ratio) -> Bool {
+  gap = (a.n() * b.d() - b.n() * a.d()) * length.d()
+  most = count * length.n() * (a.d() * b.d())
+  -most < gap < most
 }
 
 pub fn Ratio.reduced(numerator: Integer, denominator: Integer) -> Ratio {
@@ -46,6 +55,7 @@ pub fn Ratio.new(numerator: Int, denominator: Int = 1) -> Ratio {
 
 pub fn Ratio.add(self, other: Ratio) -> Ratio {
   claim result.n() * (@d() * other.d()) == (@n() * other.d() + other.n() * @d()) * result.d()
+  claim if other.n() > 0 { less(self, result) }
 
   sum = @numerator.mul(other.denominator).add(other.numerator.mul(@denominator))
   Ratio.reduced(sum, @denominator.mul(other.denominator))
@@ -53,6 +63,7 @@ pub fn Ratio.add(self, other: Ratio) -> Ratio {
 
 pub fn Ratio.sub(self, other: Ratio) -> Ratio {
   claim result.n() * (@d() * other.d()) == (@n() * other.d() - other.n() * @d()) * result.d()
+  claim if other.n() > 0 { less(result, self) }
 
   difference = @numerator.mul(other.denominator).sub(other.numerator.mul(@denominator))
   Ratio.reduced(difference, @denominator.mul(other.denominator))
@@ -103,6 +114,7 @@ pub fn Ratio.equals(self, other: Ratio) -> Bool {
 pub proof fn compares_alike(reduced: Ratio, n: Int, d: Int, other: Ratio) {
   require d > 0, reduced.n() * d == n * reduced.d()
   claim less(reduced, other) == (n * other.d() < other.n() * d)
+  claim less(other, reduced) == (other.n() * d < n * other.d())
 }
 
 pub proof fn order_chains(a: Ratio, b: Ratio, c: Ratio) {

@@ -4,7 +4,7 @@ import ./instructions { instructions }
 import ./plan { Plan }
 import ./ratio { Ratio, parse }
 import ./recipe { has_room_to_mark }
-import ./sheet { Edge, Sheet, by_eye_factor }
+import ./sheet { Edge, Sheet }
 
 const most_approximations = 3
 
@@ -35,7 +35,7 @@ pub fn report(
 fn introduction(sheet: Sheet, axis: Axis, target: Ratio) -> Text {
   size = "{measure(sheet.length(:width))} x {measure(sheet.length(:height))}"
   distance = measure(target.mul(sheet.length(axis)))
-  by_eye = sheet.reach.mul(Ratio(by_eye_factor))
+  by_eye = sheet.reach_by_eye()
   """
     Target: {target} of the {axis.name} of a {size} sheet, {distance} from the {Edge.of(axis, false).name} edge.
     Line each fold up loosely, press only where it says, and unfold.

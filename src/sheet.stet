@@ -1,7 +1,7 @@
 // The sheet, and what the designer allows on it. Its bottom left corner is at (0, 0).
 import ./angle { AngleLimit }
-import ./geometry { Axis, Line, Point, Rect, is_inside, lies_at, stays_out }
-import ./ratio { Ratio, less, order_chains, same, smaller }
+import ./geometry { Axis, Line, Point, Rect, is_around, is_inside, lies_at, stays_out }
+import ./ratio { Ratio, close_if_doubled, is_close, less, order_chains, same, smaller }
 
 pub table Edge | axis: Axis | is_far: Bool {
   left         | :width     | false
@@ -184,10 +184,29 @@ pub fn Sheet.line_of(self, edge: Edge) -> Line {
 }
 
 // A pinch is the part of its fold that's inside this square.
-pub fn Sheet.pinch_at(self, center: Point) -> Rect { Rect.around(center, @reach) }
+pub fn Sheet.pinch_at(self, center: Point) -> Rect {
+  claim is_around(result, center, 1, @reach)
+
+  Rect.around(center, @reach)
+}
 
 pub fn Sheet.pinch_by_eye_at(self, center: Point) -> Rect {
-  Rect.around(center, @reach.mul(Ratio(by_eye_factor)))
+  claim is_around(result, center, 2, @reach)
+
+  longer = @reach_by_eye()
+  prove every a: Ratio {
+    every b: Ratio { is_close(a, b, 1, longer) == is_close(a, b, 2, @reach) }
+  } by {
+    close_if_doubled(a, b, @reach, longer)
+  }
+
+  Rect.around(center, longer)
+}
+
+pub fn Sheet.reach_by_eye(self) -> Ratio {
+  claim result.n() * @reach.d() == 2 * @reach.n() * result.d()
+
+  @reach.mul(Ratio(by_eye_factor))
 }
 
 pub spec fn keeps_clean(sheet: Sheet, line: Line, extent: Rect) -> Bool {

@@ -1,12 +1,6 @@
 // The algebra behind geometry's claims.
 part of geometry
 
-proof fn keeps_sign(value: Int, factor: Int) {
-  claim if factor > 0 {
-    (value * factor > 0) == (value > 0) and (value * factor < 0) == (value < 0)
-  }
-}
-
 // `a * along + c == 0` has just one solution.
 proof fn one_solution(a: Int, c: Int, along: Ratio, across: Ratio, position: Ratio) {
   require a != 0, position.n() * a == -c * position.d()

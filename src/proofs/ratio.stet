@@ -1,0 +1,34 @@
+// The algebra behind claims about distances.
+part of ratio
+
+pub proof fn keeps_sign(value: Int, factor: Int) {
+  claim if factor > 0 {
+    (value * factor > 0) == (value > 0) and (value * factor < 0) == (value < 0)
+  }
+}
+
+// `low` and `high` are `length` to either side of `center`.
+pub proof fn close_if_between(value: Ratio, center: Ratio, length: Ratio, low: Ratio, high: Ratio) {
+  spec d = center.d() * length.d()
+  spec low_n = center.n() * length.d() - length.n() * center.d()
+  spec high_n = center.n() * length.d() + length.n() * center.d()
+
+  require low.n() * d == low_n * low.d(), high.n() * d == high_n * high.d()
+
+  claim is_close(value, center, 1, length) == (less(low, value) and less(value, high))
+
+  compares_alike(low, low_n, d, value)
+  compares_alike(high, high_n, d, value)
+}
+
+pub proof fn close_if_doubled(a: Ratio, b: Ratio, length: Ratio, doubled: Ratio) {
+  require doubled.n() * length.d() == 2 * length.n() * doubled.d()
+  claim is_close(a, b, 1, doubled) == is_close(a, b, 2, length)
+
+  gap = a.n() * b.d() - b.n() * a.d()
+  d = a.d() * b.d()
+  keeps_sign(doubled.n() * d - gap * doubled.d(), length.d())
+  keeps_sign(doubled.n() * d + gap * doubled.d(), length.d())
+  keeps_sign(2 * length.n() * d - gap * length.d(), doubled.d())
+  keeps_sign(2 * length.n() * d + gap * length.d(), doubled.d())
+}
