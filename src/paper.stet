@@ -78,6 +78,30 @@ pub fn Paper.fold(edit self, step: Step) {
   @creases.push(Crease { step, line, extents })
 }
 
+// Presses the last fold from edge to edge, in place of its pinches.
+pub fn Paper.crease_in_full(edit self) {
+  require not @creases.is_empty()
+  claim if succeeds { is_creased_in_full(old self, self) }
+
+  last = @creases.size - 1
+  extent = @extent_of(@creases[last].line, :full)
+  if not @sheet.may_crease(@creases[last].line, extent) { fail Refusal.enters_protected_area }
+  @creases[last].step.presses = [:full]
+  @creases[last].extents = [extent]
+}
+
+// The only change is that the last fold is pressed all along.
+pub spec fn is_creased_in_full(was: Paper, now: Paper) -> Bool {
+  last = was.creases.size - 1
+  now.sheet == was.sheet
+    and now.creases.size == was.creases.size
+    and last >= 0
+    and now.creases[..last] == was.creases[..last]
+    and now.creases[last].line == was.creases[last].line
+    and now.creases[last].step.fold == was.creases[last].step.fold
+    and now.creases[last].step.presses == [:full]
+}
+
 fn Paper.line_for(self, fold: Fold) -> Line {
   claim if succeeds { is_lined_up(@sheet, @creases, fold, result) }
 

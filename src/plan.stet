@@ -1,6 +1,6 @@
 // A finished sequence of folds, and the share of the sheet that its last crease marks.
 import ./geometry { Axis, Point, is_on }
-import ./paper { Paper, Refusal, Step }
+import ./paper { Paper, Refusal, Step, is_creased_in_full }
 import ./ratio { Ratio, same }
 import ./sheet { Sheet }
 
@@ -23,6 +23,7 @@ spec fn is_share(position: Ratio, share: Ratio, length: Ratio) -> Bool {
 // Takes the steps on a fresh sheet. The share is measured from the paper, whatever was intended.
 pub fn Plan.new(sheet: Sheet, axis: Axis, steps: [Step]) -> Plan {
   claim if succeeds { result.paper.sheet == sheet and result.axis == axis }
+  claim if succeeds { result.paper.creases.map(crease => crease.step) == steps }
 
   var paper = Paper(sheet)
   for step in steps { paper.fold(step) }
@@ -42,11 +43,15 @@ pub fn Plan.new(sheet: Sheet, axis: Axis, steps: [Step]) -> Plan {
 
 // Returns the same plan with its last fold creased from edge to edge, if that's allowed.
 pub fn Plan.with_full_crease(self) -> Plan? {
-  claim if result is some(plan) { plan.paper.sheet == @paper.sheet and plan.axis == @axis }
+  claim if result is some(plan) {
+    plan.axis == @axis and plan.share == @share and plan.fold_count() == @fold_count()
+  }
 
-  var steps = @paper.creases.map(crease => crease.step)
-  steps[steps.size - 1].presses = [:full]
-  Plan(@paper.sheet, @axis, steps) catch _ { none }
+  claim if result is some(plan) { is_creased_in_full(@paper, plan.paper) }
+
+  var paper = @paper
+  paper.crease_in_full() catch _ { return none }
+  Plan { paper, axis: @axis, share: @share }
 }
 
 pub fn Plan.fold_count(self) -> Size { @paper.creases.size }

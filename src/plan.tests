@@ -1,0 +1,26 @@
+import ./paper { Trace }
+import ./samples { area, sheet_of }
+
+fn bring_left_to(trace: Trace) -> Step {
+  Step { fold: :edge_to_line(:left, trace), presses: [:pinch(:edge(:bottom))] }
+}
+
+fn to_a_quarter() -> List<Step> { [bring_left_to(:edge(:right)), bring_left_to(:crease(0))] }
+
+test "a step can't use a crease that a later one makes" {
+  expect Plan(sheet_of(100, 100), :width, to_a_quarter().reversed()) fails :no_such_mark
+}
+
+test "a plan has to end with a fold that's square to its axis" {
+  expect Plan(sheet_of(100, 100), :width, []) fails :nothing_pressed
+  expect Plan(sheet_of(100, 100), :height, to_a_quarter()) fails :no_such_fold
+}
+
+test "a full crease may run along one area, but not through it or between two" {
+  (left, right) = (area(10, 40, 25, 60), area(25, 50, 60, 70))
+  expect Plan(sheet_of(100, 100, [each(left, right)]), :width, to_a_quarter()).with_full_crease()
+    is not none
+
+  blocked = each(sheet_of(100, 100, [left, right]), sheet_of(100, 100, [area(24, 99, 26, 100)]))
+  expect Plan(blocked, :width, to_a_quarter()).with_full_crease() is none
+}
