@@ -11,7 +11,8 @@
 2. A sequence that's called exact lands precisely on the fraction that I asked for.
 3. No crease enters an area that I protected.
 4. No crossing that's shallower than my limit is used as a landmark.
-5. An approximation takes fewer folds than the exact sequence, and its error is just what's printed.
+5. An approximation misses the target, by just the error that's printed, and takes fewer folds than
+   the exact sequence.
 
 ## Other rules
 - Fewer folds come first, and then the steeper crossing. One fold may be pinched in several places.

@@ -1,7 +1,7 @@
 // Finds sequences that are shorter than the exact one, and land near the target.
 import ./chords { GridChord, chords_costing, folds_to_cross }
 import ./geometry { Axis }
-import ./plan { Plan }
+import ./plan { Plan, lands_on }
 import ./ratio { Ratio }
 import ./recipe { Recipe }
 import ./sheet { Edge, Sheet }
@@ -10,13 +10,25 @@ import ./sketch { Sketch }
 // On a bare sheet, this many folds come within 1/256 of any target that isn't right beside an edge.
 const most_simple_folds = 7
 
+// The plan is for this job, misses the target, and takes fewer folds than any exact one that's
+// given.
+pub spec fn approximates(
+  plan: Plan,
+  sheet: Sheet,
+  axis: Axis,
+  target: Ratio,
+  exact: Plan?,
+) -> Bool {
+  plan.paper.sheet == sheet
+    and plan.axis == axis
+    and not lands_on(plan.paper, axis, target)
+    and if exact is some(longer) { plan.paper.creases.size < longer.paper.creases.size }
+}
+
 // Returns plans with fewer folds than `exact`, the simplest first. Each is closer than the last.
 pub fn approximations(sheet: Sheet, axis: Axis, target: Ratio, exact: Plan?) -> List<Plan> {
-  claim every plan in result {
-    plan.paper.sheet == sheet
-      and plan.axis == axis
-      and if exact is some(longer) { plan.fold_count() < longer.fold_count() }
-  }
+  claim every plan in result { approximates(plan, sheet, axis, target, exact) }
+  claim every plan in result { plan.fold_count() <= 7 }
 
   most_folds = if exact is some(plan) {
     min(plan.fold_count() - 1, most_simple_folds)
@@ -24,17 +36,13 @@ pub fn approximations(sheet: Sheet, axis: Axis, target: Ratio, exact: Plan?) -> 
     most_simple_folds
   }
 
-  var shortlist = Shortlist { sheet, axis, goal: target.to_float(), most_folds }
+  var shortlist = Shortlist { sheet, axis, target, goal: target.to_float(), most_folds }
   shortlist.try_halvings()
   shortlist.try_crossings(Sketch(sheet, axis))
 
   var kept = List<Plan>()
   for folds in 1..=most_folds {
     plan = (shortlist.closest.get(folds) else continue).plan
-    if not (plan.fold_count() == folds and plan.axis == axis and plan.paper.sheet == sheet) {
-      panic("each recipe is worked out for this job")
-    }
-
     if kept.last() is some(last)
         and not plan.error(target).abs().is_below(last.error(target).abs()) {
       continue
@@ -54,10 +62,15 @@ data Entry { plan: Plan, score: Score }
 type Shortlist {
   sheet: Sheet,
   axis: Axis,
-  goal: F64,
+  target: Ratio,
+  goal: F64,  // the target as a float
   most_folds: Int,
   closest: Map<Int, Entry> = Map(),
 }
+  claim every folds, entry in @closest {
+    entry.plan.paper.creases.size == folds
+      and approximates(entry.plan, @sheet, @axis, @target, none)
+  }
 
 fn Shortlist.would_prefer(self, folds: Int, score: Score) -> Bool {
   best = (@closest.get(folds) else return true).score
@@ -66,6 +79,7 @@ fn Shortlist.would_prefer(self, folds: Int, score: Score) -> Bool {
 
 fn Shortlist.offer(edit self, recipe: Recipe, score: Score) {
   plan = recipe.plan(@sheet, @axis) catch _ { return }
+  if plan.is_exact(@target) { return }
   @closest[plan.fold_count()] = Entry { plan, score }
 }
 

@@ -1,19 +1,24 @@
 // A finished sequence of folds, and the share of the sheet that its last crease marks.
-import ./geometry { Axis, Point, is_on }
+import ./geometry { Axis, Point, coordinate, is_on }
 import ./paper { Paper, Refusal, Step, is_creased_in_full }
-import ./ratio { Ratio, same }
+import ./ratio { Ratio, keeps_sign, same }
 import ./sheet { Sheet }
 
 pub type Plan { pub readonly paper: Paper, pub readonly axis: Axis, pub readonly share: Ratio }
   claim lands_on(@paper, @axis, @share)
 
-// Every point of the last crease is this share of the way along the axis.
+// The last crease is square to the axis, at this share of the way along it.
 pub spec fn lands_on(paper: Paper, axis: Axis, share: Ratio) -> Bool {
-  paper.creases.size > 0 and every point: Point {
-    if is_on(paper.creases[paper.creases.size - 1].line, point) {
-      is_share(point.along(axis), share, paper.sheet.length(axis))
-    }
+  length = match axis {
+    :width => paper.sheet.bounds.right
+    :height => paper.sheet.bounds.top
   }
+
+  paper.creases.last() is some(last)
+    and (any point: Point { is_on(last.line, point) })
+    and every point: Point {
+      if is_on(last.line, point) { is_share(coordinate(point, axis), share, length) }
+    }
 }
 
 spec fn is_share(position: Ratio, share: Ratio, length: Ratio) -> Bool {
@@ -38,6 +43,7 @@ pub fn Plan.new(sheet: Sheet, axis: Axis, steps: [Step]) -> Plan {
     share_of_same(point.along(axis), position, share, length)
   }
 
+  prove is_on(last.line, Point { x: position, y: position })
   Plan { paper, axis, share }
 }
 
@@ -65,9 +71,29 @@ pub fn Plan.error(self, target: Ratio) -> Ratio {
 }
 
 pub fn Plan.is_exact(self, target: Ratio) -> Bool {
-  claim if result { lands_on(@paper, @axis, target) }
+  claim result == lands_on(@paper, @axis, target)
 
-  @share == target
+  spec length = @paper.sheet.length(@axis)
+  prove every position: Ratio {
+    if is_share(position, @share, length) {
+      is_share(position, target, length) == same(@share, target)
+    }
+  } by {
+    one_share(position, @share, target, length)
+  }
+
+  @share.equals(target)
+}
+
+proof fn one_share(position: Ratio, share: Ratio, other: Ratio, length: Ratio) {
+  require length.n() > 0, is_share(position, share, length)
+  claim is_share(position, other, length) == same(share, other)
+
+  miss = position.n() * (other.d() * length.d()) - other.n() * length.n() * position.d()
+  gap = share.n() * other.d() - other.n() * share.d()
+  prove miss * share.d() == gap * (length.n() * position.d())
+  keeps_sign(miss, share.d())
+  keeps_sign(gap, length.n() * position.d())
 }
 
 proof fn share_of_same(other: Ratio, position: Ratio, share: Ratio, length: Ratio) {
