@@ -20,7 +20,7 @@ const places = 8
 pub fn find_exact(sheet: Sheet, axis: Axis, target: Ratio, effort: Int = grid_depth) -> Plan? {
   require 0 <= effort <= grid_depth
   claim if result is some(plan) {
-    plan.paper.sheet == sheet and lands_on(plan.paper, axis, target)
+    plan.paper.sheet == sheet and plan.axis == axis and lands_on(plan.paper, axis, target)
   }
 
   sketch = Sketch(sheet, axis)

@@ -9,7 +9,7 @@ import ./exact { find_exact }
 import ./geometry { Axis, Rect }
 import ./ratio { Ratio, parse }
 import ./report { report }
-import ./sheet { Sheet }
+import ./sheet { Sheet, covers_border }
 
 // Finds a short sequence of folds that marks an exact fraction of a sheet, such as 3/7.
 data Options {
@@ -62,7 +62,33 @@ Area is FromText {
   }
 }
 
+spec fn is_sheet_for(options: Options, sheet: Sheet) -> Bool {
+  sheet.bounds.right == options.sheet.width
+    and sheet.bounds.top == options.sheet.height
+    and sheet.limit == options.min_angle
+    and (options.pinch is none or options.pinch == sheet.reach)
+    and every area in options.keep_clean {
+      sheet.protected.has(area.rect) and every other in options.keep_clean {
+        covers_border(sheet.protected, area.rect, other.rect)
+      }
+    }
+}
+
 fn main() -> u8 {
+  // The report is about the job that was asked for.
+  claim before report(used, along, fraction, _, _, crease) {
+    any cli.read<Options>(_, _, _, _, _) returned asked {
+      is_sheet_for(asked, used)
+        and along == asked.along
+        and fraction == asked.fraction
+        and crease == asked.crease
+    }
+  }
+
+  claim if result <= 1 {
+    any report(_, _, _, found, _, _) returned _ { (result == 0) == (found is not none) }
+  }
+
   options = cli.read<Options>("foldmark") catch e { return cli.report(e) }
   (size, axis, target) = (options.sheet, options.along, options.fraction)
   areas = options.keep_clean.map(area => area.rect)

@@ -1,7 +1,8 @@
 // All that the command prints on standard output.
+import ./approximate { approximates }
 import ./geometry { Axis }
 import ./instructions { instructions }
-import ./plan { Plan }
+import ./plan { Plan, lands_on }
 import ./ratio { Ratio, parse }
 import ./recipe { has_room_to_mark }
 import ./sheet { Edge, Sheet }
@@ -17,6 +18,27 @@ pub fn report(
   approximations: [Plan],
   wants_crease: Bool,
 ) -> Text {
+  proved require if exact is some(plan) {
+    plan.paper.sheet == sheet and plan.axis == axis and lands_on(plan.paper, axis, target)
+  }
+
+  proved require every plan in approximations { approximates(plan, sheet, axis, target, exact) }
+
+  // Each sequence that's put into words is for this job, even after a full crease.
+  claim before section(plan, goal) {
+    plan.paper.sheet == sheet and plan.axis == axis and goal == target
+  }
+
+  // None hits the target under "No exact sequence", and each that misses is shorter than the exact
+  // one.
+  claim before section(plan, _) {
+    if exact is some(longest) {
+      lands_on(plan.paper, axis, target) != (plan.paper.creases.size < longest.paper.creases.size)
+    } else {
+      not lands_on(plan.paper, axis, target)
+    }
+  }
+
   var sections: List<Text> = [introduction(sheet, axis, target)]
   sections.push(
     if exact is some(plan) {
@@ -52,6 +74,8 @@ fn finished(plan: Plan, target: Ratio, wants_crease: Bool) -> Text {
 }
 
 fn section(plan: Plan, target: Ratio) -> Text {
+  claim result.starts_with("Exact") == lands_on(plan.paper, plan.axis, target)
+
   folds = plan.fold_count().with_noun("fold", "folds")
   heading = if plan.is_exact(target) {
     "Exact, in {folds}: {target}"
@@ -59,7 +83,10 @@ fn section(plan: Plan, target: Ratio) -> Text {
     "Approximate, in {folds}: {plan.share}\n{error_text(plan, target)}"
   }
 
-  "{heading}\n{instructions(plan.paper)}"
+  prove heading.size > 0 and (heading[0] == 'E') == lands_on(plan.paper, plan.axis, target)
+  text = "{heading}\n{instructions(plan.paper)}"
+  prove text[0] == heading[0]
+  text
 }
 
 fn error_text(plan: Plan, target: Ratio) -> Text {

@@ -58,7 +58,7 @@ spec fn covers(rects: [Rect], point: Point) -> Bool {
   any rect in rects { is_inside(rect, point) }
 }
 
-spec fn covers_border(rects: [Rect], first: Rect, second: Rect) -> Bool {
+pub spec fn covers_border(rects: [Rect], first: Rect, second: Rect) -> Bool {
   every point: Point {
     if is_between(first, second, point) { covers(rects, point) }
   }
