@@ -55,11 +55,14 @@ pub spec fn is_inside(rect: Rect, point: Point) -> Bool {
     and less(point.y, rect.top)
 }
 
+pub spec fn is_near(point: Point, center: Point, count: Int, reach: Ratio) -> Bool {
+  is_close(point.x, center.x, count, reach) and is_close(point.y, center.y, count, reach)
+}
+
 // The rectangle is the square that runs `count` times `reach` each way from the center.
 pub spec fn is_around(rect: Rect, center: Point, count: Int, reach: Ratio) -> Bool {
   every point: Point {
-    is_inside(rect, point)
-      == (is_close(point.x, center.x, count, reach) and is_close(point.y, center.y, count, reach))
+    is_inside(rect, point) == is_near(point, center, count, reach)
   }
 }
 
@@ -209,10 +212,7 @@ pub fn Rect.around(center: Point, reach: Ratio) -> Rect {
   claim is_around(result, center, 1, reach)
 
   square = Rect { left: center.x, bottom: center.y, right: center.x, top: center.y }.grown(reach)
-  prove every point: Point {
-    is_inside(square, point)
-      == (is_close(point.x, center.x, 1, reach) and is_close(point.y, center.y, 1, reach))
-  } by {
+  prove every point: Point { is_inside(square, point) == is_near(point, center, 1, reach) } by {
     close_if_between(point.x, center.x, reach, square.left, square.right)
     close_if_between(point.y, center.y, reach, square.bottom, square.top)
   }

@@ -2,8 +2,8 @@
 // so they call none of the code that folds it. `earlier` is the creases that she has made so far.
 import ./angle { is_steep_enough }
 import ./geometry {
-  Line, Point, Rect, are_parallel, coordinate, is_around, is_inside, is_on, is_within, lies_at,
-  same_point,
+  Line, Point, Rect, are_parallel, coordinate, cross_just_once, is_around, is_inside, is_near,
+  is_on, is_within, lies_at, same_point,
 }
 import ./paper { Crease, Fold, Landmark, Press, Trace }
 import ./ratio { Ratio, is_midway, same }
@@ -119,4 +119,47 @@ pub spec fn follows_its_step(sheet: Sheet, earlier: [Crease], crease: Crease) ->
     and every index, press in crease.step.presses {
       is_extent_of(sheet, earlier, crease.line, press, crease.extents[index])
     }
+}
+
+// A landmark names just one spot, so the designer can't find it anywhere else.
+pub proof fn landmark_is_unique(
+  sheet: Sheet,
+  earlier: [Crease],
+  landmark: Landmark,
+  p: Point,
+  q: Point,
+) {
+  require is_landmark_at(sheet, earlier, landmark, p), is_landmark_at(sheet, earlier, landmark, q)
+  claim same_point(p, q)
+
+  prove every first: Line {
+    every second: Line {
+      if runs_along(sheet, earlier, landmark.first, first)
+          and runs_along(sheet, earlier, landmark.second, second)
+          and not are_parallel(first, second) {
+        same_point(p, q)
+      }
+    }
+  } by {
+    cross_just_once(first, second, p, q)
+  }
+}
+
+// A designer who folds along the line and makes this press creases the paper at this point.
+pub spec fn is_pressed_at(
+  sheet: Sheet,
+  earlier: [Crease],
+  line: Line,
+  press: Press,
+  point: Point,
+) -> Bool {
+  is_on(line, point) and is_within(sheet.bounds, point) and match press {
+    :pinch(trace) => any center: Point {
+      is_on(line, center)
+        and is_seen_at(sheet, earlier, trace, center)
+        and is_near(point, center, 1, sheet.reach)
+    }
+    :by_eye(center) => is_near(point, center, 2, sheet.reach)
+    :full => true
+  }
 }

@@ -1,11 +1,16 @@
 // A sheet as it's being folded. This is the only place where creases are made, and it refuses any
 // step that breaks a rule, so the code that proposes steps doesn't have to be trusted.
-import ./geometry { Axis, Line, Point, Rect, is_on }
-import ./meaning {
-  brings_edge_to, follows_its_step, is_extent_of, is_landmark_at, is_lined_up, is_seen_at,
-  runs_along,
+part proofs/paper
+
+import ./geometry {
+  Axis, Line, Point, Rect, are_parallel, cross_just_once, is_around, is_inside, is_near, is_on,
+  same_point,
 }
-import ./ratio { Ratio }
+import ./meaning {
+  brings_edge_to, follows_its_step, is_extent_of, is_landmark_at, is_lined_up, is_pressed_at,
+  is_seen_at, runs_along,
+}
+import ./ratio { Ratio, close_to_same }
 import ./sheet { Edge, Sheet, keeps_clean }
 
 // A line that can be seen on the paper. Creases are numbered from 0, in the order they were made.
@@ -44,6 +49,27 @@ pub type Paper { pub readonly sheet: Sheet, pub readonly creases: List<Crease> }
   claim every crease in @creases {
     every extent in crease.extents { keeps_clean(@sheet, crease.line, extent) }
   }
+
+// No point that a step has the designer press is protected. This doesn't mention the extents, so a
+// mistake in them can't hide a crease.
+pub proof fn presses_nothing_protected(paper: Paper, turn: Size, index: Size, point: Point) {
+  require turn < paper.creases.size, index < paper.creases[turn].step.presses.size
+
+  spec crease = paper.creases[turn]
+  spec press = crease.step.presses[index]
+  claim if is_pressed_at(paper.sheet, paper.creases[..turn], crease.line, press, point) {
+    every area in paper.sheet.protected { not is_inside(area, point) }
+  }
+
+  extent_has_all_pressed(
+    paper.sheet,
+    paper.creases[..turn],
+    crease.line,
+    press,
+    crease.extents[index],
+    point,
+  )
+}
 
 pub fn Paper.new(sheet: Sheet) -> Paper { Paper { sheet, creases: [] } }
 

@@ -72,3 +72,50 @@ proof fn offset_grows(line: Line, x: Ratio, y: Ratio, next_x: Ratio, next_y: Rat
       == x_gain * (y.d() * next_y.d()) + y_gain * (x.d() * next_x.d())
   }
 }
+
+// The way from p to q, multiplied by all four denominators.
+spec fn run_between(p: Point, q: Point) -> Int {
+  (q.x.n() * p.x.d() - p.x.n() * q.x.d()) * (p.y.d() * q.y.d())
+}
+
+spec fn rise_between(p: Point, q: Point) -> Int {
+  (q.y.n() * p.y.d() - p.y.n() * q.y.d()) * (p.x.d() * q.x.d())
+}
+
+proof fn stays_on(line: Line, p: Point, q: Point) {
+  require is_on(line, p)
+  claim is_on(line, q)
+    == (line.a.value() * run_between(p, q) + line.b.value() * rise_between(p, q) == 0)
+
+  prove offset(line, q.x, q.y) * (p.x.d() * p.y.d()) - offset(line, p.x, p.y) * (q.x.d() * q.y.d())
+    == line.a.value() * run_between(p, q) + line.b.value() * rise_between(p, q)
+
+  keeps_sign(offset(line, q.x, q.y), p.x.d() * p.y.d())
+}
+
+// Two vectors that are square to a third are parallel, and the other way around.
+proof fn square_to_both(a: Int, b: Int, c: Int, d: Int, run: Int, rise: Int) {
+  require a != 0 or b != 0, a * run + b * rise == 0
+  claim (c * run + d * rise == 0) == (a * d == b * c or (run == 0 and rise == 0))
+
+  prove (c * run + d * rise) * a == (a * d - b * c) * rise
+  prove (c * run + d * rise) * b == (b * c - a * d) * run
+}
+
+pub proof fn cross_just_once(first: Line, second: Line, p: Point, q: Point) {
+  require is_on(first, p), is_on(second, p), is_on(first, q)
+  claim is_on(second, q) == (are_parallel(first, second) or same_point(p, q))
+
+  stays_on(first, p, q)
+  stays_on(second, p, q)
+  square_to_both(
+    first.a.value(),
+    first.b.value(),
+    second.a.value(),
+    second.b.value(),
+    run_between(p, q),
+    rise_between(p, q),
+  )
+  keeps_sign(q.x.n() * p.x.d() - p.x.n() * q.x.d(), p.y.d() * q.y.d())
+  keeps_sign(q.y.n() * p.y.d() - p.y.n() * q.y.d(), p.x.d() * q.x.d())
+}

@@ -32,3 +32,17 @@ pub proof fn close_if_doubled(a: Ratio, b: Ratio, length: Ratio, doubled: Ratio)
   keeps_sign(2 * length.n() * d - gap * length.d(), doubled.d())
   keeps_sign(2 * length.n() * d + gap * length.d(), doubled.d())
 }
+
+pub proof fn close_to_same(value: Ratio, a: Ratio, b: Ratio, length: Ratio) {
+  require same(a, b)
+  claim is_close(value, a, 1, length) == is_close(value, b, 1, length)
+
+  gap_a = (value.n() * a.d() - a.n() * value.d()) * length.d()
+  gap_b = (value.n() * b.d() - b.n() * value.d()) * length.d()
+  most = length.n() * value.d()
+  prove gap_a * b.d() == gap_b * a.d()
+  keeps_sign(most * a.d() - gap_a, b.d())
+  keeps_sign(most * a.d() + gap_a, b.d())
+  keeps_sign(most * b.d() - gap_b, a.d())
+  keeps_sign(most * b.d() + gap_b, a.d())
+}

@@ -1,0 +1,58 @@
+// Why an extent holds all that its press creases.
+part of paper
+
+proof fn pinch_has_one_center(
+  sheet: Sheet,
+  earlier: [Crease],
+  line: Line,
+  trace: Trace,
+  p: Point,
+  q: Point,
+) {
+  require any other: Line {
+    runs_along(sheet, earlier, trace, other) and not are_parallel(line, other)
+  }
+
+  require is_on(line, p), is_seen_at(sheet, earlier, trace, p)
+  require is_on(line, q), is_seen_at(sheet, earlier, trace, q)
+  claim same_point(p, q)
+
+  prove every other: Line {
+    if runs_along(sheet, earlier, trace, other) and not are_parallel(line, other) {
+      same_point(p, q)
+    }
+  } by {
+    cross_just_once(line, other, p, q)
+  }
+}
+
+proof fn extent_has_all_pressed(
+  sheet: Sheet,
+  earlier: [Crease],
+  line: Line,
+  press: Press,
+  extent: Rect,
+  point: Point,
+) {
+  require is_extent_of(sheet, earlier, line, press, extent)
+  claim if is_pressed_at(sheet, earlier, line, press, point) { is_inside(extent, point) }
+
+  if press is :pinch(trace) {
+    prove every p: Point {
+      every q: Point {
+        if is_on(line, p)
+            and is_seen_at(sheet, earlier, trace, p)
+            and is_around(extent, p, 1, sheet.reach)
+            and is_on(line, q)
+            and is_seen_at(sheet, earlier, trace, q)
+            and is_near(point, q, 1, sheet.reach) {
+          is_inside(extent, point)
+        }
+      }
+    } by {
+      pinch_has_one_center(sheet, earlier, line, trace, p, q)
+      close_to_same(point.x, p.x, q.x, sheet.reach)
+      close_to_same(point.y, p.y, q.y, sheet.reach)
+    }
+  }
+}
