@@ -47,22 +47,38 @@ Numbers can be written as 12, 8.5 or 3/7, and are kept exact. The exit code is 0
 sequence, 1 if none was found, 2 for a mistake in the command, and 3 if the output was lost.
 
 ## What's proved
-Every sequence is folded on an exact model of the paper before it's printed. For any sheet:
-- Each fold is lined up only by edges and creases that are already there. Where it uses a crossing,
-  both lines were pressed at that point.
+Every sequence is folded on an exact model of the paper before it's printed. src/meaning.stet says
+what each kind of step means there. For any job:
+- Each fold is lined up only by edges and creases that are there at its turn. Where it uses a
+  crossing, that's a single point on the sheet, and both lines can be seen at it.
 - Such a crossing is at least as steep as the limit, measured by its sine.
-- No pressed part of a fold is inside any of the protected rectangles.
-- If a sequence passes the test for being called exact, all of its last crease is at the requested
-  fraction. A sequence's error is exactly where that crease lies, less the target.
+- Each crease lies where following its step puts it, whether that's a halving, a diagonal or a fold
+  through a crossing. It's pressed in just the places that the step names, each for its full length.
+- Nothing that's pressed is inside a protected rectangle, or on a border that two of them share,
+  between that border's ends.
+- A sequence's creases are the steps that it was given, in order. A full crease changes only how the
+  last one is pressed, so it marks the same fraction in the same number of folds.
+- A sequence is headed "Exact" if, and only if, its last crease lies at the requested fraction.
+- An approximation misses the target, and takes at most seven folds, and fewer than the exact
+  sequence. Its error is worked out as exactly where its last crease lies, less the target.
+- Each sequence uses the size, direction, areas, limit and any pinch length that were read from the
+  command line. The exit code is 0 only with an exact sequence, and 1 only without one.
+
+The proofs start from the options once they're read, and stop where the steps are put into words.
 
 ## What's checked on every run
-- The exact sequence passes that test, and each approximation has fewer folds than the exact one.
-- Reducing a fraction to lowest terms leaves its value alone, which the proofs above rely on.
+- The exact search's answer is for this job, and lands on the target.
+- Reducing a fraction to lowest terms leaves its value alone.
+
+The proofs rely on both, and the program stops if either check fails.
 
 ## What's only tested
-- That the printed words and numbers match the model, including where each fold lands and how far
-  each pinch runs. test/replay.py follows the printed steps on a separate model, and checks every
-  rule there.
-- Reading the command line, turning degrees into a sine, and protecting a border that two areas share.
+test/replay.py follows the printed steps on a separate model, and checks every rule there.
+- That the printed words and numbers match the model, including each error and length.
+- That "no room" is said just when a pinch fits nowhere on the target's line, and that a full crease
+  is refused only when it would enter a protected area.
+- Reading the command line, its defaults, and turning degrees into a sine.
+- Protecting the single point at the end of a shared border, where three or four areas meet.
+- That any sequence is found at all, since refusing every fold would satisfy the proofs.
 - That sequences are short, and that approximations are the closest for their length. The search is
   bounded, so a shorter sequence may exist, and so may one that it didn't find.
