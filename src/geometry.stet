@@ -212,6 +212,8 @@ pub fn Rect.around(center: Point, reach: Ratio) -> Rect {
   claim is_around(result, center, 1, reach)
 
   square = Rect { left: center.x, bottom: center.y, right: center.x, top: center.y }.grown(reach)
+
+  // On each axis, being between the two sides is being within reach of the center.
   prove every point: Point { is_inside(square, point) == is_near(point, center, 1, reach) } by {
     close_if_between(point.x, center.x, reach, square.left, square.right)
     close_if_between(point.y, center.y, reach, square.bottom, square.top)

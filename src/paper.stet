@@ -94,8 +94,6 @@ pub fn Paper.fold(edit self, step: Step) {
       is_extent_of(@sheet, @creases, line, step.presses[index], extents[index])
     }
 
-    invariant every done in extents { keeps_clean(@sheet, line, done) }
-
     extent = @extent_of(line, press)
     if not @sheet.may_crease(line, extent) { fail Refusal.enters_protected_area }
     extents.push(extent)

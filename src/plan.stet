@@ -91,7 +91,6 @@ proof fn one_share(position: Ratio, share: Ratio, other: Ratio, length: Ratio) {
 
   miss = position.n() * (other.d() * length.d()) - other.n() * length.n() * position.d()
   gap = share.n() * other.d() - other.n() * share.d()
-  prove miss * share.d() == gap * (length.n() * position.d())
   keeps_sign(miss, share.d())
   keeps_sign(gap, length.n() * position.d())
 }
@@ -99,9 +98,4 @@ proof fn one_share(position: Ratio, share: Ratio, other: Ratio, length: Ratio) {
 proof fn share_of_same(other: Ratio, position: Ratio, share: Ratio, length: Ratio) {
   require share.n() * (position.d() * length.n()) == position.n() * length.d() * share.d()
   claim if same(other, position) { is_share(other, share, length) }
-
-  if same(other, position) {
-    prove (other.n() * (share.d() * length.d()) - share.n() * length.n() * other.d()) * position.d()
-      == 0
-  }
 }

@@ -84,9 +84,7 @@ fn section(plan: Plan, target: Ratio) -> Text {
   }
 
   prove heading.size > 0 and (heading[0] == 'E') == lands_on(plan.paper, plan.axis, target)
-  text = "{heading}\n{instructions(plan.paper)}"
-  prove text[0] == heading[0]
-  text
+  "{heading}\n{instructions(plan.paper)}"
 }
 
 fn error_text(plan: Plan, target: Ratio) -> Text {

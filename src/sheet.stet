@@ -110,6 +110,7 @@ fn seams(areas: [Rect]) -> List<Rect> {
 
   var found = List<Rect>()
   for i, first in areas {
+    // Each earlier area's borders stay covered as more seams are added.
     invariant every a in areas[..i] {
       every b in areas { covers_border(found, a, b) }
     }
@@ -151,7 +152,6 @@ fn seam_between(first: Rect, second: Rect) -> Rect? {
     order_chains(point.x, second.left, second.right)
     order_chains(first.bottom, first.top, point.y)
     order_chains(point.y, second.bottom, second.top)
-    order_chains(second.left, point.x, first.right)
     order_chains(first.right, second.left, point.x)
     order_chains(second.left, first.right, point.x)
   }
@@ -194,6 +194,8 @@ pub fn Sheet.pinch_by_eye_at(self, center: Point) -> Rect {
   claim is_around(result, center, 2, @reach)
 
   longer = @reach_by_eye()
+
+  // One length by eye is two of the usual ones.
   prove every a: Ratio {
     every b: Ratio { is_close(a, b, 1, longer) == is_close(a, b, 2, @reach) }
   } by {

@@ -97,9 +97,6 @@ proof fn stays_on(line: Line, p: Point, q: Point) {
 proof fn square_to_both(a: Int, b: Int, c: Int, d: Int, run: Int, rise: Int) {
   require a != 0 or b != 0, a * run + b * rise == 0
   claim (c * run + d * rise == 0) == (a * d == b * c or (run == 0 and rise == 0))
-
-  prove (c * run + d * rise) * a == (a * d - b * c) * rise
-  prove (c * run + d * rise) * b == (b * c - a * d) * run
 }
 
 pub proof fn cross_just_once(first: Line, second: Line, p: Point, q: Point) {

@@ -37,6 +37,7 @@ proof fn extent_has_all_pressed(
   require is_extent_of(sheet, earlier, line, press, extent)
   claim if is_pressed_at(sheet, earlier, line, press, point) { is_inside(extent, point) }
 
+  // The designer's center is the paper's, so the same points are near it on each axis.
   if press is :pinch(trace) {
     prove every p: Point {
       every q: Point {

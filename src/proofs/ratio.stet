@@ -25,6 +25,7 @@ pub proof fn close_if_doubled(a: Ratio, b: Ratio, length: Ratio, doubled: Ratio)
   require doubled.n() * length.d() == 2 * length.n() * doubled.d()
   claim is_close(a, b, 1, doubled) == is_close(a, b, 2, length)
 
+  // Over one denominator, both sides have the same upper and lower bounds.
   gap = a.n() * b.d() - b.n() * a.d()
   d = a.d() * b.d()
   keeps_sign(doubled.n() * d - gap * doubled.d(), length.d())
@@ -37,6 +38,7 @@ pub proof fn close_to_same(value: Ratio, a: Ratio, b: Ratio, length: Ratio) {
   require same(a, b)
   claim is_close(value, a, 1, length) == is_close(value, b, 1, length)
 
+  // Over one denominator, the two gaps are equal, and so are their bounds.
   gap_a = (value.n() * a.d() - a.n() * value.d()) * length.d()
   gap_b = (value.n() * b.d() - b.n() * value.d()) * length.d()
   most = length.n() * value.d()
