@@ -62,7 +62,7 @@ what each kind of step means there. For any job:
 - An approximation misses the target, and takes at most seven folds, and fewer than the exact
   sequence. Its error is worked out as exactly where its last crease lies, less the target.
 - Each sequence uses the size, direction, areas, limit and any pinch length that were read from the
-  command line. The exit code is 0 only with an exact sequence, and 1 only without one.
+  command line. The exit code is 0 only with an exact sequence, and 1 only if none was found.
 
 The proofs start from the options once they're read, and stop where the steps are put into words.
 
