@@ -76,6 +76,14 @@ test "the limit is 30 degrees unless another is given" with scenarios {
   })
 }
 
+// On this strip, 62% is further from the crossing than the pinch is long.
+test "a percentage is fine enough to place a pinch on a long strip" with scenarios {
+  with_tool(() => {
+    result = run_command("4/13 -s 600x40 -k 4,4,596,36")
+    expect result.stdout.contains("by eye around 8/13 across (61.54%) and 1/13 up (7.7%).")
+  })
+}
+
 table Mistake        | arguments: Str         | message: Str {
   no_fraction        | ""                     | "too few arguments for FRACTION"
   zero               | "0"                    | "FRACTION has to be between 0 and 1"
