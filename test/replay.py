@@ -146,12 +146,14 @@ class Paper:
             return fold
 
         if match := re.fullmatch(r"by eye around (\S+) across \S+ and (\S+) up \S+", words):
-            center = tuple(F(share) * side for share, side in zip(match.groups(), self.job.size))
+            shares = tuple(map(F, match.groups()))
+            center = tuple(share * side for share, side in zip(shares, self.job.size))
             need(cross(minus(*fold), minus(center, fold.start)) == 0, "pinches off the fold")
             need(all(0 < at < side for at, side in zip(center, self.job.size)),
                  "pinches off the sheet")
-            need(re.findall(r"(\d+)%", words) == [str(round(100 * F(s))) for s in match.groups()],
-                 "misstates a percentage")
+            percentages = read(r".+ \((\S+)%\) and .+ \((\S+)%\)", words)
+            for said, share, side in zip(percentages, shares, self.job.size):
+                check_percentage(said, share, side, self.job.reach)
             return pinch(fold, center, 2 * self.job.reach)
 
         name, said = read(
@@ -173,6 +175,13 @@ class Paper:
         axis = self.job.axis
         need(fold.start[axis] == fold.end[axis], "ends on a slant")
         return fold.start[axis] / self.job.size[axis]
+
+
+def check_percentage(said, share, side, reach):
+    """The designer goes by the percentage, so it has to lead to nearly the same spot."""
+    places = len(said.partition(".")[2])
+    need(F(said) == round(100 * share, places), "misstates a percentage")
+    need(abs(F(said) / 100 - share) * side <= F(reach, 10), "rounds a percentage too far")
 
 
 def check_length(words, length):
@@ -306,6 +315,7 @@ def check_the_model():
         (job._replace(reach=F(1, 6)), output, "misstates a length"),
         (job._replace(crease=True), output, "is wrong about the full crease"),
         (job, output.replace("%", "1%"), "misstates a percentage"),
+        (job, output.replace("14.3%", "14%"), "rounds a percentage too far"),
         (job, "", "gives no verdict"),
         (job, run(blocked).stdout, "is wrong about the room"),
         (square_only._replace(areas=[(2, 0, 3, 8)]), run(square_only).stdout,
