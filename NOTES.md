@@ -18,6 +18,7 @@
 - Fewer folds come first, and then the steeper crossing. One fold may be pinched in several places.
 - The first line of a crossing has nothing to meet yet, so it's pinched by eye, for twice the usual
   length. Only its extent is by eye: the line itself is set by marks.
+- A percentage has enough places that rounding moves its spot by at most a tenth of `--pinch`.
 - A pinch is the part of its fold that's inside a square, so a slanted one is a little longer.
 - A fold that's parallel to an edge is pinched at the bottom or left edge, or else at the opposite
   one, or else by eye between two protected areas.

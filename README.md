@@ -24,7 +24,7 @@ Build it with `stet build`, which writes tmp/main. To mark 4/7 of the width of A
       5. Bring the left edge to the right edge (1/2 across).
          Pinch at the bottom edge.
       6. Fold through pinch 5 at the bottom edge and pinch 2 at the right edge.
-         Pinch by eye around 4/7 across (57%) and 1/28 up (4%).
+         Pinch by eye around 4/7 across (57.1%) and 1/28 up (3.6%).
       7. Fold through the bottom left corner and pinch 4 at the right edge.
          Pinch where it crosses pinch 6, at 30.2 degrees.
       8. Fold the bottom edge onto itself, through the crossing of pinches 6 and 7 (4/7 across).

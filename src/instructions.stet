@@ -81,5 +81,18 @@ fn press_text(paper: Paper, crease: Crease, press: Press) -> Text {
 
 fn share_text(sheet: Sheet, point: Point, axis: Axis) -> Text {
   share = point.along(axis).div(sheet.length(axis))
-  "{share} {direction(axis)} ({share.mul(Ratio(100)).decimal(0)}%)"
+  percentage = share.mul(Ratio(100)).decimal(percentage_places(sheet, axis))
+  "{share} {direction(axis)} ({percentage}%)"
+}
+
+// With this many decimal places, rounding moves a pinch by at most a tenth of its reach.
+fn percentage_places(sheet: Sheet, axis: Axis) -> Size {
+  leeway = sheet.reach.div(Ratio(10))
+  var places = 0, rounding = sheet.length(axis).div(Ratio(200))  // half of one percent
+  while leeway.is_below(rounding) {
+    places += 1
+    rounding = rounding.div(Ratio(10))
+  }
+
+  places
 }

@@ -13,7 +13,7 @@ test "words a crossing that's carried to an edge" {
     "  1. Bring the bottom edge to the top edge (1/2 up).",
     "     Pinch at the right edge.",
     "  2. Fold through the bottom left corner and pinch 1 at the right edge.",
-    "     Pinch by eye around 2/3 across (67%) and 1/3 up (33%).",
+    "     Pinch by eye around 2/3 across (66.7%) and 1/3 up (33.3%).",
     "  3. Fold through the top left corner and the bottom right corner.",
     "     Pinch where it crosses pinch 2, at 71.6 degrees.",
     "  4. Fold the bottom edge onto itself, through the crossing of pinches 2 and 3 (2/3 across).",
