@@ -49,6 +49,16 @@ test "a tiny fraction is halved down from a crossing in the middle" {
   expect folds_for(sheet_of(5, 3), Ratio(2, 27467), effort: 0) is not none
 }
 
+test "the shortest crossing that's worked out from the fraction is the one chosen" {
+  strip = sheet_of(4000, 40, reach: 1)
+  expect folds_for(strip, Ratio(105, 1753)) is some(folds) and folds <= 28
+}
+
+test "a long crossing on the grid gives way to a shorter one that's worked out" {
+  sheet = sheet_of(840, 1188, degrees: 60, reach: 21)
+  expect folds_for(sheet, Ratio(38_568, 100_000)) is some(folds) and folds <= 16
+}
+
 // Every chord between marks at the halves of the edges, with no thought for symmetry or order.
 fn chords_between_halves() -> List<Chord> {
   var marks = List<Point>()
