@@ -59,6 +59,25 @@ test "a long crossing on the grid gives way to a shorter one that's worked out" 
   expect folds_for(sheet, Ratio(38_568, 100_000)) is some(folds) and folds <= 16
 }
 
+type SmallPart = Int where 1 <= it <= 500
+
+// The paper counts each rival's folds, so this doesn't trust the search's idea of their cost.
+test "no crossing that's worked out from the fraction beats what the search finds" (
+  before: SmallPart,
+  after: SmallPart,
+  width: Side,
+  height: Side,
+  axis: Axis,
+) {
+  (sheet, target) = (sheet_of(width, height), Ratio(before, before + after))
+  fewest = folds_for(sheet, target, axis, effort: 3) else panic("the sheet is bare")
+  sketch = Sketch(sheet, axis)
+  for proposal in proposals(sheet, sketch, axis, approaches(sketch, axis, target, 1)) {
+    rival = proposal.recipe.plan(sheet, axis) catch _ { continue }
+    expect fewest <= rival.fold_count()
+  }
+}
+
 // Every chord between marks at the halves of the edges, with no thought for symmetry or order.
 fn chords_between_halves() -> List<Chord> {
   var marks = List<Point>()
