@@ -24,8 +24,8 @@
   one, or else by eye between two protected areas.
 - A crossing right at the limit is allowed. A limit other than 0, 30, 45, 60 or 90 degrees is
   rounded up by a hair, since its sine can't be held exactly.
-- The search tries halving alone, and each pair of lines that take up to ten halvings each. If none
-  lands on the target, a longer crossing is worked out from the fraction.
+- The search tries halving alone, each pair of lines that take up to ten halvings each, and some
+  crossings that are worked out from the fraction, which reach larger denominators.
 - "No room" is said only if a pinch of the usual length fits nowhere on the target's line. If one
   fits, but only in a gap that's too narrow for a pinch by eye, it says that none was found.
 - Up to three approximations are printed, the closest first, even if there's no exact sequence. Each

@@ -1,5 +1,5 @@
-// Crossings that are worked out from the fraction itself. They're long, but they reach denominators
-// and proportions that are beyond the grid. As in a sketch, the target is measured along x.
+// Crossings that are worked out from the fraction itself. They reach denominators and proportions
+// that are beyond the grid. As in a sketch, the target is measured along x.
 import big { Integer }
 import ./approach { Approach }
 import ./geometry { Axis, Point }
@@ -8,11 +8,11 @@ import ./recipe { Chord, Recipe }
 import ./sheet { Sheet }
 import ./sketch { Sketch, Vector }
 
-pub data Proposal { recipe: Recipe, steepness: F64, rough_cost: Int }
+pub data Proposal { recipe: Recipe, steepness: F64, folds: Int }
 
 data Cross { first: Chord, second: Chord, center: Point }
 
-// Returns the crossings that the sketch allows, with those that look cheapest first.
+// Returns the crossings that the sketch allows, with the shortest first, and then the steepest.
 pub fn proposals(sheet: Sheet, sketch: Sketch, axis: Axis, ways: [Approach]) -> List<Proposal> {
   // A long, thin sheet needs finer marks, or its diagonals would be nearly parallel.
   proportion = sheet.length(:width).div(sheet.length(:height))
@@ -30,7 +30,7 @@ pub fn proposals(sheet: Sheet, sketch: Sketch, axis: Axis, ways: [Approach]) -> 
     }
   }
 
-  found.sort_by(proposal => proposal.rough_cost)
+  found.sort_by(proposal => (proposal.folds, -proposal.steepness))
   found
 }
 
@@ -91,12 +91,36 @@ fn Cross.propose(self, sketch: Sketch, axis: Axis, way: Approach) -> Proposal? {
   steepness = try sketch.rate_crossing(center, heading(@first), heading(@second))
   first = moved(@first, point => Point(axis, point.x, point.y))
   second = moved(@second, point => Point(axis, point.x, point.y))
-  depths = (shares(first) + shares(second)).sum(share => bits(share.denominator) - 1)
   Proposal {
     recipe: :crossing(first, second, way.moves),
     steepness,
-    rough_cost: depths + way.fold_count(),
+    folds: @fold_count() + way.fold_count(),
   }
+}
+
+// Counts the halvings that mark the four ends, and the two diagonals.
+fn Cross.fold_count(self) -> Int {
+  ends = [@first.start, @first.end, @second.start, @second.end]
+  halvings(ends.map(end => end.x)) + halvings(ends.map(end => end.y)) + 2
+}
+
+// A halving that several marks need is made once. As on the grid, each gives one binary digit of a
+// numerator, starting from its last.
+fn halvings(marks: [Ratio]) -> Int {
+  var total = 0
+  for index, mark in marks {
+    shared = marks[..index].map(earlier => shared_depth(mark, earlier)).max() else 0
+    total += depth_of(mark) - shared
+  }
+
+  total
+}
+
+fn depth_of(mark: Ratio) -> Int { bits(mark.denominator) - 1 }
+
+fn shared_depth(a: Ratio, b: Ratio) -> Int {
+  shallower = min(depth_of(a), depth_of(b))
+  min(shallower, a.numerator.sub(b.numerator).magnitude.trailing_zeros() else shallower)
 }
 
 fn shares(chord: Chord) -> List<Ratio> { [chord.start.x, chord.start.y, chord.end.x, chord.end.y] }

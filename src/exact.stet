@@ -15,8 +15,8 @@ import ./sketch { Sketch, Vector }
 const places = 8
 
 // The target is a share of the axis, strictly between 0 and 1. The search tries every two chords
-// that take up to `effort` halvings each. Of the shortest sequences, it picks the one whose
-// crossing is steepest. If there are none, it works a crossing out from the fraction.
+// that take up to `effort` halvings each, and the crossings that are worked out from the fraction.
+// Of the shortest sequences, it picks the one whose crossing is steepest.
 pub fn find_exact(sheet: Sheet, axis: Axis, target: Ratio, effort: Int = grid_depth) -> Plan? {
   require 0 <= effort <= grid_depth
   claim if result is some(plan) {
@@ -29,7 +29,7 @@ pub fn find_exact(sheet: Sheet, axis: Axis, target: Ratio, effort: Int = grid_de
 
   ways = approaches(sketch, axis, target, places)
   search.cross_grid_chords(sketch, ways, effort)
-  if search.best is none { search.cross_directly(sketch, ways.last_items(2 * places)) }
+  search.cross_directly(sketch, ways)
 
   plan = try search.best
   if not (plan.is_exact(target) and plan.axis == axis and plan.paper.sheet == sheet) {
@@ -121,7 +121,8 @@ fn Search.try_crossing(
 
 fn Search.cross_directly(edit self, sketch: Sketch, ways: [Approach]) {
   for proposal in proposals(@sheet, sketch, @axis, ways) {
-    @offer(proposal.recipe, proposal.steepness)
-    if @best is not none { return }
+    if @would_prefer(proposal.folds, proposal.steepness) {
+      @offer(proposal.recipe, proposal.steepness)
+    }
   }
 }
