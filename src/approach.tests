@@ -18,6 +18,10 @@ test "a mark that has no room for a straight fold can only be the crossing" {
   expect shares(Ratio(2, 7), [area(19, 0, 21, 70)]) == ""
 }
 
+test "a target on the border that two panels share isn't searched for" {
+  expect shares(Ratio(2, 7), [area(19, 0, 20, 70), area(20, 0, 21, 70)]) == ""
+}
+
 test "the moves lead to the target" {
   target = Ratio(each(1..26), 26)
   for approach in approaches(Sketch(sheet_of(70, 70), :height), :height, target, 9) {
