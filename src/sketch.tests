@@ -31,6 +31,20 @@ test "agrees with the exact sheet about a pinch" (
     == sheet.may_crease(line, sheet.pinch_at(center))
 }
 
+// Wherever the sketch sees room that isn't there, a search folds each hopeless candidate in full.
+test "agrees with the exact sheet about room for a straight fold" (
+  patches: [Patchwork; 8],
+  axis: Axis,
+) {
+  sheet = sheet_with(patches)
+  sketch = Sketch(sheet, axis)
+  for tick in 1..20 {
+    (share, rough) = (Ratio(tick, 20), F64(tick) / 20.0)
+    expect sketch.has_room_at_x(rough) == (place_pinch(sheet, axis, share) is not none)
+    expect sketch.has_room_at_y(rough) == (place_pinch(sheet, axis.other(), share) is not none)
+  }
+}
+
 test "knows where a straight fold has no room" {
   sketch = Sketch(sheet_of(100, 200, [area(20, 0, 60, 120), area(40, 100, 80, 200)]), :width)
   expect [0.3, 0.4, 0.5, 0.6].map(x => sketch.has_room_at_x(x)) == [true, true, false, true]
