@@ -48,7 +48,7 @@ fn span_of(sheet: Sheet, area: Rect, axis: Axis) -> Span {
 }
 
 // Returns where a fold that's square to the axis has no room for a pinch. That can only change at
-// the side of an area, so one try between each two sides is enough.
+// the side of an area, so it's enough to try at each side, and once between each two.
 fn blocked_spans(sheet: Sheet, axis: Axis) -> List<Span> {
   var sides = List<Ratio>()
   for area in sheet.protected {
@@ -62,7 +62,13 @@ fn blocked_spans(sheet: Sheet, axis: Axis) -> List<Span> {
   var blocked = List<Span>()
   for index in 1..sides.size {
     (low, high) = (sides[index - 1], sides[index])
-    if place_pinch(sheet, axis, low.midway_to(high)) is none {
+    if place_pinch(sheet, axis, low.midway_to(high)) is not none { continue }
+
+    // A span leaves out its ends, so it has to run on through a side that has no room either.
+    if place_pinch(sheet, axis, low) is none {
+      edit previous = blocked.last() else panic("what blocks a side also blocks just before it")
+      previous.high = high.to_float()
+    } else {
       blocked.push(Span { low: low.to_float(), high: high.to_float() })
     }
   }
