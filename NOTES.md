@@ -1,6 +1,12 @@
 # Notes
 
 ## Open questions about the spec
+- Should a pinch by eye keep some distance from a protected area? Today it may run right up to one.
+  For `1/5 -s 210x297 -k 20,20,190,277`, it enters the face if it's placed 0.5 mm off. Keeping a
+  distance would cost folds, and rule out some jobs. For now, the designer can protect a larger area.
+- Should the search mark a gap that's too narrow for a pinch by eye? Today it doesn't, so
+  `1/2 -s 100x100 -p 2 -k 40,0,60,48 -k 40,52,60,100` finds nothing, and suggests a shorter pinch,
+  which works. Crossing two halvings in the gap would do it in two folds.
 - Does a crease that only touches a protected area's border enter it? I decided that it doesn't, so
   that a panel's own border can be marked. A border that two areas share is protected.
 - When is a full crease wanted? A pinch can do any of these folds' jobs, so I decided that a full

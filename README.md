@@ -62,9 +62,12 @@ what each kind of step means there. For any job:
 - An approximation misses the target, and takes at most seven folds, and fewer than the exact
   sequence. Its error is worked out as exactly where its last crease lies, less the target.
 - Each sequence uses the size, direction, areas, limit and any pinch length that were read from the
-  command line. The exit code is 0 only with an exact sequence, and 1 only if none was found.
+  command line. For a job, the exit code is 0 only with an exact sequence, and 1 only if none was
+  found.
 
 The proofs start from the options once they're read, and stop where the steps are put into words.
+They take each pinch to be made exactly as described. One may run right up to a protected area, even
+if it's placed by eye, so add your own margin for error to each area.
 
 ## What's checked on every run
 - The exact search's answer is for this job, and lands on the target.
@@ -74,7 +77,8 @@ The proofs rely on both, and the program stops if either check fails.
 
 ## What's only tested
 test/replay.py follows the printed steps on a separate model, and checks every rule there.
-- That the printed words and numbers match the model, including each error and length.
+- That the printed words and numbers match the model, including each error and length, and that a
+  percentage is fine enough to place its pinch.
 - That "no room" is said just when a pinch fits nowhere on the target's line, and that a full crease
   is refused only when it would enter a protected area.
 - Reading the command line, its defaults, and turning degrees into a sine.
