@@ -4,13 +4,6 @@
 - Should a pinch by eye keep some distance from a protected area? Today it may run right up to one.
   For `1/5 -s 210x297 -k 20,20,190,277`, it enters the face if it's placed 0.5 mm off. Keeping a
   distance would cost folds, and rule out some jobs. For now, the designer can protect a larger area.
-- Should the search mark a gap that's too narrow for a pinch by eye? Today it doesn't, so
-  `1/2 -s 100x100 -p 2 -k 40,0,60,48 -k 40,52,60,100` finds nothing, and suggests a shorter pinch,
-  which works. Crossing two halvings in the gap would do it in two folds.
-- Does a crease that only touches a protected area's border enter it? I decided that it doesn't, so
-  that a panel's own border can be marked. A border that two areas share is protected.
-- When is a full crease wanted? A pinch can do any of these folds' jobs, so I decided that a full
-  crease is made only when the designer asks for one, and only as the last fold.
 
 ## Rules that must always hold
 1. Every fold uses only edges and marks that are already on the sheet.
@@ -28,6 +21,11 @@
 - A pinch is the part of its fold that's inside a square, so a slanted one is a little longer.
 - A fold that's parallel to an edge is pinched at the bottom or left edge, or else at the opposite
   one, or else by eye between two protected areas.
+- A gap that's too narrow for a pinch by eye gets no construction of its own. The program says that
+  no sequence was found, and suggests a shorter pinch.
+- A crease that only touches an area's border doesn't enter it. A border that two areas share is
+  protected.
+- A full crease is made only when the designer asks for it, and only as the last fold.
 - A crossing right at the limit is allowed. A limit other than 0, 30, 45, 60 or 90 degrees is
   rounded up by a hair, since its sine can't be held exactly.
 - The search tries halving alone, each pair of lines that take up to ten halvings each, and some

@@ -3,6 +3,28 @@ import server/scenarios { CommandResult, run_command }
 
 fn with_tool(scene: fn()) { scenarios.run(main, autostart: false, scene) }
 
+// Returns the whole result of a job for 1/2 of a 100 x 100 sheet, with a pinch of 2.
+fn half_result(exit_code: u8, verdict: Str, axis: Axis = :width) -> CommandResult {
+  edge = if axis == :width { "left" } else { "bottom" }
+  stdout = """
+    Target: 1/2 of the {axis.name} of a 100 x 100 sheet, 50 from the {edge} edge.
+    Line each fold up loosely, press only where it says, and unfold.
+    A pinch runs 2 each way from its center, or 4 if it's placed by eye.
+
+    {verdict}
+
+    """
+  CommandResult { exit_code, stdout }
+}
+
+fn halved(press: Str) -> CommandResult {
+  half_result(0, """
+    Exact, in 1 fold: 1/2
+      1. Bring the left edge to the right edge (1/2 across).
+         {press}
+    """)
+}
+
 test "marks three eighths by halving" with scenarios {
   expected = """
     Target: 3/8 of the height of a 8.5 x 11 sheet, 4.125 from the bottom edge.
@@ -56,6 +78,13 @@ test "the last fold is a full crease only if it's asked for and stays clean" wit
       The last fold stays a pinch, since a full crease would enter a protected area.
 
       """)
+  })
+}
+
+test "a full crease may run along an area's border" with scenarios {
+  with_tool(() => {
+    expect run_command("1/2 -s 100x100 -p 2 -k 0,0,50,100 -c")
+      == halved("Crease from edge to edge.")
   })
 }
 
