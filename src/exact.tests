@@ -26,6 +26,19 @@ test "the crossing moves into the margin to keep a face clean" {
   expect find_exact(sheet, each(Axis.all), Ratio(3, each(7, 13))) is not none
 }
 
+// This is A4 with a 20 mm margin, in quarters of a millimetre.
+test "fifths take seven folds, and their pinch by eye can be a pinch length off" {
+  sheet = sheet_of(840, 1188, [area(80, 80, 760, 1108)], reach: 21)
+  plan = find_exact(sheet, :width, Ratio(1, 5)) else panic("there's room in the margin")
+  expect plan.fold_count() == 7
+  for crease in plan.paper.creases {
+    for press in crease.step.presses {
+      :by_eye(center) = press else continue
+      expect sheet.may_crease(crease.line, Rect.around(center, Ratio(3 * 21)))
+    }
+  }
+}
+
 test "a crossing stands in for a halving that has no room" {
   sheet = sheet_of(100, 100, [area(45, 0, 55, 100)])
   expect folds_for(sheet, Ratio(1, 4)) is some(folds) and folds > 2

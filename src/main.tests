@@ -88,6 +88,31 @@ test "a full crease may run along an area's border" with scenarios {
   })
 }
 
+const not_found = "No exact sequence was found. "
+  + "A shorter --pinch, a lower --min-angle or less to keep clean may help."
+
+test "a pinch by eye needs a gap that's six pinch lengths wide" with scenarios {
+  with_tool(() => {
+    expect run_command("1/2 -s 100x100 -p 2 -k 0,0,100,44 -k 0,56,100,100")
+      == halved("Pinch by eye around 1/2 across (50%) and 1/2 up (50%).")
+    expect run_command("1/2 -s 100x100 -p 2 -k 0,0,100,44.1 -k 0,56,100,100")
+      == half_result(1, not_found)
+  })
+}
+
+test "a pinch by eye passes over a narrow gap for a wider one" with scenarios {
+  with_tool(() => {
+    expect run_command("1/2 -s 100x100 -p 2 -k 0,0,100,20 -k 0,30,100,60 -k 0,80,100,100")
+      == halved("Pinch by eye around 1/2 across (50%) and 7/10 up (70%).")
+  })
+}
+
+test "a pinch at an edge needs no allowance" with scenarios {
+  with_tool(() => {
+    expect run_command("1/2 -s 100x100 -p 2 -k 0,2,100,100") == halved("Pinch at the bottom edge.")
+  })
+}
+
 test "says so if the target itself is protected" with scenarios {
   with_tool(() => {
     result = run_command("1/2 -s 100x100 -k 40,0,60,100")
