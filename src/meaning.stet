@@ -6,7 +6,7 @@ import ./geometry {
   is_on, is_within, lies_at, same_point,
 }
 import ./paper { Crease, Fold, Landmark, Press, Trace }
-import ./ratio { Ratio, is_midway, same }
+import ./ratio { Ratio, is_midway, is_no_further, same }
 import ./sheet { Edge, Sheet, edge_position }
 
 pub spec fn is_creased_at(crease: Crease, point: Point) -> Bool {
@@ -145,7 +145,19 @@ pub proof fn landmark_is_unique(
   }
 }
 
-// A designer who folds along the line and makes this press creases the paper at this point.
+// If the press is by eye, its fold is clean for three pinch lengths each way from the center.
+pub spec fn has_allowance(sheet: Sheet, line: Line, press: Press) -> Bool {
+  if press is :by_eye(center) {
+    every point: Point {
+      if is_on(line, point) and is_near(point, center, 3, sheet.reach) {
+        every area in sheet.protected { not is_inside(area, point) }
+      }
+    }
+  }
+}
+
+// A designer who folds along the line and makes this press may crease the paper at this point. By
+// eye, she can miss the center by up to one pinch length.
 pub spec fn is_pressed_at(
   sheet: Sheet,
   earlier: [Crease],
@@ -159,7 +171,11 @@ pub spec fn is_pressed_at(
         and is_seen_at(sheet, earlier, trace, center)
         and is_near(point, center, 1, sheet.reach)
     }
-    :by_eye(center) => is_near(point, center, 2, sheet.reach)
+    :by_eye(center) => any placed: Point {
+      is_no_further(placed.x, center.x, sheet.reach)
+        and is_no_further(placed.y, center.y, sheet.reach)
+        and is_near(point, placed, 2, sheet.reach)
+    }
     :full => true
   }
 }

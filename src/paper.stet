@@ -7,10 +7,10 @@ import ./geometry {
   same_point,
 }
 import ./meaning {
-  brings_edge_to, follows_its_step, is_extent_of, is_landmark_at, is_lined_up, is_pressed_at,
-  is_seen_at, runs_along,
+  brings_edge_to, follows_its_step, has_allowance, is_extent_of, is_landmark_at, is_lined_up,
+  is_pressed_at, is_seen_at, runs_along,
 }
-import ./ratio { Ratio, close_to_same }
+import ./ratio { Ratio, close_if_slid, close_to_same, is_no_further }
 import ./sheet { Edge, Sheet, keeps_clean }
 
 // A line that can be seen on the paper. Creases are numbered from 0, in the order they were made.
@@ -49,9 +49,13 @@ pub type Paper { pub readonly sheet: Sheet, pub readonly creases: List<Crease> }
   claim every crease in @creases {
     every extent in crease.extents { keeps_clean(@sheet, crease.line, extent) }
   }
+  // Each pinch by eye has room to be a little off.
+  claim every crease in @creases {
+    every press in crease.step.presses { has_allowance(@sheet, crease.line, press) }
+  }
 
-// No point that a step has the designer press is protected. This doesn't mention the extents, so a
-// mistake in them can't hide a crease.
+// No point that a step has the designer press is protected, even if her eye is a pinch length off.
+// This doesn't mention the extents or the allowance, so a mistake in them can't hide a crease.
 pub proof fn presses_nothing_protected(paper: Paper, turn: Size, index: Size, point: Point) {
   require turn < paper.creases.size, index < paper.creases[turn].step.presses.size
 
@@ -61,14 +65,12 @@ pub proof fn presses_nothing_protected(paper: Paper, turn: Size, index: Size, po
     every area in paper.sheet.protected { not is_inside(area, point) }
   }
 
-  extent_has_all_pressed(
-    paper.sheet,
-    paper.creases[..turn],
-    crease.line,
-    press,
-    crease.extents[index],
-    point,
-  )
+  spec earlier = paper.creases[..turn]
+  if press is :by_eye(center) {
+    allowance_has_all_pressed(paper.sheet, earlier, crease.line, center, point)
+  } else {
+    extent_has_all_pressed(paper.sheet, earlier, crease.line, press, crease.extents[index], point)
+  }
 }
 
 pub fn Paper.new(sheet: Sheet) -> Paper { Paper { sheet, creases: [] } }

@@ -29,6 +29,13 @@ pub spec fn is_close(a: Ratio, b: Ratio, count: Int, length: Ratio) -> Bool {
   -most < gap < most
 }
 
+// The distance from `a` to `b` is `length` or less.
+pub spec fn is_no_further(a: Ratio, b: Ratio, length: Ratio) -> Bool {
+  gap = (a.n() * b.d() - b.n() * a.d()) * length.d()
+  most = length.n() * (a.d() * b.d())
+  -most <= gap <= most
+}
+
 pub fn Ratio.reduced(numerator: Integer, denominator: Integer) -> Ratio {
   require not denominator.is_zero()
   claim result.n() * denominator.value() == numerator.value() * result.d()

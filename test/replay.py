@@ -154,6 +154,11 @@ class Paper:
             percentages = read(r".+ \((\S+)%\) and .+ \((\S+)%\)", words)
             for said, share, side in zip(percentages, shares, self.job.size):
                 check_percentage(said, share, side, self.job.reach)
+
+            # Between them, the two furthest misses cover all that any smaller one can crease.
+            for placed in pinch(fold, center, self.job.reach):
+                need(is_clean(pinch(fold, placed, 2 * self.job.reach), self.job.areas),
+                     "leaves no allowance for the eye")
             return pinch(fold, center, 2 * self.job.reach)
 
         name, said = read(
@@ -306,10 +311,16 @@ def check_the_model():
     output = run(job).stdout
     blocked = job._replace(areas=[(1, 0, 2, 8)])
     square_only = job._replace(target=F(1, 3), limit=90)
+    third = Job(F(1, 3), (F(120), F(120)), 0, [], 30, 2, False)
+    in_gap = third._replace(target=F(1, 2), areas=[(0, 0, 120, 54), (0, 66, 120, 120)])
     for stricter, text, rule in [
         (job, output.replace("to pinch 1", "to pinch 3"), "uses a mark that isn't there"),
         (job._replace(target=F(2, 7)), output, "isn't exact"),
         (job._replace(areas=[(0, 3, 1, 4), (0, 4, 1, 5)]), output, "creases a protected area"),
+        (third._replace(areas=[(45, 70, 50, 75)]), run(third).stdout,
+         "leaves no allowance for the eye"),
+        (in_gap._replace(areas=[(0, 0, 120, 55)]), run(in_gap).stdout,
+         "leaves no allowance for the eye"),
         (job._replace(limit=60), output, "uses a shallow crossing"),
         (job, output.replace("-1/56", "1/56"), "misstates an error"),
         (job._replace(reach=F(1, 6)), output, "misstates a length"),
@@ -334,7 +345,8 @@ def check_narrow_gaps():
     hair = F(1, 10**20)
     for low, high, verdict in [
         (48, 52 - hair, "no room"), (48, 52, "was found"),
-        (46, 54 - hair, "was found"), (46, 54, "Exact"),
+        (46, 54 - hair, "was found"), (46, 54, "was found"),
+        (44, 56 - hair, "was found"), (44, 56, "Exact"),
         (0, 2 - hair, "no room"), (0, 2, "Exact"),
         (98 + hair, 100, "no room"), (98, 100, "Exact"),
     ]:

@@ -1,4 +1,4 @@
-// Why an extent holds all that its press creases.
+// Why a press creases nothing beyond its extent, or by eye, beyond its allowance.
 part of paper
 
 proof fn pinch_has_one_center(
@@ -34,7 +34,7 @@ proof fn extent_has_all_pressed(
   extent: Rect,
   point: Point,
 ) {
-  require is_extent_of(sheet, earlier, line, press, extent)
+  require press is not :by_eye(_), is_extent_of(sheet, earlier, line, press, extent)
   claim if is_pressed_at(sheet, earlier, line, press, point) { is_inside(extent, point) }
 
   // The designer's center is the paper's, so the same points are near it on each axis.
@@ -55,5 +55,28 @@ proof fn extent_has_all_pressed(
       close_to_same(point.x, p.x, q.x, sheet.reach)
       close_to_same(point.y, p.y, q.y, sheet.reach)
     }
+  }
+}
+
+proof fn allowance_has_all_pressed(
+  sheet: Sheet,
+  earlier: [Crease],
+  line: Line,
+  center: Point,
+  point: Point,
+) {
+  claim if is_pressed_at(sheet, earlier, line, :by_eye(center), point) {
+    is_near(point, center, 3, sheet.reach)
+  }
+
+  prove every placed: Point {
+    if is_no_further(placed.x, center.x, sheet.reach)
+        and is_no_further(placed.y, center.y, sheet.reach)
+        and is_near(point, placed, 2, sheet.reach) {
+      is_near(point, center, 3, sheet.reach)
+    }
+  } by {
+    close_if_slid(point.x, placed.x, center.x, sheet.reach)
+    close_if_slid(point.y, placed.y, center.y, sheet.reach)
   }
 }

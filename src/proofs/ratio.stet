@@ -48,3 +48,26 @@ pub proof fn close_to_same(value: Ratio, a: Ratio, b: Ratio, length: Ratio) {
   keeps_sign(most * b.d() - gap_b, a.d())
   keeps_sign(most * b.d() + gap_b, a.d())
 }
+
+// Two lengths from a spot that's one length off is within three.
+pub proof fn close_if_slid(value: Ratio, placed: Ratio, center: Ratio, length: Ratio) {
+  claim if is_no_further(placed, center, length) and is_close(value, placed, 2, length) {
+    is_close(value, center, 3, length)
+  }
+
+  // Over one denominator, the two gaps add up to the whole one, and so do their bounds.
+  slip = (placed.n() * center.d() - center.n() * placed.d()) * length.d()
+  run = (value.n() * placed.d() - placed.n() * value.d()) * length.d()
+  whole = (value.n() * center.d() - center.n() * value.d()) * length.d()
+  most_slip = length.n() * (placed.d() * center.d())
+  most_run = 2 * length.n() * (value.d() * placed.d())
+  most = 3 * length.n() * (value.d() * center.d())
+  prove whole * placed.d() == slip * value.d() + run * center.d()
+  prove most * placed.d() == most_slip * value.d() + most_run * center.d()
+  keeps_sign(most_slip - slip, value.d())
+  keeps_sign(most_slip + slip, value.d())
+  keeps_sign(most_run - run, center.d())
+  keeps_sign(most_run + run, center.d())
+  keeps_sign(most - whole, placed.d())
+  keeps_sign(most + whole, placed.d())
+}
