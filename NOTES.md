@@ -1,9 +1,7 @@
 # Notes
 
 ## Open questions about the spec
-- Should a pinch by eye keep some distance from a protected area? Today it may run right up to one.
-  For `1/5 -s 210x297 -k 20,20,190,277`, it enters the face if it's placed 0.5 mm off. Keeping a
-  distance would cost folds, and rule out some jobs. For now, the designer can protect a larger area.
+None.
 
 ## Rules that must always hold
 1. Every fold uses only edges and marks that are already on the sheet.
@@ -12,11 +10,15 @@
 4. No crossing that's shallower than my limit is used as a landmark.
 5. An approximation misses the target, by just the error that's printed, and takes fewer folds than
    the exact sequence.
+6. If I place a pinch by eye within one pinch length of its spot, I crease nothing that I protected.
 
 ## Other rules
 - Fewer folds come first, and then the steeper crossing. One fold may be pinched in several places.
 - The first line of a crossing has nothing to meet yet, so it's pinched by eye, for twice the usual
   length. Only its extent is by eye: the line itself is set by marks.
+- A pinch by eye, at a crossing or between two areas, is used only where its fold is clean for three
+  pinch lengths each way, even if that costs folds. That stretch may touch a border, or run off the
+  sheet.
 - A percentage has enough places that rounding moves its spot by at most a tenth of `--pinch`.
 - A pinch is the part of its fold that's inside a square, so a slanted one is a little longer.
 - A fold that's parallel to an edge is pinched at the bottom or left edge, or else at the opposite

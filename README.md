@@ -13,19 +13,19 @@ Build it with `stet build`, which writes tmp/main. To mark 4/7 of the width of A
     A pinch runs 5.25 each way from its center, or 10.5 if it's placed by eye.
 
     Exact, in 8 folds: 4/7
-      1. Bring the bottom edge to the top edge (1/2 up).
-         Pinch at the left edge.
-      2. Bring the bottom edge to pinch 1 (1/4 up).
-         Pinch at the right edge.
-      3. Bring the bottom edge to pinch 2 (1/8 up).
-         Pinch at the left edge.
-      4. Bring the bottom edge to pinch 3 (1/16 up).
-         Pinch at the right edge.
-      5. Bring the left edge to the right edge (1/2 across).
+      1. Bring the left edge to the right edge (1/2 across).
          Pinch at the bottom edge.
-      6. Fold through pinch 5 at the bottom edge and pinch 2 at the right edge.
+      2. Bring the bottom edge to the top edge (1/2 up).
+         Pinch at the left edge.
+      3. Bring the bottom edge to pinch 2 (1/4 up).
+         Pinch at the right edge.
+      4. Bring the bottom edge to pinch 3 (1/8 up).
+         Pinch at the left edge.
+      5. Bring the bottom edge to pinch 4 (1/16 up).
+         Pinch at the right edge.
+      6. Fold through the bottom left corner and pinch 5 at the right edge.
          Pinch by eye around 4/7 across (57.1%) and 1/28 up (3.6%).
-      7. Fold through the bottom left corner and pinch 4 at the right edge.
+      7. Fold through pinch 1 at the bottom edge and pinch 3 at the right edge.
          Pinch where it crosses pinch 6, at 30.2 degrees.
       8. Fold the bottom edge onto itself, through the crossing of pinches 6 and 7 (4/7 across).
          Pinch at the bottom edge.
@@ -43,6 +43,10 @@ Build it with `stet build`, which writes tmp/main. To mark 4/7 of the width of A
 | `-p, --pinch LENGTH` | How far a pinch runs from its center, across and up. | 1/40 of the shorter side |
 | `-c, --crease` | Creases the last fold from edge to edge, if that stays clean. | only pinches |
 
+A pinch by eye has an allowance: you can place it up to one `--pinch` from its spot, either way along
+its fold, and still crease nothing that's protected. You press two pinch lengths each way from its
+center, and the fold is clean for three. A pinch at an edge or at another pinch has no allowance.
+
 Numbers can be written as 12, 8.5 or 3/7, and are kept exact. The exit code is 0 if there's an exact
 sequence, 1 if none was found, 2 for a mistake in the command, and 3 if the output was lost.
 
@@ -55,7 +59,8 @@ what each kind of step means there. For any job:
 - Each crease lies where following its step puts it, whether that's a halving, a diagonal or a fold
   through a crossing. It's pressed in just the places that the step names, each for its full length.
 - Nothing that's pressed is inside a protected rectangle, or on a border that two of them share,
-  between that border's ends.
+  between that border's ends. That holds even if a pinch by eye slides along its fold by up to one
+  pinch length, measured across and up.
 - A sequence's creases are the steps that it was given, in order. A full crease changes only how the
   last one is pressed, so it marks the same fraction in the same number of folds.
 - A sequence is headed "Exact" if, and only if, its last crease lies at the requested fraction.
@@ -66,8 +71,8 @@ what each kind of step means there. For any job:
   found.
 
 The proofs start from the options once they're read, and stop where the steps are put into words.
-They take each pinch to be made exactly as described. One may run right up to a protected area, even
-if it's placed by eye, so add your own margin for error to each area.
+Apart from that allowance, they take each fold and pinch to be made exactly as described. The
+allowance is measured from the spot's fraction, and its rounded percentage can use up a tenth of it.
 
 ## What's checked on every run
 - The exact search's answer is for this job, and lands on the target.

@@ -94,10 +94,15 @@ pub fn Paper.fold(edit self, step: Step) {
     invariant extents.size == count
     invariant every index in 0..count {
       is_extent_of(@sheet, @creases, line, step.presses[index], extents[index])
+        and has_allowance(@sheet, line, step.presses[index])
     }
 
     extent = @extent_of(line, press)
     if not @sheet.may_crease(line, extent) { fail Refusal.enters_protected_area }
+    if press is :by_eye(center) and not @sheet.may_crease(line, @sheet.allowance_at(center)) {
+      fail Refusal.enters_protected_area
+    }
+
     extents.push(extent)
   }
 

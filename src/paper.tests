@@ -73,14 +73,24 @@ test "a crossing that's shallower than the limit isn't a landmark" {
 }
 
 test "a pinch can't enter a protected area, and one by eye needs more room" {
-  expect with_two_diagonals(sheet_of(120, 120, [area(84, 30, 100, 50)])).creases.size == 3
+  expect with_two_diagonals(sheet_of(120, 120, [area(86, 30, 100, 50)])).creases.size == 3
   expect with_two_diagonals(sheet_of(120, 120, [
-    area(83, 30, 100, 50),
+    area(each(83, 84, 85), 30, 100, 50),
   ])) fails :enters_protected_area
 
   var paper = Paper(sheet_of(120, 120, [area(10, 10, 119, 110)]))
   expect paper.fold(half_height()) fails :enters_protected_area
   expect paper.creases.is_empty()
+}
+
+test "a straight pinch by eye keeps three lengths from an area, but may run off the sheet" {
+  step = Step { ..half_height(), presses: [:by_eye(at(1, 60))] }
+  var roomy = Paper(sheet_of(120, 120, [area(7, 0, 120, 120)]))
+  roomy.fold(step)
+  expect roomy.creases[0].extents == [area(-3, 56, 5, 64)]
+
+  var tight = Paper(sheet_of(120, 120, [area(6, 0, 120, 120)]))
+  expect tight.fold(step) fails :enters_protected_area
 }
 
 test "a step has to crease the sheet" {

@@ -33,7 +33,7 @@ pub fn unhalve(axis: Axis, share: Ratio) -> (Edge, Ratio) {
 // Chooses where to pinch a fold that's square to the axis: at an edge if there's room, or else
 // between two protected areas. Returns none if there's no room anywhere along it.
 pub fn place_pinch(sheet: Sheet, axis: Axis, share: Ratio) -> Press? {
-  find_room(sheet, axis, share, center => sheet.pinch_by_eye_at(center))
+  find_room(sheet, axis, share, center => sheet.allowance_at(center))
 }
 
 // Returns false only if no sequence at all could mark this share. A gap that's too narrow for a

@@ -1,7 +1,7 @@
 // The sheet, and what the designer allows on it. Its bottom left corner is at (0, 0).
 import ./angle { AngleLimit }
 import ./geometry { Axis, Line, Point, Rect, is_around, is_inside, lies_at, stays_out }
-import ./ratio { Ratio, close_if_doubled, is_close, less, order_chains, same, smaller }
+import ./ratio { Ratio, close_if_scaled, is_close, less, order_chains, same, smaller }
 
 pub table Edge | axis: Axis | is_far: Bool {
   left         | :width     | false
@@ -21,7 +21,10 @@ pub fn Edge.of(axis: Axis, is_far: Bool) -> Edge {
 }
 
 // A pinch that's placed by eye is this many times as long, so that it can be a little off.
-pub const by_eye_factor = 2
+const by_eye_factor = 2
+
+// It can be off by one length either way, so its fold has to be clean for this many.
+pub const allowance_factor = by_eye_factor + 1
 
 pub type Sheet {
   pub readonly bounds: Rect,
@@ -193,13 +196,26 @@ pub fn Sheet.pinch_at(self, center: Point) -> Rect {
 pub fn Sheet.pinch_by_eye_at(self, center: Point) -> Rect {
   claim is_around(result, center, 2, @reach)
 
-  longer = @reach_by_eye()
+  @square_around(center, by_eye_factor)
+}
 
-  // One length by eye is two of the usual ones.
+// A pinch by eye may land on any part of its fold that's inside this square.
+pub fn Sheet.allowance_at(self, center: Point) -> Rect {
+  claim is_around(result, center, 3, @reach)
+
+  @square_around(center, allowance_factor)
+}
+
+fn Sheet.square_around(self, center: Point, lengths: Int) -> Rect {
+  claim is_around(result, center, lengths, @reach)
+
+  longer = @reach.mul(Ratio(lengths))
+
+  // Being within the longer reach is being within that many of the usual ones.
   prove every a: Ratio {
-    every b: Ratio { is_close(a, b, 1, longer) == is_close(a, b, 2, @reach) }
+    every b: Ratio { is_close(a, b, 1, longer) == is_close(a, b, lengths, @reach) }
   } by {
-    close_if_doubled(a, b, @reach, longer)
+    close_if_scaled(a, b, lengths, @reach, longer)
   }
 
   Rect.around(center, longer)

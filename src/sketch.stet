@@ -5,7 +5,7 @@
 import ./geometry { Axis, Rect }
 import ./ratio { Ratio }
 import ./recipe { place_pinch }
-import ./sheet { Sheet, by_eye_factor }
+import ./sheet { Sheet, allowance_factor }
 
 // This is well above the rounding error of a few operations on shares.
 const doubt = 1e-12
@@ -87,11 +87,11 @@ pub fn Sketch.can_pinch(self, center: Vector, heading: Vector) -> Bool {
 }
 
 // Returns the steepness of a crossing, if it may be made and used. Its first line is pinched by
-// eye.
+// eye, and so needs an allowance.
 pub fn Sketch.rate_crossing(self, center: Vector, first: Vector, second: Vector) -> F64? {
   steepness = @steepness(first, second)
   is_usable = steepness >= @least_steepness - doubt
-    and @can_press(center, first, F64(by_eye_factor))
+    and @can_press(center, first, F64(allowance_factor))
     and @can_pinch(center, second)
   if is_usable { steepness } else { none }
 }

@@ -6,9 +6,9 @@ type Tick = Int where 0 <= it <= 10
 type Slant = Int where -3 <= it <= 3
 data Patchwork { left: Tick, bottom: Tick, right: Tick, top: Tick }
 
-fn sheet_with(patches: [Patchwork]) -> Sheet {
+fn sheet_with(patches: [Patchwork], degrees: Int = 30, reach: Int = 7) -> Sheet {
   areas = patches.map(p => area(3 * p.left, 7 * p.bottom, 3 * p.right, 7 * p.top))
-  sheet_of(30, 70, areas.filter(rect => not rect.is_empty()), reach: 7)
+  sheet_of(30, 70, areas.filter(rect => not rect.is_empty()), degrees, reach)
 }
 
 fn turned(axis: Axis, x: F64, y: F64) -> Vector {
@@ -29,6 +29,29 @@ test "agrees with the exact sheet about a pinch" (
   spot = turned(axis, F64(x) / 10.0, F64(y) / 10.0)
   expect Sketch(sheet, axis).can_pinch(spot, turned(axis, F64(run), F64(rise)))
     == sheet.may_crease(line, sheet.pinch_at(center))
+}
+
+// A sketch that's too strict would lose a sequence, and one that's too lax would slow the search.
+test "agrees with the exact sheet about a crossing's pinch by eye" (
+  patch: Patchwork,
+  axis: Axis,
+  x: Tick,
+  y: Tick,
+  run: Slant,
+  rise: Slant,
+) {
+  sheet = sheet_with([patch], degrees: 0, reach: 3)
+  center = at(3 * x, 7 * y)
+  first = Line.through(center, at(3 * (x + run), 7 * (y + rise))) else return
+  second = Line.through(center, at(3 * (x - rise), 7 * (y + run))) else return
+  rating = Sketch(sheet, axis).rate_crossing(
+    turned(axis, F64(x) / 10.0, F64(y) / 10.0),
+    turned(axis, F64(run), F64(rise)),
+    turned(axis, F64(-rise), F64(run)),
+  )
+  expect (rating is not none)
+    == (sheet.may_crease(first, sheet.allowance_at(center))
+      and sheet.may_crease(second, sheet.pinch_at(center)))
 }
 
 // Wherever the sketch sees room that isn't there, a search folds each hopeless candidate in full.

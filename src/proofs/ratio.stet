@@ -21,17 +21,17 @@ pub proof fn close_if_between(value: Ratio, center: Ratio, length: Ratio, low: R
   compares_alike(high, high_n, d, value)
 }
 
-pub proof fn close_if_doubled(a: Ratio, b: Ratio, length: Ratio, doubled: Ratio) {
-  require doubled.n() * length.d() == 2 * length.n() * doubled.d()
-  claim is_close(a, b, 1, doubled) == is_close(a, b, 2, length)
+pub proof fn close_if_scaled(a: Ratio, b: Ratio, count: Int, length: Ratio, scaled: Ratio) {
+  require scaled.n() * length.d() == count * length.n() * scaled.d()
+  claim is_close(a, b, 1, scaled) == is_close(a, b, count, length)
 
   // Over one denominator, both sides have the same upper and lower bounds.
   gap = a.n() * b.d() - b.n() * a.d()
   d = a.d() * b.d()
-  keeps_sign(doubled.n() * d - gap * doubled.d(), length.d())
-  keeps_sign(doubled.n() * d + gap * doubled.d(), length.d())
-  keeps_sign(2 * length.n() * d - gap * length.d(), doubled.d())
-  keeps_sign(2 * length.n() * d + gap * length.d(), doubled.d())
+  keeps_sign(scaled.n() * d - gap * scaled.d(), length.d())
+  keeps_sign(scaled.n() * d + gap * scaled.d(), length.d())
+  keeps_sign(count * length.n() * d - gap * length.d(), scaled.d())
+  keeps_sign(count * length.n() * d + gap * length.d(), scaled.d())
 }
 
 pub proof fn close_to_same(value: Ratio, a: Ratio, b: Ratio, length: Ratio) {
