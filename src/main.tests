@@ -122,6 +122,39 @@ test "says so if the target itself is protected" with scenarios {
   })
 }
 
+test "suggests a shorter pinch if the margin is too narrow for this one" with scenarios {
+  stdout = """
+    Target: 1/7 of the width of a 210 x 297 sheet, 30 from the left edge.
+    Line each fold up loosely, press only where it says, and unfold.
+    A pinch runs 5.25 each way from its center, or 10.5 if it's placed by eye.
+
+    No exact sequence: the protected areas leave no room for a pinch this long at 1/7 of the width. A shorter --pinch may help.
+
+    """
+  with_tool(() => {
+    job = "1/7 -s 210x297 -k 5,5,205,292"
+    expect run_command(job) == CommandResult { exit_code: 1, stdout }
+    expect run_command("{job} -p 5").exit_code == 0
+  })
+}
+
+test "suggests a shorter pinch if a gap between areas is too narrow for this one" with scenarios {
+  verdict = "No exact sequence: the protected areas leave no room for a pinch this long at 1/2 of "
+    + "the height. A shorter --pinch may help."
+  with_tool(() => {
+    expect run_command("1/2 -s 100x100 --along height -p 2 -k 0,0,49,100 -k 51,0,100,100")
+      == half_result(1, verdict, :height)
+  })
+}
+
+test "there's no room at all where two areas meet with no gap" with scenarios {
+  verdict = "No exact sequence: the protected areas leave no room to mark 1/2 of the width."
+  with_tool(() => {
+    expect run_command("1/2 -s 100x100 -p 2 -k 0,0,100,50 -k 0,50,100,100")
+      == half_result(1, verdict)
+  })
+}
+
 test "the limit is 30 degrees unless another is given" with scenarios {
   with_tool(() => {
     job = "4/7 -s 210x297 -k 20,20,190,277"
