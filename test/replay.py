@@ -86,11 +86,16 @@ def is_protected(spot, areas):
         for right in (False, True) for up in (False, True))
 
 
-def is_clean(crease, areas):
+def protected_stretches(crease, areas):
+    """Cuts the crease at every side of an area, and says whether each stretch is protected."""
     cuts = [t for area in areas for a in (0, 1) for t in times_at(crease, a, area[a::2])]
     cuts = sorted({F(0), F(1), *(t for t in cuts if 0 < t < 1)})
     middles = (part_way(crease, (a + b) / 2) for a, b in zip(cuts, cuts[1:]))
-    return not any(is_protected(middle, areas) for middle in middles)
+    return (is_protected(middle, areas) for middle in middles)
+
+
+def is_clean(crease, areas):
+    return not any(protected_stretches(crease, areas))
 
 
 class Paper:
@@ -221,9 +226,8 @@ def check_full_crease(job, share, lines):
          == (job.crease and fits, job.crease and not fits), "is wrong about the full crease")
 
 
-def has_room(job):
+def has_room(job, fold):
     """Says whether a pinch of the usual length fits anywhere on the target's line."""
-    fold = Paper(job).straight(job.axis, job.target * job.size[job.axis])
     length = job.size[1 - job.axis]
 
     # A pinch that fits can be slid along until it reaches the edge or touches an area.
@@ -235,9 +239,16 @@ def has_room(job):
 def check_no_exact(job, lines):
     no_room = ("No exact sequence: the protected areas leave no room to mark "
                f"{job.target} of the {AXES[job.axis]}.")
+    too_long = ("No exact sequence: the protected areas leave no room for a pinch this long at "
+                f"{job.target} of the {AXES[job.axis]}. A shorter --pinch may help.")
     not_found = ("No exact sequence was found. "
                  "A shorter --pinch, a lower --min-angle or less to keep clean may help.")
-    need(lines == [not_found if has_room(job) else no_room], "is wrong about the room")
+    fold = Paper(job).straight(job.axis, job.target * job.size[job.axis])
+    if all(protected_stretches(fold, job.areas)):
+        verdict = no_room
+    else:
+        verdict = not_found if has_room(job, fold) else too_long
+    need(lines == [verdict], "is wrong about the room")
 
 
 def check(job, output):
@@ -329,6 +340,8 @@ def check_the_model():
         (job, output.replace("14.3%", "14%"), "rounds a percentage too far"),
         (job, "", "gives no verdict"),
         (job, run(blocked).stdout, "is wrong about the room"),
+        (job._replace(areas=[(1, 0, 2, F(79, 10))]), run(blocked).stdout,
+         "is wrong about the room"),
         (square_only._replace(areas=[(2, 0, 3, 8)]), run(square_only).stdout,
          "is wrong about the room"),
     ]:
@@ -344,11 +357,13 @@ def check_narrow_gaps():
     """Leaves one gap on the target's line, just under or just at the size that a pinch needs."""
     hair = F(1, 10**20)
     for low, high, verdict in [
-        (48, 52 - hair, "no room"), (48, 52, "was found"),
+        (48, 48, "no room to mark"), (48, 48 + hair, "this long"),
+        (48, 52 - hair, "this long"), (48, 52, "was found"),
         (46, 54 - hair, "was found"), (46, 54, "was found"),
         (44, 56 - hair, "was found"), (44, 56, "Exact"),
-        (0, 2 - hair, "no room"), (0, 2, "Exact"),
-        (98 + hair, 100, "no room"), (98, 100, "Exact"),
+        (0, 0, "no room to mark"), (0, hair, "this long"), (100 - hair, 100, "this long"),
+        (0, 2 - hair, "this long"), (0, 2, "Exact"),
+        (98 + hair, 100, "this long"), (98, 100, "Exact"),
     ]:
         for axis in (0, 1):
             # The target runs through the areas, or else along the border that they share.
@@ -360,9 +375,31 @@ def check_narrow_gaps():
                 assert verdict in run(job).stdout, job
 
 
+def crowded_job(rng):
+    """Strews areas along the target's line. Their ends meet, overlap or leave slivers between."""
+    axis, areas = rng.randrange(2), []
+    ends = [0, *sorted(rng.sample(range(10, 90), rng.randint(1, 4))), 100]
+    for start, end in zip(ends, ends[1:]):
+        start = max(start + rng.choice([0, 0, 0, 0, -30, -1, F(1, 1000)]), 0)
+        end = min(end + rng.choice([0, 0, 0, 0, 30, -F(1, 1000)]), 100)
+        columns = rng.choice([[(0, 100)]] * 4 + [[(0, 50), (50, 100)]] * 2 + [[(50, 100)]])
+        areas += [point(axis, near, start) + point(axis, far, end) for near, far in columns]
+
+    rng.shuffle(areas)
+    return Job(F(1, 2), (F(100), F(100)), axis, areas, 30, 2, False)
+
+
+def check_crowded_lines():
+    rng = random.Random(2)
+    outputs = [run(crowded_job(rng)).stdout for _ in range(100)]
+    for verdict in "no room to mark", "this long":
+        assert sum(verdict in output for output in outputs) >= 15, verdict
+
+
 def main():
     check_the_model()
     check_narrow_gaps()
+    check_crowded_lines()
 
     # The designer's own job: each seventh and thirteenth of A4, around a clean face.
     for parts in (7, 13):
