@@ -11,6 +11,8 @@ None.
 5. An approximation misses the target, by just the error that's printed, and takes fewer folds than
    the exact sequence.
 6. If I place a pinch by eye within one pinch length of its spot, I crease nothing that I protected.
+7. I'm told that there's no room to mark a fraction only when no pinch, however short, would fit on
+   its line.
 
 ## Other rules
 - Fewer folds come first, and then the steeper crossing. One fold may be pinched in several places.
@@ -32,8 +34,9 @@ None.
   rounded up by a hair, since its sine can't be held exactly.
 - The search tries halving alone, each pair of lines that take up to ten halvings each, and some
   crossings that are worked out from the fraction, which reach larger denominators.
-- "No room" is said only if a pinch of the usual length fits nowhere on the target's line. If one
-  fits, but only in a gap that's too narrow for a pinch by eye, it says that none was found.
+- With no exact sequence, it says "no room to mark" if no stretch of the target's line is free. If
+  some is, but a pinch of the usual length fits nowhere, it says "no room for a pinch this long".
+  Otherwise it says that none was found.
 - Up to three approximations are printed, the closest first, even if there's no exact sequence. Each
   has at most seven folds, and is closer than any shorter one.
 - An error is positive if the mark is to the right of the target, or above it.

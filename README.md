@@ -84,8 +84,9 @@ The proofs rely on both, and the program stops if either check fails.
 test/replay.py follows the printed steps on a separate model, and checks every rule there.
 - That the printed words and numbers match the model, including each error and length, and that a
   percentage is fine enough to place its pinch.
-- That "no room" is said just when a pinch fits nowhere on the target's line, and that a full crease
-  is refused only when it would enter a protected area.
+- That "no room to mark" is said just when no stretch of the target's line is free, and "no room for
+  a pinch this long" just when some is, but a pinch fits nowhere.
+- That a full crease is refused only when it would enter a protected area.
 - Reading the command line, its defaults, and turning degrees into a sine.
 - Protecting the single point at the end of a shared border, where three or four areas meet.
 - That any sequence is found at all, since refusing every fold would satisfy the proofs.

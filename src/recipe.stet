@@ -36,8 +36,8 @@ pub fn place_pinch(sheet: Sheet, axis: Axis, share: Ratio) -> Press? {
   find_room(sheet, axis, share, center => sheet.allowance_at(center))
 }
 
-// Returns false only if no sequence at all could mark this share. A gap that's too narrow for a
-// pinch by eye may still hold one of the usual length, made where it crosses another.
+// Returns false only if no sequence with pinches this long could mark the share. A gap that's too
+// narrow for a pinch by eye may still hold one of the usual length, made where it crosses another.
 pub fn has_room_to_mark(sheet: Sheet, axis: Axis, share: Ratio) -> Bool {
   find_room(sheet, axis, share, center => sheet.pinch_at(center)) is not none
 }

@@ -101,8 +101,10 @@ fn error_text(plan: Plan, target: Ratio) -> Text {
 }
 
 fn no_exact(sheet: Sheet, axis: Axis, target: Ratio) -> Text {
-  if not has_room_to_mark(sheet, axis, target) {
+  if not sheet.has_free_stretch(axis, target.mul(sheet.length(axis))) {
     "No exact sequence: the protected areas leave no room to mark {target} of the {axis.name}.\n"
+  } else if not has_room_to_mark(sheet, axis, target) {
+    "No exact sequence: the protected areas leave no room for a pinch this long at {target} of the {axis.name}. A shorter --pinch may help.\n"
   } else {
     "No exact sequence was found. A shorter --pinch, a lower --min-angle or less to keep clean may help.\n"
   }

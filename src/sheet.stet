@@ -241,3 +241,26 @@ pub fn Sheet.may_crease(self, line: Line, extent: Rect) -> Bool {
 
   true
 }
+
+// Returns true if some stretch of the line that's square to the axis at this position is on the
+// sheet and isn't protected, however short it is.
+pub fn Sheet.has_free_stretch(self, axis: Axis, position: Ratio) -> Bool {
+  // The line is protected from the near edge as far as `reached`.
+  var reached = Ratio(0)
+  while reached.is_below(@length(axis.other())) {
+    next = @protected.first_where(area => blocks(area, axis, position, reached)) else return true
+    reached = next.span(axis.other()).1
+  }
+
+  false
+}
+
+// Returns true if the area protects that line just beyond `spot`.
+fn blocks(area: Rect, axis: Axis, position: Ratio, spot: Ratio) -> Bool {
+  (near, far) = area.span(axis)
+  (low, high) = area.span(axis.other())
+  near.is_below(position)
+    and position.is_below(far)
+    and not spot.is_below(low)
+    and spot.is_below(high)
+}
