@@ -66,6 +66,9 @@ what each kind of step means there. For any job:
 - A sequence is headed "Exact" if, and only if, its last crease lies at the requested fraction.
 - An approximation misses the target, and takes at most seven folds, and fewer than the exact
   sequence. Its error is worked out as exactly where its last crease lies, less the target.
+- "No room to mark" is said only if every stretch of the target's line, however short, runs into
+  paper that the model protects. That it protects no more than your areas and the borders that they
+  share is only tested.
 - Each sequence uses the size, direction, areas, limit and any pinch length that were read from the
   command line. For a job, the exit code is 0 only with an exact sequence, and 1 only if none was
   found.
@@ -84,7 +87,7 @@ The proofs rely on both, and the program stops if either check fails.
 test/replay.py follows the printed steps on a separate model, and checks every rule there.
 - That the printed words and numbers match the model, including each error and length, and that a
   percentage is fine enough to place its pinch.
-- That "no room to mark" is said just when no stretch of the target's line is free, and "no room for
+- That "no room to mark" is said whenever no stretch of the target's line is free, and "no room for
   a pinch this long" just when some is, but a pinch fits nowhere.
 - That a full crease is refused only when it would enter a protected area.
 - Reading the command line, its defaults, and turning degrees into a sine.

@@ -5,7 +5,7 @@ import ./instructions { instructions }
 import ./plan { Plan, lands_on }
 import ./ratio { Ratio, parse }
 import ./recipe { has_room_to_mark }
-import ./sheet { Edge, Sheet }
+import ./sheet { Edge, Sheet, fits_no_pinch }
 
 const most_approximations = 3
 
@@ -101,6 +101,10 @@ fn error_text(plan: Plan, target: Ratio) -> Text {
 }
 
 fn no_exact(sheet: Sheet, axis: Axis, target: Ratio) -> Text {
+  // The designer is sent away with no advice only if no pinch at all could mark the target.
+  claim result.ends_with("may help.\n")
+    or fits_no_pinch(sheet, axis, target.mul(sheet.length(axis)))
+
   if not sheet.has_free_stretch(axis, target.mul(sheet.length(axis))) {
     "No exact sequence: the protected areas leave no room to mark {target} of the {axis.name}.\n"
   } else if not has_room_to_mark(sheet, axis, target) {
