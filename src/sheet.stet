@@ -300,6 +300,7 @@ pub fn Sheet.has_free_stretch(self, axis: Axis, position: Ratio) -> Bool {
     reached = high
   }
 
+  // The walk has reached the far edge, so every stretch on the sheet starts behind it.
   prove every from: Ratio {
     if less(from, @length(axis.other())) { less(from, reached) }
   } by {

@@ -69,6 +69,7 @@ proof fn allowance_has_all_pressed(
     is_near(point, center, 3, sheet.reach)
   }
 
+  // On each axis, one length of slip and two of pinch make three.
   prove every placed: Point {
     if is_no_further(placed.x, center.x, sheet.reach)
         and is_no_further(placed.y, center.y, sheet.reach)
