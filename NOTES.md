@@ -1,7 +1,12 @@
 # Notes
 
 ## Open questions about the spec
-None.
+1. May `--divide` take more folds than the single runs together, to mark divisions that no single
+   run can? The new fold reaches some of those, at one fold each. The ticket says "never longer", so
+   it stops at that length, and says of the rest that no sequence was found. If only the bottom
+   margin's left half is free, `-d 64` marks 21 divisions, where 32 folds would mark 32.
+2. May a division be pinched at the opposite edge too, to reach one that would otherwise go
+   unmarked? The ticket allows that pinch "only to save folds". For now, this counts as saving them.
 
 ## Rules that must always hold
 1. Every fold uses only edges and marks that are already on the sheet.
@@ -13,6 +18,8 @@ None.
 6. If I place a pinch by eye within one pinch length of its spot, I crease nothing that I protected.
 7. I'm told that there's no room to mark a fraction only when no pinch, however short, would fit on
    its line.
+8. The list of divisions gives each once, and the step that it names lies precisely on that division.
+9. I'm never told to bring two pinches together unless both are already at the edge that's named.
 
 ## Other rules
 - Fewer folds come first, and then the steeper crossing. One fold may be pinched in several places.
@@ -29,7 +36,8 @@ None.
   no sequence was found, and suggests a shorter pinch.
 - A crease that only touches an area's border doesn't enter it. A border that two areas share is
   protected.
-- A full crease is made only when the designer asks for it, and only as the last fold.
+- A full crease is made only when the designer asks for it, and only as the last fold, or with
+  `--divide`, on a division. It changes no fold, and later steps call it a crease.
 - A crossing right at the limit is allowed. A limit other than 0, 30, 45, 60 or 90 degrees is
   rounded up by a hair, since its sine can't be held exactly.
 - The search tries halving alone, each pair of lines that take up to ten halvings each, and some
@@ -41,3 +49,18 @@ None.
   has at most seven folds, and is closer than any shorter one.
 - An error is positive if the mark is to the right of the target, or above it.
 - A protected area has to be inside the sheet, which catches one that's given in another unit.
+
+## Other rules for `--divide`
+- Every division that a run of its own marks is marked, and the sequence is never longer than those
+  runs together.
+- If all the divisions can be pinched at one edge, it takes at most N - 2 more folds than the
+  shortest run for a fraction whose lowest denominator is N.
+- The next fold is the lowest division that lies midway between edges or marked divisions that can be
+  brought together. It uses an edge if one will do, or else the closest two pinches, and names the
+  lower first. They meet at the bottom or left edge if both are there.
+- Guides are folded only when no such division is left. They come from the single run that leads to
+  the most divisions, then in the fewest folds, and then with the steepest crossing.
+- A division is pinched where its own run would pinch it, and at the opposite edge too only to save
+  folds.
+- An unmarked division gets the sentence that its own run would print. If none is marked, there's no
+  heading and there are no steps.
