@@ -25,6 +25,10 @@ fn fold_text(fold: Fold) -> Text {
   match fold {
     :edge_to_line(edge, trace) => "Bring the {edge.name} edge to {trace_text(trace)}"
     :edge_to_landmark(edge, landmark) => "Bring the {edge.name} edge to {landmark_text(landmark)}"
+    :pinch_to_pinch(lower, higher, edge) => {
+      (from, to) = (trace_text(:crease(lower)), trace_text(:crease(higher)))
+      "Bring {from} to {to}, along the {edge.name} edge"
+    }
     :square_to(axis, landmark) => {
       edge = Edge.of(axis.other(), false)
       "Fold the {edge.name} edge onto itself, through {landmark_text(landmark)}"

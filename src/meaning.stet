@@ -6,7 +6,7 @@ import ./geometry {
   is_on, is_within, lies_at, same_point,
 }
 import ./paper { Crease, Fold, Landmark, Press, Trace }
-import ./ratio { Ratio, is_midway, is_no_further, same }
+import ./ratio { Ratio, is_midway, is_no_further, less, same }
 import ./sheet { Edge, Sheet, edge_position }
 
 pub spec fn is_creased_at(crease: Crease, point: Point) -> Bool {
@@ -55,6 +55,19 @@ pub spec fn brings_edge_to(sheet: Sheet, line: Line, edge: Edge, position: Ratio
   }
 }
 
+// The crease is square to the edge, at this position along it, and its step pressed it there. A
+// pinch by eye doesn't count, since it may have fallen short.
+pub spec fn is_pressed_on_edge(
+  earlier: [Crease],
+  index: Size,
+  edge: Edge,
+  position: Ratio,
+) -> Bool {
+  index < earlier.size
+    and lies_at(earlier[index].line, edge.axis.other(), position)
+    and any press in earlier[index].step.presses { press == :pinch(:edge(edge)) or press == :full }
+}
+
 // All of the fold's guides are on the paper, and lining it up by them folds it along `line`.
 pub spec fn is_lined_up(sheet: Sheet, earlier: [Crease], fold: Fold, line: Line) -> Bool {
   match fold {
@@ -68,6 +81,16 @@ pub spec fn is_lined_up(sheet: Sheet, earlier: [Crease], fold: Fold, line: Line)
     :edge_to_landmark(edge, landmark) => any point: Point {
       is_landmark_at(sheet, earlier, landmark, point)
         and brings_edge_to(sheet, line, edge, coordinate(point, edge.axis))
+    }
+    :pinch_to_pinch(lower, higher, edge) => any from: Ratio {
+      any to: Ratio {
+        is_pressed_on_edge(earlier, lower, edge, from)
+          and is_pressed_on_edge(earlier, higher, edge, to)
+          and less(from, to)
+          and any middle: Ratio {
+            is_midway(middle, from, to) and lies_at(line, edge.axis.other(), middle)
+          }
+      }
     }
     :square_to(axis, landmark) => any point: Point {
       is_landmark_at(sheet, earlier, landmark, point)

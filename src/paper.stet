@@ -8,7 +8,7 @@ import ./geometry {
 }
 import ./meaning {
   brings_edge_to, follows_its_step, has_allowance, is_extent_of, is_landmark_at, is_lined_up,
-  is_pressed_at, is_seen_at, runs_along,
+  is_pressed_at, is_pressed_on_edge, is_seen_at, runs_along,
 }
 import ./ratio { Ratio, close_if_slid, close_to_same, is_no_further }
 import ./sheet { Edge, Sheet, keeps_clean }
@@ -19,10 +19,11 @@ pub type Trace = edge(Edge) | crease(Size)
 // Where two traces cross: a corner, a pinch at an edge, or two creases.
 pub data Landmark { first: Trace, second: Trace }
 
-// How the paper is lined up. The first two halve a distance.
+// How the paper is lined up. The first three halve a distance.
 pub type Fold =
   | edge_to_line(Edge, Trace)
   | edge_to_landmark(Edge, Landmark)
+  | pinch_to_pinch(lower: Size, higher: Size, along: Edge)
   | square_to(Axis, Landmark)
   | through(Landmark, Landmark)
 
@@ -142,6 +143,11 @@ fn Paper.line_for(self, fold: Fold) -> Line {
       @halfway(edge, line.position(edge.axis) else fail Refusal.no_such_fold)
     }
     :edge_to_landmark(edge, landmark) => @halfway(edge, @locate(landmark).along(edge.axis))
+    :pinch_to_pinch(lower, higher, edge) => {
+      (from, to) = (@position_on(edge, lower), @position_on(edge, higher))
+      if not from.is_below(to) { fail Refusal.no_such_fold }
+      Line.square_to(edge.axis.other(), from.midway_to(to))
+    }
     :square_to(axis, landmark) => Line.square_to(axis, @locate(landmark).along(axis))
     :through(start, end) =>
       Line.through(@locate(start), @locate(end)) else fail Refusal.no_such_fold
@@ -152,6 +158,18 @@ fn Paper.halfway(self, edge: Edge, position: Ratio) -> Line {
   claim brings_edge_to(@sheet, result, edge, position)
 
   Line.square_to(edge.axis, @sheet.position_of(edge).midway_to(position))
+}
+
+// Returns how far along the edge a crease is, if it's square to that edge and was pressed there.
+fn Paper.position_on(self, edge: Edge, index: Size) -> Ratio {
+  claim if succeeds { is_pressed_on_edge(@creases, index, edge, result) }
+
+  crease = @creases.get(index) else fail Refusal.no_such_mark
+  if not (crease.step.presses.has(:pinch(:edge(edge))) or crease.step.presses.has(:full)) {
+    fail Refusal.no_such_mark
+  }
+
+  crease.line.position(edge.axis.other()) else fail Refusal.no_such_fold
 }
 
 fn Paper.extent_of(self, line: Line, press: Press) -> Rect {

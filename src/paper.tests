@@ -104,3 +104,30 @@ test "a step has to crease the sheet" {
   expect paper.fold(Step { ..half_height(), presses: [] }) fails :nothing_pressed
   expect paper.fold(Step { ..half_height(), presses: [:by_eye(at(5, 5))] }) fails :nothing_pressed
 }
+
+// Crease 0 is at 60 and is pinched at the bottom. Crease 1 is at 30.
+fn with_a_quarter(presses: [Press]) -> Paper {
+  var paper = Paper(sheet_of(120, 120))
+  paper.fold(at_bottom(:edge_to_line(:left, :edge(:right))))
+  paper.fold(Step { fold: :edge_to_line(:left, :crease(0)), presses })
+  paper
+}
+
+test "two pinches at one edge can be brought together, the lower first" {
+  var paper = with_a_quarter([each(Press.pinch(:edge(:bottom)), Press.full)])
+  expect paper.fold(at_bottom(:pinch_to_pinch(0, each(0, 1), :bottom))) fails :no_such_fold
+
+  paper.fold(at_bottom(:pinch_to_pinch(1, 0, :bottom)))
+  expect paper.creases[2].line.position(:width) == Ratio(45)
+}
+
+test "two pinches can't be brought together unless both are at the edge that's named" {
+  var paper = with_a_quarter([each(Press.pinch(:edge(:top)), Press.by_eye(at(30, 3)))])
+  expect paper.fold(at_bottom(:pinch_to_pinch(1, each(0, 2), each(Edge.all)))) fails :no_such_mark
+}
+
+test "a slanted pinch can't be brought to another" {
+  var paper = with_a_quarter([:full])
+  paper.fold(at_bottom(:through(corner(:left, :bottom), corner(:right, :top))))
+  expect paper.fold(at_bottom(:pinch_to_pinch(2, 0, :bottom))) fails :no_such_fold
+}
