@@ -1,0 +1,40 @@
+import ./paper { Trace }
+import ./samples { sheet_of }
+import ./sheet { Edge }
+
+fn bring(edge: Edge, trace: Trace) -> Step {
+  Step {
+    fold: :edge_to_line(edge, trace),
+    presses: [:pinch(:edge(Edge.of(edge.axis.other(), false)))],
+  }
+}
+
+// These lie at 1/2 up, and at 1/2, 1/4 and 1/8 across.
+fn halvings() -> List<Step> {
+  [
+    bring(:bottom, :edge(:top)),
+    bring(:left, :edge(:right)),
+    bring(:left, :crease(1)),
+    bring(:left, :crease(2)),
+  ]
+}
+
+test "each division names the step that lies on it, and the other steps are guides" {
+  marking = Marking(sheet_of(100, 100), :width, 4, halvings())
+  expect marking.divisions == [
+    Division { share: Ratio(1, 4), step: 2 },
+    Division { share: Ratio(1, 2), step: 1 },
+    Division { share: Ratio(3, 4), step: none },
+  ]
+
+  expect marking.guides() == [0, 3] and not marking.is_complete()
+}
+
+test "only a step that's square to the axis marks a division" {
+  marking = Marking(sheet_of(100, 100), :height, 2, halvings())
+  expect marking.guides() == [1, 2, 3] and marking.is_complete()
+}
+
+test "a marking is refused if one of its steps is" {
+  expect Marking(sheet_of(100, 100), :width, 4, halvings().reversed()) fails :no_such_mark
+}
