@@ -1,0 +1,66 @@
+// The steps that divide a sheet, while they're being written. A division is known here by how many
+// parts it is from the near edge. The paper checks the steps later, so nothing here is trusted.
+import ./geometry { Axis }
+import ./marking { Parts }
+import ./paper { Fold, Press, Step }
+import ./sheet { Edge }
+
+pub type Sequence {
+  axis: Axis,
+  parts: Parts,
+  presses: Map<Int, List<Press>>,  // where to pinch each division that there's room for
+  marks: Map<Int, Size> = Map(),   // the step that marks each division
+  pub readonly steps: List<Step> = [],
+}
+
+// Starts with all of the divisions that need no guides.
+pub fn Sequence.new(axis: Axis, parts: Parts, take presses: Map<Int, List<Press>>) -> Sequence {
+  var sequence = Sequence { axis, parts, presses }
+  sequence.fill_in()
+  sequence
+}
+
+// Marks the lowest division that lies midway between two marks, until there's none left.
+fn Sequence.fill_in(edit self) {
+  while @lowest_midway() is some((division, fold)) { @mark(division, fold) }
+}
+
+fn Sequence.mark(edit self, division: Int, take fold: Fold) {
+  presses = @presses.get(division) else panic("only a division that has room is marked")
+  @marks[division] = @steps.size
+  @steps.push(Step { fold, presses })
+}
+
+fn Sequence.lowest_midway(self) -> (Int, Fold)? {
+  for division in 1..@parts {
+    if @marks.has(division) or not @presses.has(division) { continue }
+    fold = (@fold_from_edge(division) else @fold_between_pinches(division)) else continue
+    return (division, fold)
+  }
+
+  none
+}
+
+// Only the nearer edge can do, since the other would have to land off the sheet.
+fn Sequence.fold_from_edge(self, division: Int) -> Fold? {
+  is_far = 2 * division > @parts
+  landing = if is_far { 2 * division - @parts } else { 2 * division }
+  edge = Edge.of(@axis, is_far)
+  if landing == @parts { return :edge_to_line(edge, :edge(Edge.of(@axis, true))) }
+  :edge_to_line(edge, :crease(try @marks.get(landing)))
+}
+
+// Chooses the closest two pinches that are at the same edge.
+fn Sequence.fold_between_pinches(self, division: Int) -> Fold? {
+  for gap in 1..min(division, @parts - division) {
+    lower = @marks.get(division - gap) else continue
+    higher = @marks.get(division + gap) else continue
+    for press in @steps[lower].presses {
+      if press is :pinch(:edge(edge)) and @steps[higher].presses.has(press) {
+        return :pinch_to_pinch(lower, higher, edge)
+      }
+    }
+  }
+
+  none
+}
