@@ -1,29 +1,41 @@
 // foldmark FRACTION [OPTIONS]
+// foldmark --divide N [OPTIONS]
 //
 // Reads the job from the command line, and prints the folds.
 import cli
 import io
 import ./angle { AngleLimit }
 import ./approximate { approximations }
+import ./divide { divide }
 import ./exact { find_exact }
 import ./geometry { Axis, Rect }
+import ./marking { Parts }
 import ./ratio { Ratio, parse }
-import ./report { report }
+import ./report { report, report_divisions }
 import ./sheet { Sheet, covers_border }
 
 // Finds a short sequence of folds that marks an exact fraction of a sheet, such as 3/7.
 data Options {
-  fraction: Ratio,
+  fraction: Ratio?,
+  divide: PartCount?,  // in place of FRACTION, mark all of N equal parts in one sequence
   sheet: SheetSize = SheetSize { width: Ratio(1), height: Ratio(1) },  // in any unit, as in 210x297
   along: Axis = :width,  // measure from the left edge, or from the bottom one
   keep_clean: List<Area>,  // an area that no crease may enter, from the bottom left corner
   min_angle: AngleLimit = default_limit(),  // the shallowest crossing to use as a landmark
   pinch: Ratio?,  // how far a pinch runs each way (default: 1/40 of the shorter side)
   crease: Bool,  // crease the last fold from edge to edge, if that keeps the areas clean
-} where fraction.is_positive() and fraction.is_below(Ratio(1)), "FRACTION has to be between 0 and 1"
+}
+  where (fraction is none) != (divide is none), "give either FRACTION or --divide, but not both",
+    is_proper(fraction), "FRACTION has to be between 0 and 1"
+
+fn is_proper(fraction: Ratio?) -> Bool {
+  share = fraction else return true
+  share.is_positive() and share.is_below(Ratio(1))
+}
 
 Options is cli.Cli {
   fraction as "FRACTION"
+  divide as "-d --divide N"
   sheet as "-s --sheet WIDTHxHEIGHT"
   along as "--along"
   keep_clean as "-k --keep-clean LEFT,BOTTOM,RIGHT,TOP"
@@ -33,6 +45,17 @@ Options is cli.Cli {
 }
 
 fn default_limit() -> AngleLimit { AngleLimit.of(Ratio(30)) else panic("30 is from 0 to 90") }
+
+data PartCount { parts: Parts }
+
+PartCount is Shown {
+  fn text(self) -> Text { "{@parts}" }
+}
+
+PartCount is FromText {
+  misfit = "has to be a whole number from 2 to 64"
+  fn read(text: Str) -> PartCount? { PartCount { parts: try Parts.of(try text.parse_digits(10)) } }
+}
 
 data SheetSize { width: Ratio, height: Ratio }
 
@@ -80,28 +103,47 @@ fn main() -> u8 {
     any cli.read<Options>(_, _, _, _, _) returned asked {
       is_sheet_for(asked, used)
         and along == asked.along
-        and fraction == asked.fraction
+        and asked.fraction == fraction
         and crease == asked.crease
     }
   }
 
+  claim before report_divisions(marking) {
+    any cli.read<Options>(_, _, _, _, _) returned asked {
+      is_sheet_for(asked, marking.paper.sheet)
+        and marking.axis == asked.along
+        and asked.divide is some(count)
+        and marking.parts == count.parts
+    }
+  }
+
   claim if result <= 1 {
-    any report(_, _, _, found, _, _) returned _ { (result == 0) == (found is not none) }
+    (any report(_, _, _, found, _, _) returned _ { (result == 0) == (found is not none) })
+      or any report_divisions(marking) returned _ {
+        (result == 0) == every division in marking.divisions { division.step is not none }
+      }
   }
 
   options = cli.read<Options>("foldmark") catch e { return cli.report(e) }
-  (size, axis, target) = (options.sheet, options.along, options.fraction)
+  (size, axis) = (options.sheet, options.along)
   areas = options.keep_clean.map(area => area.rect)
   sheet = Sheet(size.width, size.height, areas, options.min_angle, options.pinch) catch e {
     return cli.report(cli.invalid("foldmark", e.message))
   }
 
-  exact = find_exact(sheet, axis, target)
-  simpler = approximations(sheet, axis, target, exact)
-  text = report(sheet, axis, target, exact, simpler, options.crease)
+  (text, is_marked) = if options.divide is some(count) {
+    marking = divide(sheet, axis, count.parts)
+    (report_divisions(marking), marking.is_complete())
+  } else {
+    target = options.fraction else panic("one of the two is given")
+    exact = find_exact(sheet, axis, target)
+    simpler = approximations(sheet, axis, target, exact)
+    (report(sheet, axis, target, exact, simpler, options.crease), exact is not none)
+  }
+
   io.with_stdout(print => print(text)) catch e {
     return io.report(3, "foldmark: the output is incomplete: {e}")
   }
 
-  if exact is none { 1 } else { 0 }
+  if is_marked { 0 } else { 1 }
 }

@@ -171,8 +171,142 @@ test "a percentage is fine enough to place a pinch on a long strip" with scenari
   })
 }
 
+test "divides a sheet into eighths" with scenarios {
+  stdout = """
+    Target: 8 equal parts of the width of a 160 x 100 sheet, each 20.
+    Line each fold up loosely, press only where it says, and unfold.
+    A pinch runs 2.5 each way from its center, or 5 if it's placed by eye.
+
+    Exact, in 7 folds: 7 of 7 marked
+      1. Bring the left edge to the right edge (1/2 across).
+         Pinch at the bottom edge.
+      2. Bring the left edge to pinch 1 (1/4 across).
+         Pinch at the bottom edge.
+      3. Bring the left edge to pinch 2 (1/8 across).
+         Pinch at the bottom edge.
+      4. Bring pinch 2 to pinch 1, along the bottom edge (3/8 across).
+         Pinch at the bottom edge.
+      5. Bring the right edge to pinch 2 (5/8 across).
+         Pinch at the bottom edge.
+      6. Bring the right edge to pinch 1 (3/4 across).
+         Pinch at the bottom edge.
+      7. Bring the right edge to pinch 6 (7/8 across).
+         Pinch at the bottom edge.
+
+    1/8: pinch 3, 20 from the left edge.
+    1/4: pinch 2, 40 from the left edge.
+    3/8: pinch 4, 60 from the left edge.
+    1/2: pinch 1, 80 from the left edge.
+    5/8: pinch 5, 100 from the left edge.
+    3/4: pinch 6, 120 from the left edge.
+    7/8: pinch 7, 140 from the left edge.
+
+    """
+  with_tool(() => {
+    expect run_command("--divide 8 -s 160x100") == CommandResult { exit_code: 0, stdout }
+  })
+}
+
+test "a division waits for two pinches at the same edge" with scenarios {
+  stdout = """
+    Target: 8 equal parts of the width of a 160 x 100 sheet, each 20.
+    Line each fold up loosely, press only where it says, and unfold.
+    A pinch runs 2.5 each way from its center, or 5 if it's placed by eye.
+
+    Exact, in 7 folds: 7 of 7 marked
+      1. Bring the left edge to the right edge (1/2 across).
+         Pinch at the bottom edge.
+      2. Bring the left edge to pinch 1 (1/4 across).
+         Pinch at the top edge.
+      3. Bring the left edge to pinch 2 (1/8 across).
+         Pinch at the bottom edge.
+      4. Bring the right edge to pinch 2 (5/8 across).
+         Pinch at the bottom edge.
+      5. Bring pinch 3 to pinch 4, along the bottom edge (3/8 across).
+         Pinch at the bottom edge.
+      6. Bring the right edge to pinch 1 (3/4 across).
+         Pinch at the bottom edge.
+      7. Bring the right edge to pinch 6 (7/8 across).
+         Pinch at the bottom edge.
+
+    1/8: pinch 3, 20 from the left edge.
+    1/4: pinch 2, 40 from the left edge.
+    3/8: pinch 5, 60 from the left edge.
+    1/2: pinch 1, 80 from the left edge.
+    5/8: pinch 4, 100 from the left edge.
+    3/4: pinch 6, 120 from the left edge.
+    7/8: pinch 7, 140 from the left edge.
+
+    """
+  with_tool(() => {
+    expect run_command("-d 8 -s 160x100 -k 35,0,45,30") == CommandResult { exit_code: 0, stdout }
+  })
+}
+
+test "an unmarked division gets its own run's sentence" with scenarios {
+  stdout = """
+    Target: 4 equal parts of the width of a 400 x 120 sheet, each 100.
+    Line each fold up loosely, press only where it says, and unfold.
+    A pinch runs 3 each way from its center, or 6 if it's placed by eye.
+
+    Exact, in 2 folds: 2 of 3 marked
+      1. Bring the left edge to the right edge (1/2 across).
+         Pinch at the bottom edge.
+      2. Bring the left edge to pinch 1 (1/4 across).
+         Pinch at the bottom edge.
+
+    1/4: pinch 2, 100 from the left edge.
+    1/2: pinch 1, 200 from the left edge.
+    3/4: No exact sequence: the protected areas leave no room to mark 3/4 of the width.
+
+    """
+  with_tool(() => {
+    expect run_command("-d 4 -s 400x120 -k 280,0,320,120") == CommandResult { exit_code: 1, stdout }
+  })
+}
+
+test "a division can be pinched by eye" with scenarios {
+  stdout = """
+    Target: 2 equal parts of the width of a 100 x 100 sheet, each 50.
+    Line each fold up loosely, press only where it says, and unfold.
+    A pinch runs 2 each way from its center, or 4 if it's placed by eye.
+
+    Exact, in 1 fold: 1 of 1 marked
+      1. Bring the left edge to the right edge (1/2 across).
+         Pinch by eye around 1/2 across (50%) and 1/2 up (50%).
+
+    1/2: pinch 1, 50 from the left edge.
+
+    """
+  with_tool(() => {
+    expect run_command("-d 2 -s 100x100 -p 2 -k 0,0,100,44 -k 0,56,100,100")
+      == CommandResult { exit_code: 0, stdout }
+  })
+}
+
+test "with no division marked, there's no heading" with scenarios {
+  stdout = """
+    Target: 3 equal parts of the width of a 200 x 300 sheet, each 200/3 (about 66.667).
+    Line each fold up loosely, press only where it says, and unfold.
+    A pinch runs 6 each way from its center, or 12 if it's placed by eye.
+
+    1/3: No exact sequence: the protected areas leave no room for a pinch this long at 1/3 of the width. A shorter --pinch may help.
+    2/3: No exact sequence: the protected areas leave no room for a pinch this long at 2/3 of the width. A shorter --pinch may help.
+
+    """
+  with_tool(() => {
+    expect run_command("-d 3 -s 200x300 -p 6 -k 5,5,195,295")
+      == CommandResult { exit_code: 1, stdout }
+  })
+}
+
 table Mistake        | arguments: Str         | message: Str {
-  no_fraction        | ""                     | "too few arguments for FRACTION"
+  no_fraction        | ""                     | "either FRACTION or --divide"
+  both_targets       | "1/7 --divide 7"       | "either FRACTION or --divide"
+  one_part           | "-d 1"                 | "a whole number from 2 to 64"
+  too_many_parts     | "--divide 65"          | "a whole number from 2 to 64"
+  negative_parts     | "-d -3"                | "a whole number from 2 to 64"
+  half_a_part        | "-d 2.5"               | "a whole number from 2 to 64"
   zero               | "0"                    | "FRACTION has to be between 0 and 1"
   whole              | "7/7"                  | "FRACTION has to be between 0 and 1"
   no_denominator     | "1/0"                  | "has to be a number with no sign"

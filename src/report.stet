@@ -2,6 +2,7 @@
 import ./approximate { approximates }
 import ./geometry { Axis }
 import ./instructions { instructions }
+import ./marking { Division, Marking }
 import ./plan { Plan, lands_on }
 import ./ratio { Ratio, parse }
 import ./recipe { has_room_to_mark }
@@ -55,11 +56,21 @@ pub fn report(
 }
 
 fn introduction(sheet: Sheet, axis: Axis, target: Ratio) -> Text {
-  size = "{measure(sheet.length(:width))} x {measure(sheet.length(:height))}"
-  distance = measure(target.mul(sheet.length(axis)))
+  opening(sheet, "{target} of {side_text(sheet, axis)}, {distance_text(sheet, axis, target)}")
+}
+
+fn side_text(sheet: Sheet, axis: Axis) -> Text {
+  "the {axis.name} of a {measure(sheet.length(:width))} x {measure(sheet.length(:height))} sheet"
+}
+
+fn distance_text(sheet: Sheet, axis: Axis, share: Ratio) -> Text {
+  "{measure(share.mul(sheet.length(axis)))} from the {Edge.of(axis, false).name} edge"
+}
+
+fn opening(sheet: Sheet, target: Str) -> Text {
   by_eye = sheet.reach_by_eye()
   """
-    Target: {target} of the {axis.name} of a {size} sheet, {distance} from the {Edge.of(axis, false).name} edge.
+    Target: {target}.
     Line each fold up loosely, press only where it says, and unfold.
     A pinch runs {measure(sheet.reach)} each way from its center, or {measure(by_eye)} if it's placed by eye.
 
@@ -98,6 +109,33 @@ fn error_text(plan: Plan, target: Ratio) -> Text {
   }
 
   "Error: {error} of the {plan.axis.name}, which is {distance} {side} the target."
+}
+
+// The report for `--divide`: the steps, and then a list of the divisions.
+pub fn report_divisions(marking: Marking) -> Text {
+  (sheet, axis) = (marking.paper.sheet, marking.axis)
+  each_part = measure(sheet.length(axis).div(Ratio(marking.parts)))
+  target = "{marking.parts} equal parts of {side_text(sheet, axis)}, each {each_part}"
+  var sections: List<Text> = [opening(sheet, target)]
+
+  marked = marking.divisions.count(division => division.step is not none)
+  if marked > 0 {
+    folds = marking.paper.creases.size.with_noun("fold", "folds")
+    heading = "Exact, in {folds}: {marked} of {marking.divisions.size} marked"
+    sections.push("{heading}\n{instructions(marking.paper)}")
+  }
+
+  var list = marking.divisions.map(division => division_text(marking, division))
+  guides = marking.guides().map(step => "{step + 1}")
+  if not guides.is_empty() { list.push("Only guides: {guides.join(", ")}.\n") }
+  sections.push(list.join(""))
+  sections.join("\n")
+}
+
+fn division_text(marking: Marking, division: Division) -> Text {
+  (sheet, axis, share) = (marking.paper.sheet, marking.axis, division.share)
+  step = division.step else return "{share}: {no_exact(sheet, axis, share)}"
+  "{share}: pinch {step + 1}, {distance_text(sheet, axis, share)}.\n"
 }
 
 fn no_exact(sheet: Sheet, axis: Axis, target: Ratio) -> Text {
