@@ -6,11 +6,11 @@ import ./recipe { place_pinch }
 import ./sequence { Sequence }
 import ./sheet { Sheet }
 
-pub fn divide(sheet: Sheet, axis: Axis, parts: Parts) -> Marking {
+pub fn divide(sheet: Sheet, axis: Axis, parts: Parts, wants_crease: Bool = false) -> Marking {
   claim result.paper.sheet == sheet and result.axis == axis and result.parts == parts
 
   sequence = Sequence(axis, parts, usual_presses(sheet, axis, parts))
-  Marking(sheet, axis, parts, sequence.steps) catch _ {
+  Marking(sheet, axis, parts, sequence.steps, wants_crease) catch _ {
     panic("each step uses marks that are there, and is pinched where there's room")
   }
 }

@@ -1,4 +1,4 @@
-// Puts a plan's steps into words. A pinch is named by the step that made it.
+// Puts a plan's steps into words. A pinch or a crease is named by the step that made it.
 import ./angle { degrees_between }
 import ./geometry { Axis, Line, Point }
 import ./paper { Crease, Fold, Landmark, Paper, Press, Trace }
@@ -11,44 +11,53 @@ pub fn instructions(paper: Paper) -> Text {
   number_width = "{paper.creases.size}".size + 2
   for index, crease in paper.creases {
     number = "{index + 1}".pad_start(number_width)
-    text.add("{number}. {fold_text(crease.step.fold)}{position_text(paper.sheet, crease.line)}.\n")
+    text.add(
+      "{number}. {fold_text(paper, crease.step.fold)}{position_text(paper.sheet, crease.line)}.\n"
+    )
 
     presses = crease.step.presses.map(press => press_text(paper, crease, press))
-    verb = if crease.step.presses.has(:full) { "Crease" } else { "Pinch" }
+    verb = if crease.is_full() { "Crease" } else { "Pinch" }
     text.add("{" ".repeat(number_width)}  {verb} {presses.join(", and ")}.\n")
   }
 
   text
 }
 
-fn fold_text(fold: Fold) -> Text {
+pub fn mark_name(paper: Paper, index: Size) -> Text {
+  if paper.creases[index].is_full() { "crease {index + 1}" } else { "pinch {index + 1}" }
+}
+
+fn fold_text(paper: Paper, fold: Fold) -> Text {
   match fold {
-    :edge_to_line(edge, trace) => "Bring the {edge.name} edge to {trace_text(trace)}"
-    :edge_to_landmark(edge, landmark) => "Bring the {edge.name} edge to {landmark_text(landmark)}"
+    :edge_to_line(edge, trace) => "Bring the {edge.name} edge to {trace_text(paper, trace)}"
+    :edge_to_landmark(edge, landmark) =>
+      "Bring the {edge.name} edge to {landmark_text(paper, landmark)}"
     :pinch_to_pinch(lower, higher, edge) => {
-      (from, to) = (trace_text(:crease(lower)), trace_text(:crease(higher)))
+      (from, to) = (mark_name(paper, lower), mark_name(paper, higher))
       "Bring {from} to {to}, along the {edge.name} edge"
     }
     :square_to(axis, landmark) => {
       edge = Edge.of(axis.other(), false)
-      "Fold the {edge.name} edge onto itself, through {landmark_text(landmark)}"
+      "Fold the {edge.name} edge onto itself, through {landmark_text(paper, landmark)}"
     }
-    :through(start, end) => "Fold through {landmark_text(start)} and {landmark_text(end)}"
+    :through(start, end) =>
+      "Fold through {landmark_text(paper, start)} and {landmark_text(paper, end)}"
   }
 }
 
-fn trace_text(trace: Trace) -> Text {
+fn trace_text(paper: Paper, trace: Trace) -> Text {
   match trace {
     :edge(edge) => "the {edge.name} edge"
-    :crease(index) => "pinch {index + 1}"
+    :crease(index) => mark_name(paper, index)
   }
 }
 
-fn landmark_text(landmark: Landmark) -> Text {
+// No line of a crossing is ever a division, so both are always pinches.
+fn landmark_text(paper: Paper, landmark: Landmark) -> Text {
   match (landmark.first, landmark.second) {
     (:edge(first), :edge(second)) => "the {first.name} {second.name} corner"
     (:crease(index), :edge(edge)) | (:edge(edge), :crease(index)) =>
-      "pinch {index + 1} at the {edge.name} edge"
+      "{mark_name(paper, index)} at the {edge.name} edge"
     (:crease(first), :crease(second)) => "the crossing of pinches {first + 1} and {second + 1}"
   }
 }

@@ -23,7 +23,7 @@ data Options {
   keep_clean: List<Area>,  // an area that no crease may enter, from the bottom left corner
   min_angle: AngleLimit = default_limit(),  // the shallowest crossing to use as a landmark
   pinch: Ratio?,  // how far a pinch runs each way (default: 1/40 of the shorter side)
-  crease: Bool,  // crease the last fold from edge to edge, if that keeps the areas clean
+  crease: Bool,  // crease the last fold, or each division, from edge to edge if that stays clean
 }
   where (fraction is none) != (divide is none), "give either FRACTION or --divide, but not both",
     is_proper(fraction), "FRACTION has to be between 0 and 1"
@@ -108,18 +108,19 @@ fn main() -> u8 {
     }
   }
 
-  claim before report_divisions(marking) {
+  claim before report_divisions(marking, crease) {
     any cli.read<Options>(_, _, _, _, _) returned asked {
       is_sheet_for(asked, marking.paper.sheet)
         and marking.axis == asked.along
         and asked.divide is some(count)
         and marking.parts == count.parts
+        and crease == asked.crease
     }
   }
 
   claim if result <= 1 {
     (any report(_, _, _, found, _, _) returned _ { (result == 0) == (found is not none) })
-      or any report_divisions(marking) returned _ {
+      or any report_divisions(marking, _) returned _ {
         (result == 0) == every division in marking.divisions { division.step is not none }
       }
   }
@@ -132,8 +133,8 @@ fn main() -> u8 {
   }
 
   (text, is_marked) = if options.divide is some(count) {
-    marking = divide(sheet, axis, count.parts)
-    (report_divisions(marking), marking.is_complete())
+    marking = divide(sheet, axis, count.parts, options.crease)
+    (report_divisions(marking, options.crease), marking.is_complete())
   } else {
     target = options.fraction else panic("one of the two is given")
     exact = find_exact(sheet, axis, target)

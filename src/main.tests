@@ -300,6 +300,38 @@ test "with no division marked, there's no heading" with scenarios {
   })
 }
 
+test "each division is creased in full at its own step, if that stays clean" with scenarios {
+  stdout = """
+    Target: 4 equal parts of the height of a 100 x 120 sheet, each 30.
+    Line each fold up loosely, press only where it says, and unfold.
+    A pinch runs 2.5 each way from its center, or 5 if it's placed by eye.
+
+    Exact, in 3 folds: 3 of 3 marked
+      1. Bring the bottom edge to the top edge (1/2 up).
+         Crease from edge to edge.
+      2. Bring the bottom edge to crease 1 (1/4 up).
+         Pinch at the left edge.
+      3. Bring the top edge to crease 1 (3/4 up).
+         Crease from edge to edge.
+
+    1/4: pinch 2, 30 from the bottom edge. A full crease would enter a protected area.
+    1/2: crease 1, 60 from the bottom edge.
+    3/4: crease 3, 90 from the bottom edge.
+
+    """
+  with_tool(() => {
+    expect run_command("-d 4 -s 100x120 --along height -c -k 40,20,60,40")
+      == CommandResult { exit_code: 0, stdout }
+  })
+}
+
+test "a crease is brought to another along the edge that their pinches would share" with scenarios {
+  with_tool(() => {
+    stdout = run_command("-d 8 -s 160x100 -k 35,0,45,30 -c").stdout
+    expect stdout.contains("5. Bring crease 3 to crease 4, along the bottom edge (3/8 across).")
+  })
+}
+
 table Mistake        | arguments: Str         | message: Str {
   no_fraction        | ""                     | "either FRACTION or --divide"
   both_targets       | "1/7 --divide 7"       | "either FRACTION or --divide"

@@ -57,15 +57,29 @@ pub fn shares(parts: Parts) -> List<Ratio> {
 }
 
 // Takes the steps on a fresh sheet. The divisions are found on the paper, whatever was intended.
-pub fn Marking.new(sheet: Sheet, axis: Axis, parts: Parts, steps: [Step]) -> Marking {
+// With `wants_crease`, each is creased from edge to edge at its own step, if that's allowed.
+pub fn Marking.new(
+  sheet: Sheet,
+  axis: Axis,
+  parts: Parts,
+  steps: [Step],
+  wants_crease: Bool = false,
+) -> Marking {
   claim if succeeds {
     result.paper.sheet == sheet and result.axis == axis and result.parts == parts
   }
 
+  targets = shares(parts)
   var paper = Paper(sheet)
-  for step in steps { paper.fold(step) }
+  for index, step in steps {
+    paper.fold(step)
+    line = paper.creases[index].line
+    if wants_crease and targets.any(share => is_on_share(sheet, line, axis, share)) {
+      paper.crease_in_full() catch :enters_protected_area {}
+    }
+  }
 
-  divisions = shares(parts).map(share => Division {
+  divisions = targets.map(share => Division {
     share,
     step: paper.creases.find_where(crease => is_on_share(sheet, crease.line, axis, share)),
   })

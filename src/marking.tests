@@ -1,5 +1,5 @@
 import ./paper { Trace }
-import ./samples { sheet_of }
+import ./samples { area, sheet_of }
 import ./sheet { Edge }
 
 fn bring(edge: Edge, trace: Trace) -> Step {
@@ -33,6 +33,12 @@ test "each division names the step that lies on it, and the other steps are guid
 test "only a step that's square to the axis marks a division" {
   marking = Marking(sheet_of(100, 100), :height, 2, halvings())
   expect marking.guides() == [1, 2, 3] and marking.is_complete()
+}
+
+test "a division is creased in full if that stays clean, and a guide never is" {
+  sheet = sheet_of(100, 100, [area(20, 70, 30, 80)])
+  marking = Marking(sheet, :width, 4, halvings(), wants_crease: true)
+  expect marking.paper.creases.map(crease => crease.is_full()) == [false, true, false, false]
 }
 
 test "a marking is refused if one of its steps is" {

@@ -36,6 +36,8 @@ pub data Step { fold: Fold, presses: List<Press> }
 // The paper is creased only where `line` is inside one of the `extents`.
 pub data Crease { step: Step, line: Line, extents: List<Rect> }
 
+pub fn Crease.is_full(self) -> Bool { @step.presses.has(:full) }
+
 pub type Refusal =
   | no_such_mark
   | too_shallow
@@ -165,7 +167,7 @@ fn Paper.position_on(self, edge: Edge, index: Size) -> Ratio {
   claim if succeeds { is_pressed_on_edge(@creases, index, edge, result) }
 
   crease = @creases.get(index) else fail Refusal.no_such_mark
-  if not (crease.step.presses.has(:pinch(:edge(edge))) or crease.step.presses.has(:full)) {
+  if not (crease.step.presses.has(:pinch(:edge(edge))) or crease.is_full()) {
     fail Refusal.no_such_mark
   }
 

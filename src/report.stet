@@ -1,7 +1,7 @@
 // All that the command prints on standard output.
 import ./approximate { approximates }
 import ./geometry { Axis }
-import ./instructions { instructions }
+import ./instructions { instructions, mark_name }
 import ./marking { Division, Marking }
 import ./plan { Plan, lands_on }
 import ./ratio { Ratio, parse }
@@ -112,7 +112,7 @@ fn error_text(plan: Plan, target: Ratio) -> Text {
 }
 
 // The report for `--divide`: the steps, and then a list of the divisions.
-pub fn report_divisions(marking: Marking) -> Text {
+pub fn report_divisions(marking: Marking, wants_crease: Bool) -> Text {
   (sheet, axis) = (marking.paper.sheet, marking.axis)
   each_part = measure(sheet.length(axis).div(Ratio(marking.parts)))
   target = "{marking.parts} equal parts of {side_text(sheet, axis)}, each {each_part}"
@@ -125,17 +125,22 @@ pub fn report_divisions(marking: Marking) -> Text {
     sections.push("{heading}\n{instructions(marking.paper)}")
   }
 
-  var list = marking.divisions.map(division => division_text(marking, division))
+  var list = marking.divisions.map(division => division_text(marking, division, wants_crease))
   guides = marking.guides().map(step => "{step + 1}")
   if not guides.is_empty() { list.push("Only guides: {guides.join(", ")}.\n") }
   sections.push(list.join(""))
   sections.join("\n")
 }
 
-fn division_text(marking: Marking, division: Division) -> Text {
+fn division_text(marking: Marking, division: Division, wants_crease: Bool) -> Text {
   (sheet, axis, share) = (marking.paper.sheet, marking.axis, division.share)
   step = division.step else return "{share}: {no_exact(sheet, axis, share)}"
-  "{share}: pinch {step + 1}, {distance_text(sheet, axis, share)}.\n"
+  place = "{share}: {mark_name(marking.paper, step)}, {distance_text(sheet, axis, share)}."
+  if wants_crease and not marking.paper.creases[step].is_full() {
+    "{place} A full crease would enter a protected area.\n"
+  } else {
+    "{place}\n"
+  }
 }
 
 fn no_exact(sheet: Sheet, axis: Axis, target: Ratio) -> Text {
