@@ -24,11 +24,33 @@ pub fn find_exact(sheet: Sheet, axis: Axis, target: Ratio, effort: Int = grid_de
   }
 
   sketch = Sketch(sheet, axis)
+  search_for(sheet, sketch, axis, target, effort, cost => chords_costing(sketch, cost))
+}
+
+// Returns what `find_exact` would for each target. The searches share one sketch and its chords.
+pub fn find_each_exact(sheet: Sheet, axis: Axis, targets: [Ratio]) -> List<Plan?> {
+  sketch = Sketch(sheet, axis)
+  chords = List.filled_by(grid_depth + 1, cost => chords_costing(sketch, cost))
+  targets.map(target => search_for(sheet, sketch, axis, target, grid_depth, cost => chords[cost]))
+}
+
+fn search_for(
+  sheet: Sheet,
+  sketch: Sketch,
+  axis: Axis,
+  target: Ratio,
+  effort: Int,
+  chords_for: fn(Int) -> List<GridChord>,
+) -> Plan? {
+  claim if result is some(plan) {
+    plan.paper.sheet == sheet and plan.axis == axis and lands_on(plan.paper, axis, target)
+  }
+
   var search = Search { sheet, axis, target }
   if target.denominator.magnitude.count_ones() == 1 { search.offer(:halving(target), 1.0) }
 
   ways = approaches(sketch, axis, target, places)
-  search.cross_grid_chords(sketch, ways, effort)
+  search.cross_grid_chords(sketch, ways, effort, chords_for)
   search.cross_directly(sketch, ways)
 
   plan = try search.best
@@ -70,14 +92,20 @@ fn Column.of(approach: Approach) -> Column? {
   Column { approach, numerator: try approach.share.numerator.to_int(), denominator }
 }
 
-fn Search.cross_grid_chords(edit self, sketch: Sketch, ways: [Approach], effort: Int) {
+fn Search.cross_grid_chords(
+  edit self,
+  sketch: Sketch,
+  ways: [Approach],
+  effort: Int,
+  chords_for: fn(Int) -> List<GridChord>,
+) {
   var columns = ways.filter_map(Column.of)
   for cost in 0..=effort {
     // A crossing takes at least the halvings for one of its chords, and one diagonal.
     columns.retain(column => @would_prefer(cost + 1 + column.approach.fold_count()))
     if columns.is_empty() { return }
 
-    chords = chords_costing(sketch, cost)
+    chords = chords_for(cost)
     for edit column in columns {
       for chord in chords { @add_to_column(sketch, edit column, chord) }
     }

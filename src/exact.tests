@@ -45,6 +45,13 @@ test "a crossing stands in for a halving that has no room" {
   expect folds_for(sheet, Ratio(1, 2)) is none
 }
 
+test "searches that are made together find what each would alone" {
+  sheet = sheet_of(210, 297, [area(20, 20, 190, 277), area(100, 0, 110, 297)], reach: 5)
+  targets = [Ratio(1, 7), Ratio(1, 4), Ratio(1, 2), Ratio(8, 13)]
+  expect find_each_exact(sheet, :width, targets).map(found => found?.paper.creases)
+    == targets.map(target => find_exact(sheet, :width, target)?.paper.creases)
+}
+
 type Part = Int where 1 <= it <= 1_000_000
 type Side = Int where 3 <= it <= 3000
 
