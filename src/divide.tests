@@ -1,7 +1,16 @@
 import ./paper { Fold }
+import ./ratio { Ratio }
 import ./samples { area, sheet_of }
 
 fn steps_of(marking: Marking) -> List<Size?> { marking.divisions.map(division => division.step) }
+
+fn pinched_twice(marking: Marking) -> List<Ratio> {
+  marking.divisions
+    .filter(
+      division => division.step is some(step) and marking.paper.creases[step].step.presses.size > 1
+    )
+    .map(division => division.share)
+}
 
 fn fold_at(marking: Marking, step: Size) -> Fold { marking.paper.creases[step].step.fold }
 
@@ -21,10 +30,19 @@ test "the lowest division comes next, by an edge if one will do" {
   expect fold_at(marking, 8) == :edge_to_line(:right, :crease(2))
 }
 
-test "pinches at opposite edges aren't brought together" {
+test "a division isn't pinched at both edges if that saves nothing" {
   marking = divide(sheet_of(160, 100, [area(35, 0, 45, 30)]), :width, 8)
   expect steps_of(marking) == [2, 1, 4, 0, 3, 5, 6]
   expect fold_at(marking, 4) == :pinch_to_pinch(2, 3, :bottom)
+  expect pinched_twice(marking) == []
+}
+
+// 1/4 has room only at the top, and nothing to the right of 1/2 has any.
+test "a division is pinched at both edges if a later one needs it" {
+  marking = divide(sheet_of(160, 100, [area(35, 0, 45, 30), area(90, 0, 160, 100)]), :width, 8)
+  expect steps_of(marking) == [2, 1, 3, 0, none, none, none]
+  expect fold_at(marking, 3) == :pinch_to_pinch(1, 0, :top)
+  expect pinched_twice(marking) == [Ratio(1, 2)]
 }
 
 test "a division with no room is left out" {

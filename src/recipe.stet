@@ -42,15 +42,21 @@ pub fn has_room_to_mark(sheet: Sheet, axis: Axis, share: Ratio) -> Bool {
   find_room(sheet, axis, share, center => sheet.pinch_at(center)) is not none
 }
 
-fn find_room(sheet: Sheet, axis: Axis, share: Ratio, extent_in_gap: fn(Point) -> Rect) -> Press? {
+// Returns true if a fold that's square to the axis may be pinched where it meets the edge.
+pub fn has_room_at_edge(sheet: Sheet, axis: Axis, share: Ratio, edge: Edge) -> Bool {
   position = share.mul(sheet.length(axis))
-  line = Line.square_to(axis, position)
+  center = Point(axis, position, sheet.position_of(edge))
+  sheet.may_crease(Line.square_to(axis, position), sheet.pinch_at(center))
+}
+
+fn find_room(sheet: Sheet, axis: Axis, share: Ratio, extent_in_gap: fn(Point) -> Rect) -> Press? {
   for is_far in [false, true] {
     edge = Edge.of(axis.other(), is_far)
-    center = Point(axis, position, sheet.position_of(edge))
-    if sheet.may_crease(line, sheet.pinch_at(center)) { return :pinch(:edge(edge)) }
+    if has_room_at_edge(sheet, axis, share, edge) { return :pinch(:edge(edge)) }
   }
 
+  position = share.mul(sheet.length(axis))
+  line = Line.square_to(axis, position)
   var spans = sheet.protected.filter(area => line.cuts(area)).map(area => area.span(axis.other()))
   spans.sort_with((a, b) => a.0.is_below(b.0))
   for (_, gap_start) in spans {

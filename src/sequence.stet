@@ -5,17 +5,20 @@ import ./marking { Parts }
 import ./paper { Fold, Press, Step }
 import ./sheet { Edge }
 
+// Where to pinch each division that may be marked. Its usual place comes first.
+pub type Pinches = Map<Int, List<Press>>
+
 pub type Sequence {
   axis: Axis,
   parts: Parts,
-  presses: Map<Int, List<Press>>,  // where to pinch each division that there's room for
-  marks: Map<Int, Size> = Map(),   // the step that marks each division
+  pub readonly pinches: Pinches,
+  pub readonly marks: Map<Int, Size> = Map(),  // the step that marks each division
   pub readonly steps: List<Step> = [],
 }
 
 // Starts with all of the divisions that need no guides.
-pub fn Sequence.new(axis: Axis, parts: Parts, take presses: Map<Int, List<Press>>) -> Sequence {
-  var sequence = Sequence { axis, parts, presses }
+pub fn Sequence.new(axis: Axis, parts: Parts, take pinches: Pinches) -> Sequence {
+  var sequence = Sequence { axis, parts, pinches }
   sequence.fill_in()
   sequence
 }
@@ -26,14 +29,14 @@ fn Sequence.fill_in(edit self) {
 }
 
 fn Sequence.mark(edit self, division: Int, take fold: Fold) {
-  presses = @presses.get(division) else panic("only a division that has room is marked")
+  presses = @pinches.get(division) else panic("only a division that has room is marked")
   @marks[division] = @steps.size
   @steps.push(Step { fold, presses })
 }
 
 fn Sequence.lowest_midway(self) -> (Int, Fold)? {
   for division in 1..@parts {
-    if @marks.has(division) or not @presses.has(division) { continue }
+    if @marks.has(division) or not @pinches.has(division) { continue }
     fold = (@fold_from_edge(division) else @fold_between_pinches(division)) else continue
     return (division, fold)
   }
