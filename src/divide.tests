@@ -1,3 +1,4 @@
+import ./exact { find_exact }
 import ./paper { Fold }
 import ./ratio { Ratio }
 import ./samples { area, sheet_of }
@@ -47,4 +48,40 @@ test "a division is pinched at both edges if a later one needs it" {
 
 test "a division with no room is left out" {
   expect steps_of(divide(sheet_of(400, 120, [area(280, 0, 320, 120)]), :width, 4)) == [1, 0, none]
+}
+
+// This is A4 with a 20 mm margin, in quarters of a millimetre.
+test "sevenths of A4 take at most 13 folds, and thirteenths 19" {
+  (parts, most) = each((7, 13), (13, 19))
+  marking = divide(sheet_of(840, 1188, [area(80, 80, 760, 1108)], reach: 21), :width, parts)
+  expect marking.is_complete() and marking.paper.creases.size <= most
+  expect pinched_twice(marking) == []
+}
+
+test "divisions that need no guides come before any guide" {
+  marking = divide(sheet_of(210, 297), :width, 12)
+  expect [5, 2, 8].map(index => marking.divisions[index].step) == [0, 1, 2]
+  expect marking.is_complete() and marking.guides().size <= 3
+}
+
+// 2/7 and 6/7 have no room at the bottom, where the others are usually pinched.
+test "one crossing is enough if the divisions can all be pinched at the top" {
+  sheet = sheet_of(140, 100, [area(35, 0, 45, 5), area(115, 0, 125, 5)])
+  marking = divide(sheet, :width, 7)
+  runs = shares(7).filter_map(share => find_exact(sheet, :width, share)?.fold_count())
+  shortest = runs.min() else panic("the sheet is nearly bare")
+  expect marking.is_complete() and marking.paper.creases.size <= shortest + 5
+}
+
+// Only pinches by eye fit, so no two can be brought together, and 1/7 doesn't lead to 3/7.
+test "a second run is followed if the first doesn't lead to every division" {
+  sheet = sheet_of(140, 100, [area(15, 0, 125, 5), area(15, 95, 125, 100)])
+  marking = divide(sheet, :width, 7)
+  expect marking.is_complete()
+  expect marking.paper.creases.count(
+    crease => crease.step.fold is :edge_to_landmark(_, _) | :square_to(_, _)
+  ) == 2
+
+  // The second run makes no guide that the first has made.
+  expect Set.of(marking.paper.creases.map(crease => crease.line)).size == marking.paper.creases.size
 }

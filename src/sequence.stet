@@ -1,8 +1,9 @@
 // The steps that divide a sheet, while they're being written. A division is known here by how many
 // parts it is from the near edge. The paper checks the steps later, so nothing here is trusted.
-import ./geometry { Axis }
+import ./geometry { Axis, Line }
 import ./marking { Parts }
 import ./paper { Fold, Press, Step }
+import ./run { Run, renumbered }
 import ./sheet { Edge }
 
 // Where to pinch each division that may be marked. Its usual place comes first.
@@ -13,6 +14,8 @@ pub type Sequence {
   parts: Parts,
   pub readonly pinches: Pinches,
   pub readonly marks: Map<Int, Size> = Map(),  // the step that marks each division
+  guides: Map<Line, Size> = Map(),  // the step that folds each other line
+  pub readonly followed: List<Int> = [],  // the divisions whose own runs were followed, in order
   pub readonly steps: List<Step> = [],
 }
 
@@ -21,6 +24,53 @@ pub fn Sequence.new(axis: Axis, parts: Parts, take pinches: Pinches) -> Sequence
   var sequence = Sequence { axis, parts, pinches }
   sequence.fill_in()
   sequence
+}
+
+// Goes on by the run's steps until its division is marked, leaving out those that have been made.
+// Returns none if the run needs a division to be pinched where this sequence doesn't pinch it.
+pub fn Sequence.following(self, run: Run) -> Sequence? {
+  var next = copy self, numbers = List<Size>()
+  for borrowed in run.steps {
+    if next.marks.has(run.division) { break }
+
+    step = renumbered(borrowed.step, numbers)
+    numbers.push(
+      if borrowed.division is some(division) {
+        try next.reach(division, step)
+      } else {
+        next.add_guide(borrowed.line, step)
+      }
+    )
+  }
+
+  next.followed.push(run.division)
+  next
+}
+
+// Returns the step that marks the division, which is this one if there's none yet.
+fn Sequence.reach(edit self, division: Int, step: Step) -> Size? {
+  presses = try @pinches.get(division)
+  if not step.presses.all(press => presses.has(press)) { return none }
+  if not @marks.has(division) {
+    @mark(division, step.fold)
+    @fill_in()
+  }
+
+  try @marks.get(division)
+}
+
+// An earlier guide on the same line takes this step's pinches too, unless one of them crosses a
+// line that wasn't there at its turn.
+fn Sequence.add_guide(edit self, line: Line, take step: Step) -> Size {
+  if @guides.get(line) is some(earlier)
+      and not step.presses.any(press => press is :pinch(:crease(crossed)) and crossed > earlier) {
+    for press in step.presses { @steps[earlier].presses.push_unique(press) }
+    return earlier
+  }
+
+  @guides[line] = @steps.size
+  @steps.push(step)
+  @steps.size - 1
 }
 
 // Marks the lowest division that lies midway between two marks, until there's none left.
