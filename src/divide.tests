@@ -85,3 +85,15 @@ test "a second run is followed if the first doesn't lead to every division" {
   // The second run makes no guide that the first has made.
   expect Set.of(marking.paper.creases.map(crease => crease.line)).size == marking.paper.creases.size
 }
+
+// There's room only along the left half of the bottom edge. Runs of their own mark just 1/2, 1/4,
+// 1/8, 1/16 and 1/32, in 15 folds together.
+test "it marks divisions that no run can, but is never longer than the runs together" {
+  sheet = sheet_of(320, 100, [area(0, 2, 320, 100), area(165, 0, 320, 2)])
+  (parts, folds) = each((16, 8), (32, 15))
+  marking = divide(sheet, :width, parts)
+  expect marking.paper.creases.size == folds and marking.guides() == []
+  for division in marking.divisions {
+    expect division.step is not none or find_exact(sheet, :width, division.share) is none
+  }
+}
