@@ -23,37 +23,39 @@ pub fn find_exact(sheet: Sheet, axis: Axis, target: Ratio, effort: Int = grid_de
     plan.paper.sheet == sheet and plan.axis == axis and lands_on(plan.paper, axis, target)
   }
 
-  sketch = Sketch(sheet, axis)
-  search_for(sheet, sketch, axis, target, effort, cost => chords_costing(sketch, cost))
+  find_each_exact(sheet, axis, [target], effort)[0]
 }
 
-// Returns what `find_exact` would for each target. The searches share one sketch and its chords.
-pub fn find_each_exact(sheet: Sheet, axis: Axis, targets: [Ratio]) -> List<Plan?> {
-  sketch = Sketch(sheet, axis)
-  chords = List.filled_by(grid_depth + 1, cost => chords_costing(sketch, cost))
-  targets.map(target => search_for(sheet, sketch, axis, target, grid_depth, cost => chords[cost]))
-}
-
-fn search_for(
+// Searches for several targets at once. Their approaches mostly lead back to the same few places,
+// and the chords are crossed just once at each.
+pub fn find_each_exact(
   sheet: Sheet,
-  sketch: Sketch,
   axis: Axis,
-  target: Ratio,
-  effort: Int,
-  chords_for: fn(Int) -> List<GridChord>,
-) -> Plan? {
-  claim if result is some(plan) {
+  targets: [Ratio],
+  effort: Int = grid_depth,
+) -> List<Plan?> {
+  require 0 <= effort <= grid_depth
+  claim result.size == targets.size
+  claim every index, found in result { is_answer(found, sheet, axis, targets[index]) }
+
+  sketch = Sketch(sheet, axis)
+  var searches = targets.map(target => Search(sheet, sketch, axis, target))
+  cross_grid_chords(edit searches, sketch, effort)
+  for edit search in searches { search.cross_directly(sketch) }
+
+  List.filled_by(targets.size, index => checked(searches[index].best, sheet, axis, targets[index]))
+}
+
+spec fn is_answer(found: Plan?, sheet: Sheet, axis: Axis, target: Ratio) -> Bool {
+  if found is some(plan) {
     plan.paper.sheet == sheet and plan.axis == axis and lands_on(plan.paper, axis, target)
   }
+}
 
-  var search = Search { sheet, axis, target }
-  if target.denominator.magnitude.count_ones() == 1 { search.offer(:halving(target), 1.0) }
+fn checked(found: Plan?, sheet: Sheet, axis: Axis, target: Ratio) -> Plan? {
+  claim is_answer(result, sheet, axis, target)
 
-  ways = approaches(sketch, axis, target, places)
-  search.cross_grid_chords(sketch, ways, effort, chords_for)
-  search.cross_directly(sketch, ways)
-
-  plan = try search.best
+  plan = try found
   if not (plan.is_exact(target) and plan.axis == axis and plan.paper.sheet == sheet) {
     panic("each recipe is worked out for this job")
   }
@@ -61,7 +63,19 @@ fn search_for(
   plan
 }
 
-type Search { sheet: Sheet, axis: Axis, target: Ratio, best: Plan? = none, steepness: F64 = 0.0 }
+type Search {
+  sheet: Sheet,
+  axis: Axis,
+  ways: List<Approach>,
+  best: Plan? = none,
+  steepness: F64 = 0.0,
+}
+
+fn Search.new(sheet: Sheet, sketch: Sketch, axis: Axis, target: Ratio) -> Search {
+  var search = Search { sheet, axis, ways: approaches(sketch, axis, target, places) }
+  if target.denominator.magnitude.count_ones() == 1 { search.offer(:halving(target), 1.0) }
+  search
+}
 
 fn Search.would_prefer(self, folds: Int, steepness: F64 = F64.infinity()) -> Bool {
   best = @best else return true
@@ -77,42 +91,57 @@ fn Search.offer(edit self, recipe: Recipe, steepness: F64) {
   }
 }
 
-// The chords that pass one approach's x, by their height there. Any two at a height cross on it.
+// An approach, and the index of the search that it's for.
+data Lead { search: Size, approach: Approach }
+
+// The chords that pass one x, by their height there. Any two at a height cross on it.
 type Column {
-  approach: Approach,
   numerator: Int,
   denominator: Int,
+  leads: List<Lead> = [],  // those that start from this x
   heights: Map<(Int, Int), List<GridChord>> = Map(),
 }
 
 // Returns none if chords on the grid can't cross there.
-fn Column.of(approach: Approach) -> Column? {
-  denominator = try approach.share.denominator.to_int()
+fn Column.of(share: Ratio) -> Column? {
+  denominator = try share.denominator.to_int()
   if denominator > largest_denominator { return none }
-  Column { approach, numerator: try approach.share.numerator.to_int(), denominator }
+  Column { numerator: try share.numerator.to_int(), denominator }
 }
 
-fn Search.cross_grid_chords(
-  edit self,
-  sketch: Sketch,
-  ways: [Approach],
-  effort: Int,
-  chords_for: fn(Int) -> List<GridChord>,
-) {
-  var columns = ways.filter_map(Column.of)
+fn columns_for(searches: [Search]) -> List<Column> {
+  var columns = Map<Ratio, Column>()
+  for index, search in searches {
+    for approach in search.ways {
+      column = Column.of(approach.share) else continue
+      columns.get_or_insert(approach.share, column).leads.push(Lead { search: index, approach })
+    }
+  }
+
+  columns.values()
+}
+
+fn cross_grid_chords(edit searches: [Search], sketch: Sketch, effort: Int) {
+  var columns = columns_for(searches)
   for cost in 0..=effort {
     // A crossing takes at least the halvings for one of its chords, and one diagonal.
-    columns.retain(column => @would_prefer(cost + 1 + column.approach.fold_count()))
+    for edit column in columns {
+      column.leads.retain(
+        lead => searches[lead.search].would_prefer(cost + 1 + lead.approach.fold_count())
+      )
+    }
+
+    columns.retain(column => not column.leads.is_empty())
     if columns.is_empty() { return }
 
-    chords = chords_for(cost)
+    chords = chords_costing(sketch, cost)
     for edit column in columns {
-      for chord in chords { @add_to_column(sketch, edit column, chord) }
+      for chord in chords { add_to_column(edit searches, sketch, edit column, chord) }
     }
   }
 }
 
-fn Search.add_to_column(edit self, sketch: Sketch, edit column: Column, chord: GridChord) {
+fn add_to_column(edit searches: [Search], sketch: Sketch, edit column: Column, chord: GridChord) {
   height = chord.height_at(column.numerator, column.denominator) else return
   center = Vector {
     x: F64(column.numerator) / F64(column.denominator),
@@ -123,32 +152,38 @@ fn Search.add_to_column(edit self, sketch: Sketch, edit column: Column, chord: G
 
   edit others = column.heights.get_or_insert(height, [])
   for other in others {
-    @try_crossing(sketch, column.approach, center, other, chord)
-    @try_crossing(sketch, column.approach, center, chord, other)
+    try_crossing(edit searches, sketch, column.leads, center, other, chord)
+    try_crossing(edit searches, sketch, column.leads, center, chord, other)
   }
 
   others.push(chord)
 }
 
-fn Search.try_crossing(
-  edit self,
+fn try_crossing(
+  edit searches: [Search],
   sketch: Sketch,
-  approach: Approach,
+  leads: [Lead],
   center: Vector,
   first: GridChord,
   second: GridChord,
 ) {
-  folds = folds_to_cross(first, second) + approach.fold_count()
-  if not (second.is_diagonal() and @would_prefer(folds)) { return }
+  to_cross = folds_to_cross(first, second)
+  is_wanted =
+    leads.any(lead => searches[lead.search].would_prefer(to_cross + lead.approach.fold_count()))
+  if not (second.is_diagonal() and is_wanted) { return }
 
   steepness = sketch.rate_crossing(center, first.heading(), second.heading()) else return
-  if @would_prefer(folds, steepness) {
-    @offer(:crossing(first.chord(@axis), second.chord(@axis), approach.moves), steepness)
+  for lead in leads {
+    edit search = searches[lead.search]
+    if search.would_prefer(to_cross + lead.approach.fold_count(), steepness) {
+      (axis, moves) = (search.axis, lead.approach.moves)
+      search.offer(:crossing(first.chord(axis), second.chord(axis), moves), steepness)
+    }
   }
 }
 
-fn Search.cross_directly(edit self, sketch: Sketch, ways: [Approach]) {
-  for proposal in proposals(@sheet, sketch, @axis, ways) {
+fn Search.cross_directly(edit self, sketch: Sketch) {
+  for proposal in proposals(@sheet, sketch, @axis, @ways) {
     if @would_prefer(proposal.folds, proposal.steepness) {
       @offer(proposal.recipe, proposal.steepness)
     }
