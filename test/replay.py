@@ -117,7 +117,7 @@ class Paper:
         elif match := re.fullmatch(r"the crossing of pinches (\d+) and (\d+)", words):
             names = [f"pinch {number}" for number in match.groups()]
         else:
-            names = read(r"(pinch \d+) at (the \w+ edge)", words)
+            names = read(r"((?:pinch|crease) \d+) at (the \w+ edge)", words)
         pairs = [(a, b) for a in self.mark(names[0]) for b in self.mark(names[1]) if meet(a, b)]
         need(pairs, "uses a mark that isn't there")
         need(degrees(*pairs[0]) >= self.job.limit - 1e-12, "uses a shallow crossing")
@@ -127,10 +127,18 @@ class Paper:
         if match := re.fullmatch(r"Fold through (.+) and (.+)\.", words):
             return Segment(*map(self.landmark, match.groups()))
 
-        if words.startswith("Bring"):
+        if match := re.fullmatch(r"Bring (.+) to (.+), along the (\w+) edge \((.+)\)\.", words):
+            *names, edge, said = match.groups()
+            axis = 1 - EDGES[edge][0]
+            need(all(start[axis] == end[axis] for name in names for start, end in self.mark(name)),
+                 "brings slanted pinches together")
+            low, high = (self.landmark(f"{name} at the {edge} edge")[axis] for name in names)
+            need(low < high, "names the higher pinch first")
+            position = F(low + high, 2)
+        elif words.startswith("Bring"):
             edge, guide, said = read(r"Bring the (\w+) edge to (.+) \((.+)\)\.", words)
             axis, far = EDGES[edge]
-            if re.fullmatch(r"pinch \d+|the \w+ edge", guide):
+            if re.fullmatch(r"(pinch|crease) \d+|the \w+ edge", guide):
                 start, end = self.mark(guide)[0]
                 need(start[axis] == end[axis], "brings an edge to a slanted line")
             else:
@@ -177,10 +185,11 @@ class Paper:
         """Returns the share of the sheet that the last fold marks."""
         for count, (how, where) in enumerate(zip(lines[::2], lines[1::2]), 1):
             fold = self.line_up(*read(rf" +{count}\. (.+)", how))
-            (presses,) = read(r" +(?:Pinch|Crease) (.+)\.", where)
+            verb, presses = read(r" +(Pinch|Crease) (.+)\.", where)
+            need((verb == "Crease") == (presses == "from edge to edge"), "has the wrong verb")
             creases = [self.press(fold, words) for words in presses.split(", and ")]
             need(all(is_clean(c, self.job.areas) for c in creases), "creases a protected area")
-            self.marks[f"pinch {count}"] = creases
+            self.marks[f"{verb.lower()} {count}"] = creases
 
         axis = self.job.axis
         need(fold.start[axis] == fold.end[axis], "ends on a slant")
@@ -283,13 +292,18 @@ def check(job, output):
     return has_exact
 
 
-def run(job):
-    arguments = [str(job.target), "-s", "{}x{}".format(*job.size), "--along", AXES[job.axis],
+def options(job):
+    arguments = ["-s", "{}x{}".format(*job.size), "--along", AXES[job.axis],
                  "-a", str(job.limit)] + ["--crease"] * job.crease
     if job.reach != min(job.size) / 40:  # Otherwise the default has to give this length.
         arguments += ["-p", str(job.reach)]
     for area in job.areas:
         arguments += ["-k", ",".join(map(str, area))]
+    return arguments
+
+
+def run(job):
+    arguments = [str(job.target), *options(job)]
     done = subprocess.run([os.environ["PROGRAM"], *arguments], capture_output=True, text=True)
     try:
         need(done.returncode == (0 if check(job, done.stdout) else 1), "has the wrong exit code")

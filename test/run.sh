@@ -36,3 +36,17 @@ check 0 'Exact, in' 3/7 --sheet 100x100 $tiles
 
 # A search that finds nothing has to try everything first.
 check 1 'No exact sequence was found' 1/3 --min-angle 90
+
+# Dividing has 10 seconds, even if all 60 searches find nothing, or have many areas to avoid.
+check_in_time() {
+  start=$(date +%s)
+  check "$@"
+  if [ $(($(date +%s) - start)) -gt 10 ]; then
+    echo "$3 $4: took over 10 seconds"
+    exit 1
+  fi
+}
+
+check_in_time 0 'Exact, in 63 folds: 63 of 63 marked' --divide 64
+check_in_time 1 '60/61: No exact sequence was found' --divide 61 --sheet 210x297 --min-angle 90
+check_in_time 0 '60 of 60 marked' --divide 61 --sheet 100x100 --min-angle 90 $tiles

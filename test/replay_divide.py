@@ -1,0 +1,243 @@
+#!/usr/bin/env python3
+"""Follows what $PROGRAM prints for --divide on replay.py's paper, and compares it with single runs.
+
+A job's target is the size of one part, so 1/7 asks for sevenths.
+"""
+import math
+import os
+import random
+import re
+import subprocess
+from collections import Counter, namedtuple
+from fractions import Fraction as F
+
+from replay import (AXES, DIRECTIONS, Broken, Job, Paper, check_length, is_clean, need, options,
+                    pinch, point, random_job, read)
+
+# `share` is none for a step that's slanted, or that's measured along the other axis.
+Step = namedtuple("Step", "number how presses share")
+ENDS = [("left", "right"), ("bottom", "top")]
+seen = Counter()
+
+
+def output_of(arguments):
+    return subprocess.run([os.environ["PROGRAM"], *arguments], capture_output=True, text=True,
+                          timeout=10)
+
+
+def divisions(job):
+    return [count * job.target for count in range(1, job.target.denominator)]
+
+
+def line_at(job, share):
+    return Paper(job).straight(job.axis, share * job.size[job.axis])
+
+
+def free_edges(job, share):
+    centers = [point(job.axis, share * job.size[job.axis], far * job.size[1 - job.axis])
+               for far in (0, 1)]
+    return [edge for edge, center in zip(ENDS[1 - job.axis], centers)
+            if is_clean(pinch(line_at(job, share), center, job.reach), job.areas)]
+
+
+def follow(job, lines):
+    if lines:
+        Paper(job).follow(lines)
+    steps = []
+    for number, (how, where) in enumerate(zip(lines[::2], lines[1::2]), 1):
+        said = re.search(rf"\((\S+) {DIRECTIONS[job.axis]}\)\.$", how)  # The paper checked this.
+        presses = read(r" +\w+ (.+)\.", where)[0].split(", and ")
+        steps.append(Step(number, how.split(". ", 1)[1], presses, said and F(said[1])))
+    return steps
+
+
+def check_list(job, steps, lines, alone):
+    """Returns the step that marks each division."""
+    marks = {step.share: step for step in steps if step.share in divisions(job)}
+    guides = [str(step.number) for step in steps if step not in marks.values()]
+    need(len(marks) == sum(step.share in marks for step in steps), "folds a division twice")
+    need(lines[len(divisions(job)):] == [f"Only guides: {', '.join(guides)}."] * bool(guides),
+         "is wrong about the guides")
+    need(len(lines) >= len(divisions(job)), "leaves a division off the list")
+
+    for share, line in zip(divisions(job), lines):
+        if share not in marks:
+            need(alone[share][0].startswith("No exact"), "misses what a single run marks")
+            need(line == f"{share}: {alone[share][0]}", "gives the wrong sentence")
+            continue
+
+        fits = is_clean(line_at(job, share), job.areas)
+        is_full = job.crease and fits
+        note = " A full crease would enter a protected area." * (job.crease and not fits)
+        name, distance = read(
+            rf"{share}: (\w+ \d+), (.+) from the {ENDS[job.axis][0]} edge\.{note}", line)
+        need(name == f"{'crease' if is_full else 'pinch'} {marks[share].number}",
+             "names the wrong step")
+        need(is_full == (marks[share].presses == ["from edge to edge"]), "is wrong about a crease")
+        check_length(distance, share * job.size[job.axis])
+
+    need(all(step in marks.values() for step in steps if "from edge to edge" in step.presses),
+         "creases a guide")
+    return marks
+
+
+def midway_fold(job, share, made):
+    """Returns how the ticket says to fold a division from those that are made, if it can be."""
+    near, far = ENDS[job.axis]
+    if share == F(1, 2):
+        return f"Bring the {near} edge to the {far} edge"
+    for edge, landing in (near, 2 * share), (far, 2 * share - 1):
+        if landing in made:
+            return f"Bring the {edge} edge to pinch {made[landing].number}"
+    for low in sorted((low for low in made if low < share and 2 * share - low in made), reverse=True):
+        pair = made[low], made[2 * share - low]
+        for edge in ENDS[1 - job.axis]:
+            if all(f"at the {edge} edge" in step.presses for step in pair):
+                return (f"Bring pinch {pair[0].number} to pinch {pair[1].number}, "
+                        f"along the {edge} edge")
+    return None
+
+
+def check_order(job, steps, marks):
+    made = {}
+    for step in steps:
+        folds = ((share, midway_fold(job, share, made)) for share in sorted(marks.keys() - made))
+        share, fold = next(((share, fold) for share, fold in folds if fold), (None, None))
+        need(not fold or step.how == f"{fold} ({share} {DIRECTIONS[job.axis]}).",
+             "doesn't take the lowest division next")
+        if step.share in marks:
+            made[step.share] = step
+
+    # Only the limit on its length may stop it while a division could still be folded.
+    return any(free_edges(job, share) and midway_fold(job, share, made)
+               for share in divisions(job) if share not in made)
+
+
+def check_pinches(job, steps, marks, alone):
+    for share, step in marks.items():
+        edges = [f"at the {edge} edge" for edge in free_edges(job, share)]
+        need(step.presses in (edges[:1], edges) or not edges, "pinches in an unusual place")
+        if not edges and alone[share][0].startswith("Exact"):
+            need(alone[share][-1].strip() == f"Pinch {step.presses[0]}.",
+                 "pinches in an unusual place")
+        if len(step.presses) > 1:
+            seen["both edges"] += 1
+            far = ENDS[1 - job.axis][1]
+            use = rf"pinch {step.number}( at|,| to pinch \d+,)( along)? the {far} edge"
+            need(any(re.search(use, later.how) for later in steps), "makes a needless pinch")
+
+
+def check_fold_count(job, count, alone, has_stopped_short):
+    runs = {share: len(lines) // 2 for share, lines in alone.items() if lines[0].startswith("Exact")}
+    need(count <= sum(runs.values()), "is longer than the single runs")
+    need(not has_stopped_short or count == sum(runs.values()), "stops short")
+
+    parts = job.target.denominator
+    shortest = min((runs[share] for share in runs if share.denominator == parts), default=math.inf)
+    if any(all(edge in free_edges(job, share) for share in divisions(job))
+           for edge in ENDS[1 - job.axis]):
+        seen["one edge"] += 1
+        need(count <= shortest + parts - 2, "takes too many folds")
+
+
+def check(job, output, alone):
+    """Returns the steps, and whether every division is marked."""
+    introduction, *middle, listing = (part.splitlines() for part in output.split("\n\n"))
+    parts = job.target.denominator
+    said = read(rf"Target: {parts} equal parts of the {AXES[job.axis]} of a (.+) x (.+) sheet, "
+                r"each (.+)\.", introduction[0])
+    for words, length in zip(said, [*job.size, job.target * job.size[job.axis]]):
+        check_length(words, length)
+
+    heading, *lines = middle[0] if middle else [None]
+    steps = follow(job, lines)
+    marks = check_list(job, steps, listing, alone)
+    folds = f"{len(steps)} fold{'s' * (len(steps) != 1)}"
+    need(heading == (f"Exact, in {folds}: {len(marks)} of {parts - 1} marked" if marks else None),
+         "has the wrong heading")
+    if not job.crease:
+        check_pinches(job, steps, marks, alone)
+        check_fold_count(job, len(steps), alone, check_order(job, steps, marks))
+    return steps, len(marks) == parts - 1
+
+
+def single_runs(job):
+    """Returns the lines of each division's own verdict, with its steps if it has any."""
+    return {share: output_of([str(share), *options(job)]).stdout.split("\n\n")[1].splitlines()
+            for share in divisions(job)}
+
+
+def run(job):
+    """Checks the job with and without --crease, and returns its steps."""
+    alone, folds = single_runs(job._replace(crease=False)), []
+    for variant in job._replace(crease=True), job._replace(crease=False):
+        arguments = ["-d", str(job.target.denominator), *options(variant)]
+        done = output_of(arguments)
+        try:
+            need(done.returncode in (0, 1), "crashes")
+            steps, is_complete = check(variant, done.stdout, alone)
+            need(done.returncode == (0 if is_complete else 1), "has the wrong exit code")
+            folds.append([step.how.replace("crease", "pinch") for step in steps])
+            need(folds[0] == folds[-1], "has other folds with --crease")
+        except Broken as rule:
+            raise SystemExit(f"{' '.join(arguments)}: {rule}\n{done.stdout}{done.stderr}")
+
+    seen["complete" if is_complete else "incomplete"] += 1
+    seen["several crossings"] += sum("the crossing" in step.how for step in steps) > 1
+    return steps
+
+
+def check_the_model():
+    """The model has to object when a sequence is spoiled."""
+    job = Job(F(1, 8), (F(160), F(100)), 0, [], 30, F(5, 2), False)
+    output, alone = output_of(["-d", "8", *options(job)]).stdout, single_runs(job)
+    for old, new, rule in [
+        ("along the bottom", "along the top", "uses a mark that isn't there"),
+        ("pinch 2 to pinch 1", "pinch 1 to pinch 2", "names the higher pinch first"),
+        ("3/8: pinch 4", "3/8: pinch 5", "names the wrong step"),
+        ("7/8: pinch 7, 140 from the left edge.\n", "", "leaves a division off the list"),
+        ("the right edge to pinch 1 (3/4", "the right edge to crease 1 (3/4",
+         "uses a mark that isn't there"),
+        ("(7/8 across).\n     Pinch at the bottom", "(7/8 across).\n     Pinch at the top",
+         "pinches in an unusual place"),
+        ("bottom edge.\n\n", "bottom edge, and at the top edge.\n\n", "makes a needless pinch"),
+    ]:
+        try:
+            check(job, output.replace(old, new), alone)
+        except Broken as broken:
+            assert str(broken) == rule, (broken, rule)
+        else:
+            raise SystemExit(f"the model didn't notice that it {rule}")
+
+
+def notched_job(rng):
+    """Blocks some divisions at one edge, at both, or all along."""
+    parts, axis, areas = rng.choice([6, 7, 8, 9, 10, 12, 15, 16]), rng.randrange(2), []
+    spans = rng.choice([[(0, 5)], [(0, 5), (95, 100)], [(0, 5), (95, 100), (0, 100)]])
+    for count in range(1, parts):
+        for low, high in spans:
+            if rng.random() < 0.25:
+                middle = F(120 * count, parts)
+                areas.append(point(axis, middle - 1, low) + point(axis, middle + 1, high))
+    return Job(F(1, parts), point(axis, F(120), F(100)), axis, areas, 30, 2, False)
+
+
+def main():
+    check_the_model()
+
+    a4 = Job(F(1, 7), (F(210), F(297)), 0, [(20, 20, 190, 277)], 30, F(21, 4), False)
+    assert len(run(a4)) <= 13 and len(run(a4._replace(target=F(1, 13)))) <= 19
+    run(a4._replace(target=F(1, 63), axis=1))
+    run(Job(F(1, 32), (F(320), F(100)), 0, [(0, 2, 320, 100), (165, 0, 320, 2)], 30, 2, False))
+
+    rng = random.Random(3)
+    for _ in range(80):
+        run(notched_job(rng))
+    for _ in range(40):
+        run(random_job(rng)._replace(target=F(1, rng.randint(2, 14))))
+    for kind in "complete", "incomplete", "one edge", "both edges", "several crossings":
+        assert seen[kind] >= 5, seen
+
+
+if __name__ == "__main__":
+    main()
