@@ -1,7 +1,7 @@
 // A finished sequence of folds that divides a sheet into equal parts, and which step marks each
 // division.
 import ./geometry { Axis, Line, lies_at }
-import ./paper { Paper, Step }
+import ./paper { Crease, Paper, Step }
 import ./ratio { Ratio }
 import ./sheet { Sheet }
 
@@ -51,6 +51,14 @@ spec fn lies_on_share(sheet: Sheet, line: Line, axis: Axis, share: Ratio) -> Boo
   }
 }
 
+spec fn follows(creases: [Crease], steps: [Step], may_be_full: Bool) -> Bool {
+  creases.size == steps.size and every index, crease in creases {
+    crease.step.fold == steps[index].fold
+      and (crease.step.presses == steps[index].presses
+        or (may_be_full and crease.step.presses == [:full]))
+  }
+}
+
 // Returns the divisions' shares of the sheet, lowest first.
 pub fn shares(parts: Parts) -> List<Ratio> {
   List.filled_by(parts - 1, index => Ratio(index + 1, parts))
@@ -69,9 +77,14 @@ pub fn Marking.new(
     result.paper.sheet == sheet and result.axis == axis and result.parts == parts
   }
 
+  // A full crease changes no fold, and is made only on request.
+  claim if succeeds { follows(result.paper.creases, steps, wants_crease) }
+
   targets = shares(parts)
   var paper = Paper(sheet)
   for index, step in steps {
+    invariant paper.sheet == sheet and follows(paper.creases, steps[..index], wants_crease)
+
     paper.fold(step)
     line = paper.creases[index].line
     if wants_crease and targets.any(share => is_on_share(sheet, line, axis, share)) {
