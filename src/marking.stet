@@ -83,6 +83,7 @@ pub fn Marking.new(
   targets = shares(parts)
   var paper = Paper(sheet)
   for index, step in steps {
+    // A full crease touches only the step that was just made, so the earlier ones stay as they are.
     invariant paper.sheet == sheet and follows(paper.creases, steps[..index], wants_crease)
 
     paper.fold(step)
