@@ -2,7 +2,8 @@
 
 Finds a short sequence of folds that marks an exact fraction of a sheet without a ruler, and keeps
 creases out of the areas that you protect. It tries repeated halving and crossing diagonals, and
-also prints simpler approximations with their exact errors.
+also prints simpler approximations with their exact errors. It can also divide a sheet into equal
+parts in one sequence.
 
 Build it with `stet build`, which writes tmp/main. To mark 4/7 of the width of A4, with all but a
 20 mm margin kept clean:
@@ -34,44 +35,70 @@ Build it with `stet build`, which writes tmp/main. To mark 4/7 of the width of A
     Error: -1/896 of the width, which is 0.234375 left of the target.
     ...
 
+To mark all of the sevenths on one sheet, give `--divide` in place of the fraction. The list at the
+end says which step marks each division, and which steps are only guides.
+
+    $ tmp/main --divide 7 --sheet 210x297 --keep-clean 20,20,190,277
+    Target: 7 equal parts of the width of a 210 x 297 sheet, each 30.
+    ...
+    Exact, in 13 folds: 6 of 6 marked
+    ...
+      10. Bring the right edge to pinch 9 (4/7 across).
+          Pinch at the bottom edge.
+      11. Bring pinch 8 to pinch 10, along the bottom edge (3/7 across).
+          Pinch at the bottom edge.
+    ...
+    1/7: pinch 9, 30 from the left edge.
+    2/7: pinch 8, 60 from the left edge.
+    ...
+    Only guides: 1, 2, 3, 4, 5, 6, 7.
+
 | Option | Meaning | Default |
 |-|-|-|
+| `-d, --divide N` | Marks 1/N to (N-1)/N, for N from 2 to 64, with no approximations. | one fraction |
 | `-s, --sheet WIDTHxHEIGHT` | The sheet's size. Every other length is in the same unit. | 1x1 |
 | `--along width` or `height` | Measures from the left edge, or from the bottom one. | width |
 | `-k, --keep-clean LEFT,BOTTOM,RIGHT,TOP` | Protects a rectangle, measured from the bottom left corner. It can be repeated. | none |
 | `-a, --min-angle DEGREES` | The shallowest crossing that may be a landmark. | 30 |
 | `-p, --pinch LENGTH` | How far a pinch runs from its center, across and up. | 1/40 of the shorter side |
-| `-c, --crease` | Creases the last fold from edge to edge, if that stays clean. | only pinches |
+| `-c, --crease` | Creases the last fold, or each division, from edge to edge, if that stays clean. | only pinches |
 
 A pinch by eye has an allowance: you can place it up to one `--pinch` from its spot, either way along
 its fold, and still crease nothing that's protected. You press two pinch lengths each way from its
 center, and the fold is clean for three. A pinch at an edge or at another pinch has no allowance.
 
 Numbers can be written as 12, 8.5 or 3/7, and are kept exact. The exit code is 0 if there's an exact
-sequence, 1 if none was found, 2 for a mistake in the command, and 3 if the output was lost.
+sequence, 1 if none was found, 2 for a mistake in the command, and 3 if the output was lost. With
+`--divide`, it's 0 if every division is marked, and 1 if any isn't.
 
 ## What's proved
 Every sequence is folded on an exact model of the paper before it's printed. src/meaning.stet says
 what each kind of step means there. For any job:
 - Each fold is lined up only by edges and creases that are there at its turn. Where it uses a
   crossing, that's a single point on the sheet, and both lines can be seen at it.
-- Such a crossing is at least as steep as the limit, measured by its sine.
-- Each crease lies where following its step puts it, whether that's a halving, a diagonal or a fold
-  through a crossing. It's pressed in just the places that the step names, each for its full length.
+- Two pinches are brought together only if both are square to the edge that's named, and were
+  pressed at that edge or creased in full. The lower is named first.
+- A crossing that's used is at least as steep as the limit, measured by its sine.
+- Each crease lies where following its step puts it, whether that's a halving, a fold midway between
+  two pinches, a diagonal or a fold through a crossing. It's pressed in just the places that the step
+  names, each for its full length.
 - Nothing that's pressed is inside a protected rectangle, or on a border that two of them share,
   between that border's ends. That holds even if a pinch by eye slides along its fold by up to one
   pinch length, measured across and up.
-- A sequence's creases are the steps that it was given, in order. A full crease changes only how the
-  last one is pressed, so it marks the same fraction in the same number of folds.
-- A sequence is headed "Exact" if, and only if, its last crease lies at the requested fraction.
+- A sequence's creases are the steps that it was given, in order. A full crease changes only how a
+  fold is pressed, and for one fraction, only the last. So it marks the same in the same folds.
+- For one fraction, a sequence is headed "Exact" if, and only if, its last crease lies there.
+- With `--divide`, the list has each division once, lowest first, and any step that it names lies
+  precisely on that division.
 - An approximation misses the target, and takes at most seven folds, and fewer than the exact
   sequence. Its error is worked out as exactly where its last crease lies, less the target.
 - "No room to mark" is said only if every stretch of the target's line, however short, runs into
   paper that the model protects. That it protects no more than your areas and the borders that they
   share is only tested.
 - Each sequence uses the size, direction, areas, limit and any pinch length that were read from the
-  command line. For a job, the exit code is 0 only with an exact sequence, and 1 only if none was
-  found.
+  command line. For one fraction, the exit code is 0 only with an exact sequence, and 1 only if none
+  was found. With `--divide`, it's 0 only if the list names a step for every division, and 1 only if
+  it doesn't.
 
 The proofs start from the options once they're read, and stop where the steps are put into words.
 Apart from that allowance, they take each fold and pinch to be made exactly as described. The
@@ -84,7 +111,8 @@ allowance is measured from the spot's fraction, and its rounded percentage can u
 The proofs rely on both, and the program stops if either check fails.
 
 ## What's only tested
-test/replay.py follows the printed steps on a separate model, and checks every rule there.
+test/replay.py and test/replay_divide.py follow the printed steps on a separate model, and check
+every rule there.
 - That the printed words and numbers match the model, including each error and length, and that a
   percentage is fine enough to place its pinch.
 - That "no room to mark" is said whenever no stretch of the target's line is free, and "no room for
@@ -95,3 +123,10 @@ test/replay.py follows the printed steps on a separate model, and checks every r
 - That any sequence is found at all, since refusing every fold would satisfy the proofs.
 - That sequences are short, and that approximations are the closest for their length. The search is
   bounded, so a shorter sequence may exist, and so may one that it didn't find.
+- That `--divide` marks every division that a single run does, within both limits on its folds, and
+  takes the lowest division next.
+- That no step which is called a guide lies on a division, and that no guide is creased in full.
+- That a division is pinched in its usual place, and that a later fold uses any pinch at the opposite
+  edge. That such a pinch saves folds is tested only on a few examples.
+- That `--divide` takes under 10 seconds, with up to 400 areas. A thousand areas that are stacked
+  along the divisions can bring it close to that.
