@@ -128,5 +128,4 @@ every rule there.
 - That no step which is called a guide lies on a division, and that no guide is creased in full.
 - That a division is pinched in its usual place, and that a later fold uses any pinch at the opposite
   edge. That such a pinch saves folds is tested only on a few examples.
-- That `--divide` takes under 10 seconds, with up to 400 areas. A thousand areas that are stacked
-  along the divisions can bring it close to that.
+- That `--divide` takes under 10 seconds, with up to 1,000 areas.

@@ -60,9 +60,14 @@ fn find_room(sheet: Sheet, axis: Axis, share: Ratio, extent_in_gap: fn(Point) ->
   var spans = sheet.protected.filter(area => line.cuts(area)).map(area => area.span(axis.other()))
   spans.sort_with((a, b) => a.0.is_below(b.0))
   for (_, gap_start) in spans {
-    (gap_end, _) = spans.first_where(span => gap_start.is_below(span.0)) else continue
+    next = spans.partition_point(span => not gap_start.is_below(span.0))
+    (gap_end, _) = spans.get(next) else continue
     center = Point(axis, position, gap_start.midway_to(gap_end))
-    if sheet.may_crease(line, extent_in_gap(center)) { return :by_eye(center) }
+    extent = extent_in_gap(center)
+
+    // The area just before the gap usually rules it out, which saves looking at all the others.
+    if extent.span(axis.other()).0.is_below(spans[next - 1].1) { continue }
+    if sheet.may_crease(line, extent) { return :by_eye(center) }
   }
 
   none

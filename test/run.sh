@@ -50,3 +50,6 @@ check_in_time() {
 check_in_time 0 'Exact, in 63 folds: 63 of 63 marked' --divide 64
 check_in_time 1 '60/61: No exact sequence was found' --divide 61 --sheet 210x297 --min-angle 90
 check_in_time 0 '60 of 60 marked' --divide 61 --sheet 100x100 --min-angle 90 $tiles
+
+stack=$(for y in $(seq 0 999); do echo "--keep-clean 100,$y,900,$((y + 1))"; done)
+check_in_time 1 'no room to mark 1/2' --divide 64 --sheet 1000x1000 $stack
