@@ -1,12 +1,10 @@
 # Notes
 
 ## Open questions about the spec
-1. May `--divide` take more folds than the single runs together, to mark divisions that no single
-   run can? The new fold reaches some of those, at one fold each. The ticket says "never longer", so
-   it stops at that length, and says of the rest that no sequence was found. If only the bottom
-   margin's left half is free, `-d 64` marks 21 divisions, where 32 folds would mark 32.
-2. May a division be pinched at the opposite edge too, to reach one that would otherwise go
-   unmarked? The ticket allows that pinch "only to save folds". For now, this counts as saving them.
+1. What should `--both-ends` do where an end of the line is protected? The ticket says to pinch both
+   ends, but rule 3 comes first. For now that end is left alone, a sentence says so, and the exit code
+   doesn't change. That leaves one point for the straightedge. Would you like a second pinch by eye,
+   further along the line, where there's room for one?
 
 ## Rules that must always hold
 1. Every fold uses only edges and marks that are already on the sheet.
@@ -20,6 +18,8 @@
    its line.
 8. The list of divisions gives each once, and the step that it names lies precisely on that division.
 9. I'm never told to bring two pinches together unless both are already at the edge that's named.
+10. I make the same folds, and mark the same fractions, with `--both-ends` as without it.
+11. `--both-ends` never takes away a pinch that I'd have made without it.
 
 ## Other rules
 - Fewer folds come first, and then the steeper crossing. One fold may be pinched in several places.
@@ -51,8 +51,10 @@
 - A protected area has to be inside the sheet, which catches one that's given in another unit.
 
 ## Other rules for `--divide`
-- Every division that a run of its own marks is marked, and the sequence is never longer than those
-  runs together.
+- Every division that a run of its own marks is marked. So is any other that has room for a pinch, and
+  lies midway between edges or marked divisions that can be brought together.
+- The sequence is never longer than the single runs together, plus one fold for each marked division
+  that has no run.
 - If all the divisions can be pinched at one edge, it takes at most N - 2 more folds than the
   shortest run for a fraction whose lowest denominator is N.
 - The next fold is the lowest division that lies midway between edges or marked divisions that can be
@@ -61,6 +63,14 @@
 - Guides are folded only when no such division is left. They come from the single run that leads to
   the most divisions, then in the fewest folds, and then with the steepest crossing.
 - A division is pinched where its own run would pinch it, and at the opposite edge too only to save
-  folds.
+  folds, to reach a division that would otherwise go unmarked, or for `--both-ends`.
 - An unmarked division gets the sentence that its own run would print. If none is marked, there's no
   heading and there are no steps.
+
+## Other rules for `--both-ends`
+- The last fold of each sequence, or with `--divide` each marked division, is pinched at both ends for
+  the usual length. Each edge is named once, the bottom or left one first. Guides get nothing more,
+  and nor does a fold that's creased from edge to edge.
+- No fold is lined up by an extra pinch, and the exit code is the same as without the option.
+- An end is left alone if its pinch would enter a protected area. A sentence names that edge, after
+  the steps or in the list of divisions, and after any sentence about a full crease.
