@@ -123,8 +123,9 @@ every rule there.
 - That any sequence is found at all, since refusing every fold would satisfy the proofs.
 - That sequences are short, and that approximations are the closest for their length. The search is
   bounded, so a shorter sequence may exist, and so may one that it didn't find.
-- That `--divide` marks every division that a single run does, within both limits on its folds, and
-  takes the lowest division next.
+- That `--divide` marks every division that a single run does, and goes on while another has room and
+  lies midway between two marks that can be brought together. That it stays within both limits on its
+  folds, and takes the lowest division next.
 - That no step which is called a guide lies on a division, and that no guide is creased in full.
 - That a division is pinched in its usual place, and that a later fold uses any pinch at the opposite
   edge. That such a pinch saves folds is tested only on a few examples.

@@ -12,7 +12,7 @@ pub fn divide(sheet: Sheet, axis: Axis, parts: Parts, wants_crease: Bool = false
   claim result.paper.sheet == sheet and result.axis == axis and result.parts == parts
 
   job = Job { axis, parts, runs: own_runs(sheet, axis, parts) }
-  sequence = job.no_longer_than_runs(possible_pinches(sheet, axis, parts))
+  sequence = job.best_sequence(possible_pinches(sheet, axis, parts))
   Marking(sheet, axis, parts, sequence.steps, wants_crease) catch _ {
     panic("each step uses marks that are there, and is pinched where there's room")
   }
@@ -51,19 +51,6 @@ type Job { axis: Axis, parts: Parts, runs: Map<Int, Run> }
 fn Job.cost(self, sequence: Sequence) -> (Int, Int, Int) {
   missed = @runs.count((division, _) => not sequence.marks.has(division))
   (missed, @parts - 1 - sequence.marks.size, sequence.steps.size)
-}
-
-// A division that has a run of its own never costs more folds than that run. Bringing pinches
-// together can reach others too, and the last of those are left out if the runs would be shorter.
-fn Job.no_longer_than_runs(self, take pinches: Pinches) -> Sequence {
-  most_folds = @runs.values().sum(run => run.steps.size)
-  loop {
-    sequence = @best_sequence(pinches)
-    if sequence.steps.size <= most_folds { return sequence }
-
-    extras = sequence.marks.keys().filter(division => not @runs.has(division))
-    _ = pinches.swap_remove(extras.last() else panic("the other divisions pay for their own folds"))
-  }
 }
 
 // Uses a pinch at an opposite edge only where the sequence would be worse without it.

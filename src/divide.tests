@@ -88,9 +88,9 @@ test "a second run is followed if the first doesn't lead to every division" {
 
 // There's room only along the left half of the bottom edge. Runs of their own mark just 1/2, 1/4,
 // 1/8, 1/16 and 1/32, in 15 folds together.
-test "it marks divisions that no run can, but is never longer than the runs together" {
+test "it marks divisions that no run can, in one fold each" {
   sheet = sheet_of(320, 100, [area(0, 2, 320, 100), area(165, 0, 320, 2)])
-  (parts, folds) = each((16, 8), (32, 15))
+  (parts, folds) = each((16, 8), (32, 16), (64, 33))  // 33/64 runs along the border at 165.
   marking = divide(sheet, :width, parts)
   expect marking.paper.creases.size == folds and marking.guides() == []
   for division in marking.divisions {

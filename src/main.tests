@@ -332,6 +332,77 @@ test "a crease is brought to another along the edge that their pinches would sha
   })
 }
 
+test "dividing goes on past the length of the single runs together" with scenarios {
+  var stdout = """
+    Target: 32 equal parts of the width of a 320 x 200 sheet, each 10.
+    Line each fold up loosely, press only where it says, and unfold.
+    A pinch runs 5 each way from its center, or 10 if it's placed by eye.
+
+    Exact, in 16 folds: 16 of 31 marked
+       1. Bring the left edge to the right edge (1/2 across).
+          Pinch at the bottom edge.
+       2. Bring the left edge to pinch 1 (1/4 across).
+          Pinch at the bottom edge.
+       3. Bring the left edge to pinch 2 (1/8 across).
+          Pinch at the bottom edge.
+       4. Bring the left edge to pinch 3 (1/16 across).
+          Pinch at the bottom edge.
+       5. Bring the left edge to pinch 4 (1/32 across).
+          Pinch at the bottom edge.
+       6. Bring pinch 4 to pinch 3, along the bottom edge (3/32 across).
+          Pinch at the bottom edge.
+       7. Bring pinch 4 to pinch 2, along the bottom edge (5/32 across).
+          Pinch at the bottom edge.
+       8. Bring pinch 3 to pinch 2, along the bottom edge (3/16 across).
+          Pinch at the bottom edge.
+       9. Bring pinch 8 to pinch 2, along the bottom edge (7/32 across).
+          Pinch at the bottom edge.
+      10. Bring pinch 4 to pinch 1, along the bottom edge (9/32 across).
+          Pinch at the bottom edge.
+      11. Bring pinch 3 to pinch 1, along the bottom edge (5/16 across).
+          Pinch at the bottom edge.
+      12. Bring pinch 8 to pinch 1, along the bottom edge (11/32 across).
+          Pinch at the bottom edge.
+      13. Bring pinch 2 to pinch 1, along the bottom edge (3/8 across).
+          Pinch at the bottom edge.
+      14. Bring pinch 11 to pinch 1, along the bottom edge (13/32 across).
+          Pinch at the bottom edge.
+      15. Bring pinch 13 to pinch 1, along the bottom edge (7/16 across).
+          Pinch at the bottom edge.
+      16. Bring pinch 15 to pinch 1, along the bottom edge (15/32 across).
+          Pinch at the bottom edge.
+
+    1/32: pinch 5, 10 from the left edge.
+    1/16: pinch 4, 20 from the left edge.
+    3/32: pinch 6, 30 from the left edge.
+    1/8: pinch 3, 40 from the left edge.
+    5/32: pinch 7, 50 from the left edge.
+    3/16: pinch 8, 60 from the left edge.
+    7/32: pinch 9, 70 from the left edge.
+    1/4: pinch 2, 80 from the left edge.
+    9/32: pinch 10, 90 from the left edge.
+    5/16: pinch 11, 100 from the left edge.
+    11/32: pinch 12, 110 from the left edge.
+    3/8: pinch 13, 120 from the left edge.
+    13/32: pinch 14, 130 from the left edge.
+    7/16: pinch 15, 140 from the left edge.
+    15/32: pinch 16, 150 from the left edge.
+    1/2: pinch 1, 160 from the left edge.
+
+    """
+  for count in 17..32 {
+    share = Ratio(count, 32)
+    stdout.add(
+      "{share}: No exact sequence: the protected areas leave no room to mark {share} of the width.\n"
+    )
+  }
+
+  with_tool(() => {
+    expect run_command("-d 32 -s 320x200 -k 160,0,320,200 -k 0,20,160,200")
+      == CommandResult { exit_code: 1, stdout }
+  })
+}
+
 table Mistake        | arguments: Str         | message: Str {
   no_fraction        | ""                     | "either FRACTION or --divide"
   both_targets       | "1/7 --divide 7"       | "either FRACTION or --divide"

@@ -12,7 +12,7 @@ from collections import Counter, namedtuple
 from fractions import Fraction as F
 
 from replay import (AXES, DIRECTIONS, Broken, Job, Paper, check_length, is_clean, need, options,
-                    pinch, point, random_job, read)
+                    part_way, pinch, point, random_job, read)
 
 # `share` is none for a step that's slanted, or that's measured along the other axis.
 Step = namedtuple("Step", "number how presses share")
@@ -38,6 +38,15 @@ def free_edges(job, share):
                for far in (0, 1)]
     return [edge for edge, center in zip(ENDS[1 - job.axis], centers)
             if is_clean(pinch(line_at(job, share), center, job.reach), job.areas)]
+
+
+def can_pinch(job, share):
+    """Says whether there's room at an edge, or by eye with its allowance just beyond an area."""
+    line, length, allowance = line_at(job, share), job.size[1 - job.axis], 3 * job.reach
+    spots = [area[3 - job.axis] + allowance for area in job.areas]
+    return free_edges(job, share) or any(
+        is_clean(pinch(line, part_way(line, spot / length), allowance), job.areas)
+        for spot in spots if spot < length)
 
 
 def follow(job, lines):
@@ -108,9 +117,8 @@ def check_order(job, steps, marks):
         if step.share in marks:
             made[step.share] = step
 
-    # Only the limit on its length may stop it while a division could still be folded.
-    return any(free_edges(job, share) and midway_fold(job, share, made)
-               for share in divisions(job) if share not in made)
+    need(not any(midway_fold(job, share, made) and can_pinch(job, share)
+                 for share in divisions(job) if share not in made), "stops short")
 
 
 def check_pinches(job, steps, marks, alone):
@@ -127,10 +135,10 @@ def check_pinches(job, steps, marks, alone):
             need(any(re.search(use, later.how) for later in steps), "makes a needless pinch")
 
 
-def check_fold_count(job, count, alone, has_stopped_short):
+def check_fold_count(job, count, marks, alone):
     runs = {share: len(lines) // 2 for share, lines in alone.items() if lines[0].startswith("Exact")}
-    need(count <= sum(runs.values()), "is longer than the single runs")
-    need(not has_stopped_short or count == sum(runs.values()), "stops short")
+    need(count <= sum(runs.values()) + len(marks.keys() - runs), "is longer than its limit")
+    seen["longer than the runs"] += count > sum(runs.values())
 
     parts = job.target.denominator
     shortest = min((runs[share] for share in runs if share.denominator == parts), default=math.inf)
@@ -157,7 +165,8 @@ def check(job, output, alone):
          "has the wrong heading")
     if not job.crease:
         check_pinches(job, steps, marks, alone)
-        check_fold_count(job, len(steps), alone, check_order(job, steps, marks))
+        check_order(job, steps, marks)
+        check_fold_count(job, len(steps), marks, alone)
     return steps, len(marks) == parts - 1
 
 
@@ -228,7 +237,15 @@ def main():
     a4 = Job(F(1, 7), (F(210), F(297)), 0, [(20, 20, 190, 277)], 30, F(21, 4), False)
     assert len(run(a4)) <= 13 and len(run(a4._replace(target=F(1, 13)))) <= 19
     run(a4._replace(target=F(1, 63), axis=1))
-    run(Job(F(1, 32), (F(320), F(100)), 0, [(0, 2, 320, 100), (165, 0, 320, 2)], 30, 2, False))
+
+    # Only the left half of the bottom edge is free. If 15/32 has room only by eye, it's still marked,
+    # but can't be brought to 1/2 for 31/64.
+    half = [(0, 2, 320, 100), (160, 0, 320, 2)]
+    by_eye = [(0, 2, 149, 100), (151, 2, 320, 100), (160, 0, 320, 2), (148, 0, 152, 40),
+              (148, 60, 152, 100)]
+    for parts, areas, folds in (32, half, 16), (64, half, 32), (32, by_eye, 16), (64, by_eye, 31):
+        assert len(run(Job(F(1, parts), (F(320), F(100)), 0, areas, 30, 2, False))) == folds
+    assert seen["longer than the runs"] == 4, seen
 
     rng = random.Random(3)
     for _ in range(80):
