@@ -38,6 +38,13 @@ pub data Crease { step: Step, line: Line, extents: List<Rect> }
 
 pub fn Crease.is_full(self) -> Bool { @step.presses.has(:full) }
 
+// Returns the edges that aren't pressed, at the ends of a crease that's square to the axis. The
+// bottom or left one comes first.
+pub fn Crease.bare_ends(self, axis: Axis) -> List<Edge> {
+  ends = [Edge.of(axis.other(), false), Edge.of(axis.other(), true)]
+  ends.filter(edge => not (@is_full() or @step.presses.has(:pinch(:edge(edge)))))
+}
+
 pub type Refusal =
   | no_such_mark
   | too_shallow
@@ -134,6 +141,26 @@ pub spec fn is_creased_in_full(was: Paper, now: Paper) -> Bool {
     and now.creases[last].line == was.creases[last].line
     and now.creases[last].step.fold == was.creases[last].step.fold
     and now.creases[last].step.presses == [:full]
+}
+
+// Has a step that's square to the axis pinch each end of its line too, unless that end is
+// protected.
+pub fn Paper.pinch_ends(edit self, turn: Size, axis: Axis) {
+  require turn < @creases.size
+
+  for edge in @creases[turn].bare_ends(axis) {
+    @pinch_at_edge(turn, edge) catch :enters_protected_area {}
+  }
+}
+
+fn Paper.pinch_at_edge(edit self, turn: Size, edge: Edge) {
+  require turn < @creases.size
+
+  press = Press.pinch(:edge(edge))
+  extent = @extent_of(@creases[turn].line, press)
+  if not @sheet.may_crease(@creases[turn].line, extent) { fail Refusal.enters_protected_area }
+  @creases[turn].step.presses.push(press)
+  @creases[turn].extents.push(extent)
 }
 
 fn Paper.line_for(self, fold: Fold) -> Line {

@@ -131,3 +131,31 @@ test "a slanted pinch can't be brought to another" {
   paper.fold(at_bottom(:through(corner(:left, :bottom), corner(:right, :top))))
   expect paper.fold(at_bottom(:pinch_to_pinch(2, 0, :bottom))) fails :no_such_fold
 }
+
+const bottom_pinch = Press.pinch(:edge(:bottom))
+const top_pinch = Press.pinch(:edge(:top))
+
+test "an earlier step can be pinched at its other end, just once" {
+  var paper = with_a_quarter([bottom_pinch])
+  for _ in 0..each(1, 2) { paper.pinch_ends(0, :width) }
+  expect paper.creases.map(crease => crease.step.presses)
+    == [[bottom_pinch, top_pinch], [bottom_pinch]]
+  expect paper.creases[0].extents == [area(58, -2, 62, 2), area(58, 118, 62, 122)]
+}
+
+test "pinching the ends keeps a pinch by eye, and adds nothing to a full crease" {
+  var by_eye = with_a_quarter([:by_eye(at(30, 60))]), full = with_a_quarter([:full])
+  by_eye.pinch_ends(1, :width)
+  full.pinch_ends(1, :width)
+  expect by_eye.creases[1].step.presses == [:by_eye(at(30, 60)), bottom_pinch, top_pinch]
+  expect full.creases[1].step.presses == [:full]
+}
+
+test "an end is left bare if its pinch would enter a protected area, but may touch one" {
+  (left_alone, touched) = (area(119, 50, 120, 70), area(50, 50, 118, 70))
+  blocked = each(true, false)
+  var paper = Paper(sheet_of(120, 120, [if blocked { left_alone } else { touched }]))
+  paper.fold(Step { ..half_height(), presses: [:pinch(:edge(:left))] })
+  paper.pinch_ends(0, :height)
+  expect paper.creases[0].bare_ends(:height) == if blocked { [:right] } else { [] }
+}
