@@ -72,5 +72,5 @@
   the usual length. Each edge is named once, the bottom or left one first. Guides get nothing more,
   and nor does a fold that's creased from edge to edge.
 - No fold is lined up by an extra pinch, and the exit code is the same as without the option.
-- An end is left alone if its pinch would enter a protected area. A sentence names that edge, after
-  the steps or in the list of divisions, and after any sentence about a full crease.
+- An end is left alone if its pinch would enter a protected area. A sentence says so, after the
+  steps or in the list of divisions, and after any sentence about a full crease.

@@ -24,6 +24,7 @@ data Options {
   min_angle: AngleLimit = default_limit(),  // the shallowest crossing to use as a landmark
   pinch: Ratio?,  // how far a pinch runs each way (default: 1/40 of the shorter side)
   crease: Bool,  // crease the last fold, or each division, from edge to edge if that stays clean
+  both_ends: Bool,  // pinch the last fold, or each division, at both ends if that stays clean
 }
   where (fraction is none) != (divide is none), "give either FRACTION or --divide, but not both",
     is_proper(fraction), "FRACTION has to be between 0 and 1"
@@ -42,6 +43,7 @@ Options is cli.Cli {
   min_angle as "-a --min-angle DEGREES"
   pinch as "-p --pinch LENGTH"
   crease as "-c --crease"
+  both_ends as "-b --both-ends"
 }
 
 fn default_limit() -> AngleLimit { AngleLimit.of(Ratio(30)) else panic("30 is from 0 to 90") }
@@ -99,12 +101,13 @@ spec fn is_sheet_for(options: Options, sheet: Sheet) -> Bool {
 
 fn main() -> u8 {
   // The report is about the job that was asked for.
-  claim before report(used, along, fraction, _, _, crease) {
+  claim before report(used, along, fraction, _, _, crease, both_ends) {
     any cli.read<Options>(_, _, _, _, _) returned asked {
       is_sheet_for(asked, used)
         and along == asked.along
         and asked.fraction == fraction
         and crease == asked.crease
+        and both_ends == asked.both_ends
     }
   }
 
@@ -119,7 +122,7 @@ fn main() -> u8 {
   }
 
   claim if result <= 1 {
-    (any report(_, _, _, found, _, _) returned _ { (result == 0) == (found is not none) })
+    (any report(_, _, _, found, _, _, _) returned _ { (result == 0) == (found is not none) })
       or any report_divisions(marking, _) returned _ {
         (result == 0) == every division in marking.divisions { division.step is not none }
       }
@@ -139,7 +142,10 @@ fn main() -> u8 {
     target = options.fraction else panic("one of the two is given")
     exact = find_exact(sheet, axis, target)
     simpler = approximations(sheet, axis, target, exact)
-    (report(sheet, axis, target, exact, simpler, options.crease), exact is not none)
+    (
+      report(sheet, axis, target, exact, simpler, options.crease, options.both_ends),
+      exact is not none,
+    )
   }
 
   io.with_stdout(print => print(text)) catch e {

@@ -403,6 +403,100 @@ test "dividing goes on past the length of the single runs together" with scenari
   })
 }
 
+test "the last fold is pinched at both ends" with scenarios {
+  stdout = """
+    Target: 1/2 of the width of a 100 x 60 sheet, 50 from the left edge.
+    Line each fold up loosely, press only where it says, and unfold.
+    A pinch runs 1.5 each way from its center, or 3 if it's placed by eye.
+
+    Exact, in 1 fold: 1/2
+      1. Bring the left edge to the right edge (1/2 across).
+         Pinch at the bottom edge, and at the top edge.
+
+    """
+  with_tool(() => {
+    expect run_command("1/2 -s 100x60 --both-ends") == CommandResult { exit_code: 0, stdout }
+  })
+}
+
+test "an approximation gets both ends too, and along the height the left comes first"
+    with scenarios {
+  stdout = """
+    Target: 3/8 of the height of a 100 x 160 sheet, 60 from the bottom edge.
+    Line each fold up loosely, press only where it says, and unfold.
+    A pinch runs 2.5 each way from its center, or 5 if it's placed by eye.
+
+    Exact, in 3 folds: 3/8
+      1. Bring the bottom edge to the top edge (1/2 up).
+         Pinch at the left edge.
+      2. Bring the top edge to pinch 1 (3/4 up).
+         Pinch at the left edge.
+      3. Bring the bottom edge to pinch 2 (3/8 up).
+         Pinch at the left edge, and at the right edge.
+
+    Approximate, in 1 fold: 1/2
+    Error: 1/8 of the height, which is 20 above the target.
+      1. Bring the bottom edge to the top edge (1/2 up).
+         Pinch at the left edge, and at the right edge.
+
+    """
+  with_tool(() => {
+    expect run_command("3/8 -s 100x160 --along height -b") == CommandResult { exit_code: 0, stdout }
+  })
+}
+
+test "a fold that can't be creased in full gets both ends, and still says why" with scenarios {
+  stdout = """
+    Target: 1/4 of the width of a 210 x 297 sheet, 52.5 from the left edge.
+    Line each fold up loosely, press only where it says, and unfold.
+    A pinch runs 5.25 each way from its center, or 10.5 if it's placed by eye.
+
+    Exact, in 2 folds: 1/4
+      1. Bring the left edge to the right edge (1/2 across).
+         Pinch at the bottom edge.
+      2. Bring the left edge to pinch 1 (1/4 across).
+         Pinch at the bottom edge, and at the top edge.
+    The last fold stays a pinch, since a full crease would enter a protected area.
+
+    Approximate, in 1 fold: 1/2
+    Error: 1/4 of the width, which is 52.5 right of the target.
+      1. Bring the left edge to the right edge (1/2 across).
+         Pinch at the bottom edge, and at the top edge.
+    The last fold stays a pinch, since a full crease would enter a protected area.
+
+    """
+  with_tool(() => {
+    expect run_command("1/4 -s 210x297 -k 20,20,190,277 -c -b")
+      == CommandResult { exit_code: 0, stdout }
+  })
+}
+
+test "a full crease needs no pinch at its ends" with scenarios {
+  with_tool(() => {
+    expect run_command("1/2 -s 100x100 -p 2 -c -b") == halved("Crease from edge to edge.")
+  })
+}
+
+const stays_a_pinch =
+  "The last fold stays a pinch, since a full crease would enter a protected area."
+
+const not_both_ends =
+  "The last fold isn't pinched at both ends, since that would enter a protected area."
+
+test "a protected end isn't pinched, and the usual pinch stays" with scenarios {
+  (areas, press) = each(
+    ("-k 0,50,100,98.1", "Pinch at the bottom edge."),
+    ("-k 0,1.9,100,50", "Pinch at the top edge."),
+    ("-k 0,99,50,100 -k 50,99,100,100", "Pinch at the bottom edge."),
+    ("-k 0,0,100,44 -k 0,56,100,100", "Pinch by eye around 1/2 across (50%) and 1/2 up (50%)."),
+  )
+  with_tool(() => {
+    job = "1/2 -s 100x100 -p 2 {areas} -b"
+    expect run_command(job) == halved("{press}\n{not_both_ends}")
+    expect run_command("{job} -c") == halved("{press}\n{stays_a_pinch}\n{not_both_ends}")
+  })
+}
+
 table Mistake        | arguments: Str         | message: Str {
   no_fraction        | ""                     | "either FRACTION or --divide"
   both_targets       | "1/7 --divide 7"       | "either FRACTION or --divide"

@@ -148,17 +148,15 @@ pub spec fn is_creased_in_full(was: Paper, now: Paper) -> Bool {
 pub fn Paper.pinch_ends(edit self, turn: Size, axis: Axis) {
   require turn < @creases.size
 
-  for edge in @creases[turn].bare_ends(axis) {
-    @pinch_at_edge(turn, edge) catch :enters_protected_area {}
-  }
+  for edge in @creases[turn].bare_ends(axis) { @pinch_if_clean(turn, edge) }
 }
 
-fn Paper.pinch_at_edge(edit self, turn: Size, edge: Edge) {
+fn Paper.pinch_if_clean(edit self, turn: Size, edge: Edge) {
   require turn < @creases.size
 
   press = Press.pinch(:edge(edge))
-  extent = @extent_of(@creases[turn].line, press)
-  if not @sheet.may_crease(@creases[turn].line, extent) { fail Refusal.enters_protected_area }
+  extent = @extent_of(@creases[turn].line, press) catch _ { panic("the line runs to this edge") }
+  if not @sheet.may_crease(@creases[turn].line, extent) { return }
   @creases[turn].step.presses.push(press)
   @creases[turn].extents.push(extent)
 }

@@ -60,6 +60,17 @@ pub fn Plan.with_full_crease(self) -> Plan? {
   Plan { paper, axis: @axis, share: @share }
 }
 
+// Returns the same plan with its last fold pinched at each end that isn't protected.
+pub fn Plan.with_both_ends(self) -> Plan {
+  var paper = @paper
+  paper.pinch_ends(@fold_count() - 1, @axis)
+  Plan { paper, axis: @axis, share: @share }
+}
+
+pub fn Plan.has_bare_end(self) -> Bool {
+  not @paper.creases[@fold_count() - 1].bare_ends(@axis).is_empty()
+}
+
 pub fn Plan.fold_count(self) -> Size { @paper.creases.size }
 
 // Returns how far past the target the last crease is, as a share of the sheet.

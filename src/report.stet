@@ -18,6 +18,7 @@ pub fn report(
   exact: Plan?,
   approximations: [Plan],
   wants_crease: Bool,
+  wants_both_ends: Bool,
 ) -> Text {
   proved require if exact is some(plan) {
     plan.paper.sheet == sheet and plan.axis == axis and lands_on(plan.paper, axis, target)
@@ -25,7 +26,8 @@ pub fn report(
 
   proved require every plan in approximations { approximates(plan, sheet, axis, target, exact) }
 
-  // Each sequence that's put into words is for this job, even after a full crease.
+  // Each sequence that's put into words is for this job, even after a full crease or an extra
+  // pinch.
   claim before section(plan, goal) {
     plan.paper.sheet == sheet and plan.axis == axis and goal == target
   }
@@ -43,13 +45,13 @@ pub fn report(
   var sections: List<Text> = [introduction(sheet, axis, target)]
   sections.push(
     if exact is some(plan) {
-      finished(plan, target, wants_crease)
+      finished(plan, target, wants_crease, wants_both_ends)
     } else {
       no_exact(sheet, axis, target)
     }
   )
   for plan in reverse approximations.last_items(most_approximations) {
-    sections.push(finished(plan, target, wants_crease))
+    sections.push(finished(plan, target, wants_crease, wants_both_ends))
   }
 
   sections.join("\n")
@@ -77,11 +79,20 @@ fn opening(sheet: Sheet, target: Str) -> Text {
     """
 }
 
-fn finished(plan: Plan, target: Ratio, wants_crease: Bool) -> Text {
-  if not wants_crease { return section(plan, target) }
-  if plan.with_full_crease() is some(creased) { return section(creased, target) }
-  section(plan, target)
-    + "The last fold stays a pinch, since a full crease would enter a protected area.\n"
+fn finished(plan: Plan, target: Ratio, wants_crease: Bool, wants_both_ends: Bool) -> Text {
+  if wants_crease and plan.with_full_crease() is some(creased) { return section(creased, target) }
+
+  pinched = if wants_both_ends { plan.with_both_ends() } else { plan }
+  var text = section(pinched, target)
+  if wants_crease {
+    text.add("The last fold stays a pinch, since a full crease would enter a protected area.\n")
+  }
+
+  if wants_both_ends and pinched.has_bare_end() {
+    text.add("The last fold isn't pinched at both ends, since that would enter a protected area.\n")
+  }
+
+  text
 }
 
 fn section(plan: Plan, target: Ratio) -> Text {
