@@ -111,19 +111,20 @@ fn main() -> u8 {
     }
   }
 
-  claim before report_divisions(marking, crease) {
+  claim before report_divisions(marking, crease, both_ends) {
     any cli.read<Options>(_, _, _, _, _) returned asked {
       is_sheet_for(asked, marking.paper.sheet)
         and marking.axis == asked.along
         and asked.divide is some(count)
         and marking.parts == count.parts
         and crease == asked.crease
+        and both_ends == asked.both_ends
     }
   }
 
   claim if result <= 1 {
     (any report(_, _, _, found, _, _, _) returned _ { (result == 0) == (found is not none) })
-      or any report_divisions(marking, _) returned _ {
+      or any report_divisions(marking, _, _) returned _ {
         (result == 0) == every division in marking.divisions { division.step is not none }
       }
   }
@@ -137,7 +138,7 @@ fn main() -> u8 {
 
   (text, is_marked) = if options.divide is some(count) {
     marking = divide(sheet, axis, count.parts, options.crease)
-    (report_divisions(marking, options.crease), marking.is_complete())
+    (report_divisions(marking, options.crease, options.both_ends), marking.is_complete())
   } else {
     target = options.fraction else panic("one of the two is given")
     exact = find_exact(sheet, axis, target)

@@ -497,6 +497,134 @@ test "a protected end isn't pinched, and the usual pinch stays" with scenarios {
   })
 }
 
+test "each division is pinched at both ends, and the guides aren't" with scenarios {
+  stdout = """
+    Target: 7 equal parts of the width of a 210 x 297 sheet, each 30.
+    Line each fold up loosely, press only where it says, and unfold.
+    A pinch runs 5.25 each way from its center, or 10.5 if it's placed by eye.
+
+    Exact, in 13 folds: 6 of 6 marked
+       1. Bring the left edge to the right edge (1/2 across).
+          Pinch at the bottom edge.
+       2. Bring the bottom edge to the top edge (1/2 up).
+          Pinch at the left edge.
+       3. Bring the bottom edge to pinch 2 (1/4 up).
+          Pinch at the right edge.
+       4. Bring the bottom edge to pinch 3 (1/8 up).
+          Pinch at the left edge.
+       5. Bring the bottom edge to pinch 4 (1/16 up).
+          Pinch at the right edge.
+       6. Fold through the bottom left corner and pinch 5 at the right edge.
+          Pinch by eye around 4/7 across (57.1%) and 1/28 up (3.6%).
+       7. Fold through pinch 1 at the bottom edge and pinch 3 at the right edge.
+          Pinch where it crosses pinch 6, at 30.2 degrees.
+       8. Bring the left edge to the crossing of pinches 6 and 7 (2/7 across).
+          Pinch at the bottom edge, and at the top edge.
+       9. Bring the left edge to pinch 8 (1/7 across).
+          Pinch at the bottom edge, and at the top edge.
+      10. Bring the right edge to pinch 9 (4/7 across).
+          Pinch at the bottom edge, and at the top edge.
+      11. Bring pinch 8 to pinch 10, along the bottom edge (3/7 across).
+          Pinch at the bottom edge, and at the top edge.
+      12. Bring the right edge to pinch 11 (5/7 across).
+          Pinch at the bottom edge, and at the top edge.
+      13. Bring the right edge to pinch 12 (6/7 across).
+          Pinch at the bottom edge, and at the top edge.
+
+    1/7: pinch 9, 30 from the left edge.
+    2/7: pinch 8, 60 from the left edge.
+    3/7: pinch 11, 90 from the left edge.
+    4/7: pinch 10, 120 from the left edge.
+    5/7: pinch 12, 150 from the left edge.
+    6/7: pinch 13, 180 from the left edge.
+    Only guides: 1, 2, 3, 4, 5, 6, 7.
+
+    """
+  with_tool(() => {
+    expect run_command("-d 7 -s 210x297 -k 20,20,190,277 --both-ends")
+      == CommandResult { exit_code: 0, stdout }
+  })
+}
+
+test "only a division that stays a pinch gets both ends" with scenarios {
+  stdout = """
+    Target: 4 equal parts of the height of a 100 x 120 sheet, each 30.
+    Line each fold up loosely, press only where it says, and unfold.
+    A pinch runs 2.5 each way from its center, or 5 if it's placed by eye.
+
+    Exact, in 3 folds: 3 of 3 marked
+      1. Bring the bottom edge to the top edge (1/2 up).
+         Crease from edge to edge.
+      2. Bring the bottom edge to crease 1 (1/4 up).
+         Pinch at the left edge, and at the right edge.
+      3. Bring the top edge to crease 1 (3/4 up).
+         Crease from edge to edge.
+
+    1/4: pinch 2, 30 from the bottom edge. A full crease would enter a protected area.
+    1/2: crease 1, 60 from the bottom edge.
+    3/4: crease 3, 90 from the bottom edge.
+
+    """
+  with_tool(() => {
+    expect run_command("-d 4 -s 100x120 --along height -c -k 40,20,60,40 -b")
+      == CommandResult { exit_code: 0, stdout }
+  })
+}
+
+test "both ends leaves an unmarked division and the exit code alone" with scenarios {
+  stdout = """
+    Target: 4 equal parts of the width of a 400 x 120 sheet, each 100.
+    Line each fold up loosely, press only where it says, and unfold.
+    A pinch runs 3 each way from its center, or 6 if it's placed by eye.
+
+    Exact, in 2 folds: 2 of 3 marked
+      1. Bring the left edge to the right edge (1/2 across).
+         Pinch at the bottom edge, and at the top edge.
+      2. Bring the left edge to pinch 1 (1/4 across).
+         Pinch at the bottom edge, and at the top edge.
+
+    1/4: pinch 2, 100 from the left edge.
+    1/2: pinch 1, 200 from the left edge.
+    3/4: No exact sequence: the protected areas leave no room to mark 3/4 of the width.
+
+    """
+  with_tool(() => {
+    expect run_command("-d 4 -s 400x120 -k 280,0,320,120 -b")
+      == CommandResult { exit_code: 1, stdout }
+  })
+}
+
+// 1/4 has room only at the top, and nothing to the right of 1/2 has any.
+test "a division names each edge once, and says so if one of its ends is protected" with scenarios {
+  with_tool(() => {
+    job = "-d 8 -s 160x100 -k 35,0,45,30 -k 90,0,160,100 -b"
+    lines = run_command(job).stdout.lines()
+    expect lines[5..13] == [
+      "  1. Bring the left edge to the right edge (1/2 across).",
+      "     Pinch at the bottom edge, and at the top edge.",
+      "  2. Bring the left edge to pinch 1 (1/4 across).",
+      "     Pinch at the top edge.",
+      "  3. Bring the left edge to pinch 2 (1/8 across).",
+      "     Pinch at the bottom edge, and at the top edge.",
+      "  4. Bring pinch 2 to pinch 1, along the top edge (3/8 across).",
+      "     Pinch at the bottom edge, and at the top edge.",
+    ]
+
+    (place, why) = ("1/4: pinch 2, 40 from the left edge.", "would enter a protected area.")
+    expect lines.has("{place} Pinching both ends {why}")
+    expect run_command("{job} -c").stdout
+      .contains("{place} A full crease {why} Pinching both ends {why}\n")
+  })
+}
+
+test "an extra pinch never lines up a fold, even where it would let one come sooner"
+    with scenarios {
+  with_tool(() => {
+    stdout = run_command("-d 8 -s 160x100 -k 35,0,45,30 -b").stdout
+    expect stdout.contains("5. Bring pinch 3 to pinch 4, along the bottom edge (3/8 across).")
+  })
+}
+
 table Mistake        | arguments: Str         | message: Str {
   no_fraction        | ""                     | "either FRACTION or --divide"
   both_targets       | "1/7 --divide 7"       | "either FRACTION or --divide"

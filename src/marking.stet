@@ -101,6 +101,17 @@ pub fn Marking.new(
   Marking { paper, axis, parts, divisions }
 }
 
+// Returns the same marking with each marked division pinched at each end that isn't protected. The
+// folds are all settled by now, so none of them can come to rely on an extra pinch.
+pub fn Marking.with_both_ends(self) -> Marking {
+  var paper = @paper
+  for division in @divisions {
+    if division.step is some(step) { paper.pinch_ends(step, @axis) }
+  }
+
+  Marking { paper, axis: @axis, parts: @parts, divisions: @divisions }
+}
+
 fn is_on_share(sheet: Sheet, line: Line, axis: Axis, share: Ratio) -> Bool {
   claim if result { lies_on_share(sheet, line, axis, share) }
 

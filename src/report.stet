@@ -123,7 +123,8 @@ fn error_text(plan: Plan, target: Ratio) -> Text {
 }
 
 // The report for `--divide`: the steps, and then a list of the divisions.
-pub fn report_divisions(marking: Marking, wants_crease: Bool) -> Text {
+pub fn report_divisions(found: Marking, wants_crease: Bool, wants_both_ends: Bool) -> Text {
+  marking = if wants_both_ends { found.with_both_ends() } else { found }
   (sheet, axis) = (marking.paper.sheet, marking.axis)
   each_part = measure(sheet.length(axis).div(Ratio(marking.parts)))
   target = "{marking.parts} equal parts of {side_text(sheet, axis)}, each {each_part}"
@@ -136,22 +137,34 @@ pub fn report_divisions(marking: Marking, wants_crease: Bool) -> Text {
     sections.push("{heading}\n{instructions(marking.paper)}")
   }
 
-  var list = marking.divisions.map(division => division_text(marking, division, wants_crease))
+  var list = marking.divisions.map(
+    division => division_text(marking, division, wants_crease, wants_both_ends)
+  )
   guides = marking.guides().map(step => "{step + 1}")
   if not guides.is_empty() { list.push("Only guides: {guides.join(", ")}.\n") }
   sections.push(list.join(""))
   sections.join("\n")
 }
 
-fn division_text(marking: Marking, division: Division, wants_crease: Bool) -> Text {
+fn division_text(
+  marking: Marking,
+  division: Division,
+  wants_crease: Bool,
+  wants_both_ends: Bool,
+) -> Text {
   (sheet, axis, share) = (marking.paper.sheet, marking.axis, division.share)
   step = division.step else return "{share}: {no_exact(sheet, axis, share)}"
-  place = "{share}: {mark_name(marking.paper, step)}, {distance_text(sheet, axis, share)}."
-  if wants_crease and not marking.paper.creases[step].is_full() {
-    "{place} A full crease would enter a protected area.\n"
-  } else {
-    "{place}\n"
+  crease = marking.paper.creases[step]
+  var text = "{share}: {mark_name(marking.paper, step)}, {distance_text(sheet, axis, share)}."
+  if wants_crease and not crease.is_full() {
+    text.add(" A full crease would enter a protected area.")
   }
+
+  if wants_both_ends and not crease.bare_ends(axis).is_empty() {
+    text.add(" Pinching both ends would enter a protected area.")
+  }
+
+  "{text}\n"
 }
 
 fn no_exact(sheet: Sheet, axis: Axis, target: Ratio) -> Text {
