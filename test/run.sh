@@ -53,3 +53,5 @@ check_in_time 0 '60 of 60 marked' --divide 61 --sheet 100x100 --min-angle 90 $ti
 
 stack=$(for y in $(seq 0 999); do echo "--keep-clean 100,$y,900,$((y + 1))"; done)
 check_in_time 1 'no room to mark 1/2' --divide 64 --sheet 1000x1000 $stack
+check_in_time 0 '60 of 60 marked' --divide 61 --sheet 100x100 --min-angle 90 $tiles --both-ends
+check_in_time 1 'and at the top edge' --divide 64 --sheet 1000x1000 $stack --both-ends
