@@ -1,6 +1,7 @@
 // A finished sequence of folds that divides a sheet into equal parts, and which step marks each
 // division.
 import ./geometry { Axis, Line, lies_at }
+import ./meaning { only_adds_presses }
 import ./paper { Crease, Paper, Step }
 import ./ratio { Ratio }
 import ./sheet { Sheet }
@@ -104,12 +105,27 @@ pub fn Marking.new(
 // Returns the same marking with each marked division pinched at each end that isn't protected. The
 // folds are all settled by now, so none of them can come to rely on an extra pinch.
 pub fn Marking.with_both_ends(self) -> Marking {
+  claim result.paper.sheet == @paper.sheet and result.axis == @axis
+  claim result.parts == @parts and result.divisions == @divisions
+  claim only_adds_presses(@paper.creases, result.paper.creases)
+  claim leaves_guides_alone(self, result.paper)
+
   var paper = @paper
   for division in @divisions {
+    invariant paper.sheet == @paper.sheet and only_adds_presses(@paper.creases, paper.creases)
+    invariant leaves_guides_alone(self, paper)
+
     if division.step is some(step) { paper.pinch_ends(step, @axis) }
   }
 
   Marking { paper, axis: @axis, parts: @parts, divisions: @divisions }
+}
+
+spec fn leaves_guides_alone(marking: Marking, paper: Paper) -> Bool {
+  paper.creases.size == marking.paper.creases.size and every turn, crease in paper.creases {
+    crease == marking.paper.creases[turn]
+      or any division in marking.divisions { division.step == turn }
+  }
 }
 
 fn is_on_share(sheet: Sheet, line: Line, axis: Axis, share: Ratio) -> Bool {

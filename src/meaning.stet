@@ -144,6 +144,17 @@ pub spec fn follows_its_step(sheet: Sheet, earlier: [Crease], crease: Crease) ->
     }
 }
 
+// The same folds are made in the same order and along the same lines, and each is still pressed
+// wherever it was.
+pub spec fn only_adds_presses(was: [Crease], now: [Crease]) -> Bool {
+  now.size == was.size and every turn, crease in was {
+    now[turn].step.fold == crease.step.fold
+      and now[turn].line == crease.line
+      and crease.step.presses.is_prefix_of(now[turn].step.presses)
+      and crease.extents.is_prefix_of(now[turn].extents)
+  }
+}
+
 // A landmark names just one spot, so the designer can't find it anywhere else.
 pub proof fn landmark_is_unique(
   sheet: Sheet,

@@ -8,7 +8,7 @@ import ./geometry {
 }
 import ./meaning {
   brings_edge_to, follows_its_step, has_allowance, is_extent_of, is_landmark_at, is_lined_up,
-  is_pressed_at, is_pressed_on_edge, is_seen_at, runs_along,
+  is_pressed_at, is_pressed_on_edge, is_seen_at, only_adds_presses, runs_along,
 }
 import ./ratio { Ratio, close_if_slid, close_to_same, is_no_further }
 import ./sheet { Edge, Sheet, keeps_clean }
@@ -147,18 +147,33 @@ pub spec fn is_creased_in_full(was: Paper, now: Paper) -> Bool {
 // protected.
 pub fn Paper.pinch_ends(edit self, turn: Size, axis: Axis) {
   require turn < @creases.size
+  claim @sheet == old @sheet and only_adds_presses(old @creases, @creases)
+  claim every other, crease in @creases { other == turn or crease == (old @creases)[other] }
 
-  for edge in @creases[turn].bare_ends(axis) { @pinch_if_clean(turn, edge) }
+  for edge in @creases[turn].bare_ends(axis) {
+    invariant @sheet == old @sheet and only_adds_presses(old @creases, @creases)
+    invariant every other, crease in @creases { other == turn or crease == (old @creases)[other] }
+
+    @pinch_if_clean(turn, edge)
+  }
 }
 
 fn Paper.pinch_if_clean(edit self, turn: Size, edge: Edge) {
   require turn < @creases.size
+  claim @sheet == old @sheet and only_adds_presses(old @creases, @creases)
+  claim every other, crease in @creases { other == turn or crease == (old @creases)[other] }
 
   press = Press.pinch(:edge(edge))
   extent = @extent_of(@creases[turn].line, press) catch _ { panic("the line runs to this edge") }
   if not @sheet.may_crease(@creases[turn].line, extent) { return }
   @creases[turn].step.presses.push(press)
   @creases[turn].extents.push(extent)
+
+  // An extra pinch hides nothing, so each step still has the marks that it was lined up by.
+  prove only_adds_presses(old @creases, @creases)
+  prove every index, crease in @creases { follows_its_step(@sheet, @creases[..index], crease) } by {
+    still_follows(@sheet, (old @creases)[..index], @creases[..index], (old @creases)[index])
+  }
 }
 
 fn Paper.line_for(self, fold: Fold) -> Line {

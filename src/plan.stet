@@ -1,5 +1,6 @@
 // A finished sequence of folds, and the share of the sheet that its last crease marks.
 import ./geometry { Axis, Point, coordinate, is_on }
+import ./meaning { only_adds_presses }
 import ./paper { Paper, Refusal, Step, is_creased_in_full }
 import ./ratio { Ratio, keeps_sign, same }
 import ./sheet { Sheet }
@@ -62,6 +63,10 @@ pub fn Plan.with_full_crease(self) -> Plan? {
 
 // Returns the same plan with its last fold pinched at each end that isn't protected.
 pub fn Plan.with_both_ends(self) -> Plan {
+  claim result.paper.sheet == @paper.sheet and result.axis == @axis and result.share == @share
+  claim only_adds_presses(@paper.creases, result.paper.creases)
+  claim every turn in 0..@fold_count() - 1 { result.paper.creases[turn] == @paper.creases[turn] }
+
   var paper = @paper
   paper.pinch_ends(@fold_count() - 1, @axis)
   Plan { paper, axis: @axis, share: @share }

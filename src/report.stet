@@ -3,6 +3,7 @@ import ./approximate { approximates }
 import ./geometry { Axis }
 import ./instructions { instructions, mark_name }
 import ./marking { Division, Marking }
+import ./meaning { only_adds_presses }
 import ./plan { Plan, lands_on }
 import ./ratio { Ratio, parse }
 import ./recipe { has_room_to_mark }
@@ -80,6 +81,15 @@ fn opening(sheet: Sheet, target: Str) -> Text {
 }
 
 fn finished(plan: Plan, target: Ratio, wants_crease: Bool, wants_both_ends: Bool) -> Text {
+  // Whether or not both ends are wanted, the designer gets the same folds and loses no pinch.
+  claim before section(printed, _) {
+    if wants_crease and plan.with_full_crease() is some(creased) {
+      printed == creased
+    } else {
+      printed.share == plan.share and only_adds_presses(plan.paper.creases, printed.paper.creases)
+    }
+  }
+
   if wants_crease and plan.with_full_crease() is some(creased) { return section(creased, target) }
 
   pinched = if wants_both_ends { plan.with_both_ends() } else { plan }
@@ -124,6 +134,13 @@ fn error_text(plan: Plan, target: Ratio) -> Text {
 
 // The report for `--divide`: the steps, and then a list of the divisions.
 pub fn report_divisions(found: Marking, wants_crease: Bool, wants_both_ends: Bool) -> Text {
+  // Whether or not both ends are wanted, the designer gets the same folds and loses no pinch.
+  claim before instructions(paper) {
+    paper.sheet == found.paper.sheet and only_adds_presses(found.paper.creases, paper.creases)
+  }
+
+  claim before division_text(listed, _, _, _) { listed.divisions == found.divisions }
+
   marking = if wants_both_ends { found.with_both_ends() } else { found }
   (sheet, axis) = (marking.paper.sheet, marking.axis)
   each_part = measure(sheet.length(axis).div(Ratio(marking.parts)))

@@ -1,4 +1,5 @@
-// Why a press creases nothing beyond its extent, or by eye, beyond its allowance.
+// Why a press creases nothing beyond its extent, or by eye, beyond its allowance, and why an extra
+// pinch spoils no later step.
 part of paper
 
 proof fn pinch_has_one_center(
@@ -80,4 +81,29 @@ proof fn allowance_has_all_pressed(
     close_if_slid(point.x, placed.x, center.x, sheet.reach)
     close_if_slid(point.y, placed.y, center.y, sheet.reach)
   }
+}
+
+proof fn still_follows(sheet: Sheet, was: [Crease], now: [Crease], crease: Crease) {
+  require only_adds_presses(was, now), follows_its_step(sheet, was, crease)
+  claim follows_its_step(sheet, now, crease)
+
+  prove every trace: Trace {
+    every point: Point {
+      if is_seen_at(sheet, was, trace, point) { is_seen_at(sheet, now, trace, point) }
+    }
+  }
+
+  prove every trace: Trace {
+    every line: Line {
+      runs_along(sheet, was, trace, line) == runs_along(sheet, now, trace, line)
+    }
+  }
+
+  prove every landmark: Landmark {
+    every point: Point {
+      if is_landmark_at(sheet, was, landmark, point) { is_landmark_at(sheet, now, landmark, point) }
+    }
+  }
+
+  prove is_lined_up(sheet, now, crease.step.fold, crease.line)
 }
