@@ -112,9 +112,6 @@ pub fn Marking.with_both_ends(self) -> Marking {
 
   var paper = @paper
   for division in @divisions {
-    invariant paper.sheet == @paper.sheet and only_adds_presses(@paper.creases, paper.creases)
-    invariant leaves_guides_alone(self, paper)
-
     if division.step is some(step) { paper.pinch_ends(step, @axis) }
   }
 

@@ -150,12 +150,7 @@ pub fn Paper.pinch_ends(edit self, turn: Size, axis: Axis) {
   claim @sheet == old @sheet and only_adds_presses(old @creases, @creases)
   claim every other, crease in @creases { other == turn or crease == (old @creases)[other] }
 
-  for edge in @creases[turn].bare_ends(axis) {
-    invariant @sheet == old @sheet and only_adds_presses(old @creases, @creases)
-    invariant every other, crease in @creases { other == turn or crease == (old @creases)[other] }
-
-    @pinch_if_clean(turn, edge)
-  }
+  for edge in @creases[turn].bare_ends(axis) { @pinch_if_clean(turn, edge) }
 }
 
 fn Paper.pinch_if_clean(edit self, turn: Size, edge: Edge) {

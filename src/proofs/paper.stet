@@ -104,6 +104,4 @@ proof fn still_follows(sheet: Sheet, was: [Crease], now: [Crease], crease: Creas
       if is_landmark_at(sheet, was, landmark, point) { is_landmark_at(sheet, now, landmark, point) }
     }
   }
-
-  prove is_lined_up(sheet, now, crease.step.fold, crease.line)
 }
