@@ -62,6 +62,16 @@ end says which step marks each division, and which steps are only guides.
 | `-a, --min-angle DEGREES` | The shallowest crossing that may be a landmark. | 30 |
 | `-p, --pinch LENGTH` | How far a pinch runs from its center, across and up. | 1/40 of the shorter side |
 | `-c, --crease` | Creases the last fold, or each division, from edge to edge, if that stays clean. | only pinches |
+| `-b, --both-ends` | Pinches the last fold, or each division, at both ends of its line, if that stays clean. | one pinch |
+
+To score or cut along a mark, add `--both-ends`, which gives your straightedge a second point. The
+folds and the exit code stay the same, and a fold that's creased in full needs nothing more. An end is
+left alone if its pinch would enter a protected area, and a sentence says so.
+
+    $ tmp/main 1/4 --sheet 210x297 --keep-clean 20,20,190,277 --both-ends
+    ...
+      2. Bring the left edge to pinch 1 (1/4 across).
+         Pinch at the bottom edge, and at the top edge.
 
 A pinch by eye has an allowance: you can place it up to one `--pinch` from its spot, either way along
 its fold, and still crease nothing that's protected. You press two pinch lengths each way from its
@@ -87,6 +97,9 @@ what each kind of step means there. For any job:
   pinch length, measured across and up.
 - A sequence's creases are the steps that it was given, in order. A full crease changes only how a
   fold is pressed, and for one fraction, only the last. So it marks the same in the same folds.
+- `--both-ends` changes a finished sequence only by adding to where it's pressed, and adds nothing to
+  a guide. The folds, their order, the fractions that they mark and every pinch that was there all stay
+  the same. The extra pinches keep out of protected areas, like any other.
 - For one fraction, a sequence is headed "Exact" if, and only if, its last crease lies there.
 - With `--divide`, the list has each division once, lowest first, and any step that it names lies
   precisely on that division.
@@ -111,13 +124,16 @@ allowance is measured from the spot's fraction, and its rounded percentage can u
 The proofs rely on both, and the program stops if either check fails.
 
 ## What's only tested
-test/replay.py and test/replay_divide.py follow the printed steps on a separate model, and check
-every rule there.
+test/replay.py, test/replay_divide.py and test/replay_both_ends.py follow the printed steps on a
+separate model, and check every rule there.
 - That the printed words and numbers match the model, including each error and length, and that a
   percentage is fine enough to place its pinch.
 - That "no room to mark" is said whenever no stretch of the target's line is free, and "no room for
   a pinch this long" just when some is, but a pinch fits nowhere.
 - That a full crease is refused only when it would enter a protected area.
+- That `--both-ends` pinches each end that isn't protected and nowhere else, names each edge once, and
+  says so just when it leaves an end alone. That the search finds the same sequence with the option,
+  which it's never given.
 - Reading the command line, its defaults, and turning degrees into a sine.
 - Protecting the single point at the end of a shared border, where three or four areas meet.
 - That any sequence is found at all, since refusing every fold would satisfy the proofs.
@@ -127,6 +143,7 @@ every rule there.
   lies midway between two marks that can be brought together. That it stays within both limits on its
   folds, and takes the lowest division next.
 - That no step which is called a guide lies on a division, and that no guide is creased in full.
-- That a division is pinched in its usual place, and that a later fold uses any pinch at the opposite
-  edge. That such a pinch saves folds is tested only on a few examples.
+- That a division is pinched in its usual place, and that without `--both-ends`, a later fold uses any
+  pinch at the opposite edge. That such a pinch saves folds, or reaches another division, is tested
+  only on a few examples.
 - That `--divide` takes under 10 seconds, with up to 1,000 areas.
