@@ -88,34 +88,33 @@ what each kind of step means there. For any job:
   crossing, that's a single point on the sheet, and both lines can be seen at it.
 - Two pinches are brought together only if both are square to the edge that's named, and were
   pressed at that edge or creased in full. The lower is named first.
-- A crossing that's used is at least as steep as the limit, measured by its sine.
-- Each crease lies where following its step puts it, whether that's a halving, a fold midway between
-  two pinches, a diagonal or a fold through a crossing. It's pressed in just the places that the step
+- A crossing that lines up a fold is at least as steep as your limit.
+- Each crease lies where following its step puts it. It's pressed in just the places that the step
   names, each for its full length.
-- Nothing that's pressed is inside a protected rectangle, or on a border that two of them share,
-  between that border's ends. That holds even if a pinch by eye slides along its fold by up to one
-  pinch length, measured across and up.
-- A sequence's creases are the steps that it was given, in order. A full crease changes only how a
-  fold is pressed, and for one fraction, only the last. So it marks the same in the same folds.
-- `--both-ends` changes a finished sequence only by adding to where it's pressed, and adds nothing to
-  a guide. The folds, their order, the fractions that they mark and every pinch that was there all stay
-  the same. The extra pinches keep out of protected areas, like any other.
+- No pinch or crease enters a protected area, or runs along a border that two of them share. That
+  holds even if a pinch by eye slides along its fold by up to one pinch length, measured across and up.
+- Once a sequence is found, `--crease` and `--both-ends` change only where it's pressed. The folds,
+  their order and the fractions that they mark stay the same. That the same sequence is found with
+  either option is only tested.
+- For one fraction, `--crease` changes only the last fold. That no other fold is creased in full, and
+  none without `--crease`, is only tested.
+- `--both-ends` takes away no pinch, and adds nothing to a guide.
 - For one fraction, a sequence is headed "Exact" if, and only if, its last crease lies there.
 - With `--divide`, the list has each division once, lowest first, and any step that it names lies
   precisely on that division.
 - An approximation misses the target, and takes at most seven folds, and fewer than the exact
   sequence. Its error is worked out as exactly where its last crease lies, less the target.
-- "No room to mark" is said only if every stretch of the target's line, however short, runs into
-  paper that the model protects. That it protects no more than your areas and the borders that they
-  share is only tested.
+- "No room to mark" is said only if no pinch, however short, would fit on the target's line. That
+  only your areas and their shared borders count as protected is only tested.
 - Each sequence uses the size, direction, areas, limit and any pinch length that were read from the
-  command line. For one fraction, the exit code is 0 only with an exact sequence, and 1 only if none
-  was found. With `--divide`, it's 0 only if the list names a step for every division, and 1 only if
-  it doesn't.
+  command line.
+- For one fraction, the exit code is 0 only with an exact sequence, and 1 only if none was found. With
+  `--divide`, it's 0 only if the list names a step for every division, and 1 only if it doesn't.
 
 The proofs start from the options once they're read, and stop where the steps are put into words.
-Apart from that allowance, they take each fold and pinch to be made exactly as described. The
-allowance is measured from the spot's fraction, and its rounded percentage can use up a tenth of it.
+They take each fold and pinch to be made exactly as described, apart from the allowance for a pinch by
+eye. That's measured from the printed fraction, so going by the rounded percentage can use up a tenth
+of it.
 
 ## What's checked on every run
 - The exact search's answer is for this job, and lands on the target.
@@ -132,8 +131,7 @@ separate model, and check every rule there.
   a pinch this long" just when some is, but a pinch fits nowhere.
 - That a full crease is refused only when it would enter a protected area.
 - That `--both-ends` pinches each end that isn't protected and nowhere else, names each edge once, and
-  says so just when it leaves an end alone. That the search finds the same sequence with the option,
-  which it's never given.
+  says so just when it leaves an end alone.
 - Reading the command line, its defaults, and turning degrees into a sine.
 - Protecting the single point at the end of a shared border, where three or four areas meet.
 - That any sequence is found at all, since refusing every fold would satisfy the proofs.
@@ -146,4 +144,5 @@ separate model, and check every rule there.
 - That a division is pinched in its usual place, and that without `--both-ends`, a later fold uses any
   pinch at the opposite edge. That such a pinch saves folds, or reaches another division, is tested
   only on a few examples.
-- That `--divide` takes under 10 seconds, with up to 1,000 areas.
+- That `--divide` takes under 10 seconds, with up to 1,000 areas. It doesn't yet where hundreds of
+  overlapping areas meet at one border (see REVIEWS.md).
