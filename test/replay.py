@@ -16,6 +16,7 @@ Segment = namedtuple("Segment", "start end")
 EDGES = {"left": (0, 0), "right": (0, 1), "bottom": (1, 0), "top": (1, 1)}
 AXES = ["width", "height"]
 DIRECTIONS = ["across", "up"]
+SIDES = [["left of", "right of"], ["below", "above"]]
 
 
 class Broken(Exception):
@@ -223,9 +224,32 @@ def check_introduction(job, text):
 def check_error(job, error, line):
     said, distance, side = read(
         rf"Error: (\S+) of the {AXES[job.axis]}, which is (.+?) ([a-z ]+) the target\.", line)
-    sides = [["left of", "right of"], ["below", "above"]][job.axis]
-    need(error != 0 and F(said) == error and side == sides[error > 0], "misstates an error")
+    need(error != 0 and F(said) == error and side == SIDES[job.axis][error > 0],
+         "misstates an error")
     check_length(distance, abs(error) * job.size[job.axis])
+
+
+def split_warnings(lines):
+    """Returns the lines before the first warning, and the rest."""
+    count = next((at for at, line in enumerate(lines) if line.startswith("Step ")), len(lines))
+    return lines[:count], lines[count:]
+
+
+def check_warnings(job, steps, marks, warnings):
+    """`marks` has the share that each mark's step lies on, by its number."""
+    expected = []
+    for number, how in enumerate(steps[::2], 1):
+        said = re.search(rf"\((\S+) {DIRECTIONS[job.axis]}\)\.$", how)  # The paper checked this.
+        if said and number not in marks:
+            share = F(said[1])
+            gap, mark = min((abs(share - mark) * job.size[job.axis], mark) for mark in marks.values())
+            if 2 * gap < job.reach:
+                expected.append((number, gap, f"{SIDES[job.axis][share > mark]} {mark}"))
+
+    need(len(warnings) >= len(expected), "doesn't warn of a guide beside a mark")
+    need(len(warnings) == len(expected), "warns of a step that isn't a guide beside a mark")
+    for line, (number, gap, place) in zip(warnings, expected):
+        check_length(*read(rf"Step {number} is only a guide, and lies (.+) {place}\.", line), gap)
 
 
 def check_full_crease(job, share, lines):
@@ -270,7 +294,7 @@ def check(job, output):
         last_error = 0  # Whatever follows has to miss the target.
 
     for section in sections:
-        heading, *lines = section.splitlines()
+        (heading, *lines), warnings = split_warnings(section.splitlines())
         kind, folds, said = read(r"(Exact|Approximate), in (\d+) folds?: (\S+)", heading)
         steps = [line for line in lines if line.startswith(" ")]
         share = Paper(job).follow(steps)
@@ -283,6 +307,7 @@ def check(job, output):
             need(int(folds) <= 7, "has too long an approximation")
 
         check_full_crease(job, share, lines)
+        check_warnings(job, steps, {int(folds): share}, warnings)
         error = abs(share - job.target)
         need(int(folds) < last_folds and error > last_error, "isn't simpler than the one before")
         last_folds, last_error = int(folds), error
@@ -389,6 +414,15 @@ def check_narrow_gaps():
                 assert verdict in run(job).stdout, job
 
 
+def check_close_guides():
+    """Step 1 is 25 from the mark, and so it's beside it once the pinch is over 50."""
+    for axis in (0, 1):
+        for target in F(1, 4), F(3, 4):
+            for reach, count in (50, 0), (50 + F(1, 10**20), 1):
+                job = Job(target, (F(100), F(100)), axis, [], 30, reach, False)
+                assert run(job).stdout.count("only a guide") == count, job
+
+
 def crowded_job(rng):
     """Strews areas along the target's line. Their ends meet, overlap or leave slivers between."""
     axis, areas = rng.randrange(2), []
@@ -414,6 +448,7 @@ def main():
     check_the_model()
     check_narrow_gaps()
     check_crowded_lines()
+    check_close_guides()
 
     # The designer's own job: each seventh and thirteenth of A4, around a clean face.
     for parts in (7, 13):
@@ -423,7 +458,9 @@ def main():
                 assert run(job).returncode == 0, job
 
     rng = random.Random(1)
-    exact = sum(run(random_job(rng)).returncode == 0 for _ in range(200))
+    results = [run(random_job(rng)) for _ in range(200)]
+    exact = sum(done.returncode == 0 for done in results)
+    assert sum("only a guide" in done.stdout for done in results) >= 20
     assert exact >= 130, f"only {exact} of the jobs had an exact sequence"
 
 

@@ -8,7 +8,7 @@ import re
 from collections import Counter
 from fractions import Fraction as F
 
-from replay import Broken, Job, Paper, need, options, random_job
+from replay import Broken, Job, Paper, need, options, random_job, split_warnings
 from replay_divide import ENDS, free_edges, notched_job, output_of
 
 LAST_FOLD = "The last fold isn't pinched at both ends, since that would enter a protected area."
@@ -39,7 +39,7 @@ def for_fraction(job, sections):
         places = [place for place, line in enumerate(lines) if line.startswith(" ")]
         steps = [lines[place] for place in places]
         if pinch_ends(job, Paper(job).follow(steps), steps, len(steps) // 2):
-            lines.append(LAST_FOLD)
+            lines.insert(len(split_warnings(lines)[0]), LAST_FOLD)
         Paper(job).follow(steps)
         lines[places[0]:places[-1] + 1] = steps
 

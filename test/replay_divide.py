@@ -11,8 +11,8 @@ import subprocess
 from collections import Counter, namedtuple
 from fractions import Fraction as F
 
-from replay import (AXES, DIRECTIONS, Broken, Job, Paper, check_length, is_clean, need, options,
-                    part_way, pinch, point, random_job, read)
+from replay import (AXES, DIRECTIONS, Broken, Job, Paper, check_length, check_warnings, is_clean,
+                    need, options, part_way, pinch, point, random_job, read, split_warnings)
 
 # `share` is none for a step that's slanted, or that's measured along the other axis.
 Step = namedtuple("Step", "number how presses share")
@@ -159,7 +159,10 @@ def check(job, output, alone):
 
     heading, *lines = middle[0] if middle else [None]
     steps = follow(job, lines)
+    listing, warnings = split_warnings(listing)
     marks = check_list(job, steps, listing, alone)
+    check_warnings(job, lines, {step.number: share for share, step in marks.items()}, warnings)
+    seen["warnings"] += bool(warnings)
     folds = f"{len(steps)} fold{'s' * (len(steps) != 1)}"
     need(heading == (f"Exact, in {folds}: {len(marks)} of {parts - 1} marked" if marks else None),
          "has the wrong heading")
@@ -172,8 +175,9 @@ def check(job, output, alone):
 
 def single_runs(job):
     """Returns the lines of each division's own verdict, with its steps if it has any."""
-    return {share: output_of([str(share), *options(job)]).stdout.split("\n\n")[1].splitlines()
-            for share in divisions(job)}
+    outputs = {share: output_of([str(share), *options(job)]).stdout for share in divisions(job)}
+    return {share: split_warnings(output.split("\n\n")[1].splitlines())[0]
+            for share, output in outputs.items()}
 
 
 def run(job):
@@ -247,12 +251,16 @@ def main():
         assert len(run(Job(F(1, parts), (F(320), F(100)), 0, areas, 30, 2, False))) == folds
     assert seen["longer than the runs"] == 4, seen
 
+    # With a long pinch, a guide is beside several divisions, and 1/2 is midway between two.
+    for parts in range(5, 16):
+        run(Job(F(1, parts), (F(100), F(100)), parts // 2 % 2, [], 30, 30, False))
+
     rng = random.Random(3)
     for _ in range(80):
         run(notched_job(rng))
     for _ in range(40):
         run(random_job(rng)._replace(target=F(1, rng.randint(2, 14))))
-    for kind in "complete", "incomplete", "one edge", "both edges", "several crossings":
+    for kind in "complete", "incomplete", "one edge", "both edges", "several crossings", "warnings":
         assert seen[kind] >= 5, seen
 
 
