@@ -20,6 +20,8 @@
 9. I'm never told to bring two pinches together unless both are already at the edge that's named.
 10. I make the same folds, and mark the same fractions, with `--both-ends` as without it.
 11. `--both-ends` never takes away a pinch that I'd have made without it.
+12. I'm warned of every guide that's parallel to a mark and less than half a pinch length from it, and
+    of no other.
 
 ## Other rules
 - Fewer folds come first, and then the steeper crossing. One fold may be pinched in several places.

@@ -73,6 +73,16 @@ left alone if its pinch would enter a protected area, and a sentence says so.
       2. Bring the left edge to pinch 1 (1/4 across).
          Pinch at the bottom edge, and at the top edge.
 
+A mark is a marked division, or else the last fold of its sequence, and every other step is a guide.
+If a guide is parallel to a mark and less than half of `--pinch` from its line, wherever each is
+pressed, a last line warns you. It names the nearest mark, or the lower on a tie. Such lines come in
+step order, and change no fold, pinch or exit code.
+
+    $ tmp/main --divide 7 --sheet 400x120 --keep-clean 10,10,390,110
+    ...
+    Only guides: 1, 2, 3, 4, 5, 6, 7, 8.
+    Step 6 is only a guide, and lies 25/28 (about 0.893) left of 1/7.
+
 A pinch by eye has an allowance: you can place it up to one `--pinch` from its spot, either way along
 its fold, and still crease nothing that's protected. You press two pinch lengths each way from its
 center, and the fold is clean for three. A pinch at an edge or at another pinch has no allowance.
@@ -104,6 +114,9 @@ what each kind of step means there. For any job:
   precisely on that division.
 - An approximation misses the target, and takes at most seven folds, and fewer than the exact
   sequence. Its error is worked out as exactly where its last crease lies, less the target.
+- Given a sequence's marks, a guide is picked out for a warning if, and only if, it's parallel to one
+  and less than half a pinch length from it. That each is printed, in order, with the nearest mark and
+  the right length and side, is only tested.
 - "No room to mark" is said only if no pinch, however short, would fit on the target's line. That
   only your areas and their shared borders count as protected is only tested.
 - Each sequence uses the size, direction, areas, limit and any pinch length that were read from the

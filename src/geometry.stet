@@ -102,8 +102,12 @@ pub fn Line.square_to(axis: Axis, position: Ratio) -> Line {
 // Returns where the line is along the axis, or none if it isn't square to that axis.
 pub fn Line.position(self, axis: Axis) -> Ratio? {
   claim if result is some(position) { lies_at(self, axis, position) }
+  claim if result is none {
+    every position: Ratio { not lies_at(self, axis, position) }
+  }
 
   (along, across) = if axis == :width { (@a, @b) } else { (@b, @a) }
+  proof slanted_lies_nowhere(self, axis)
   if not across.is_zero() { return none }
   position = Ratio.reduced(@c.neg(), along)
   proof square_line_lies_at(self, axis, position)

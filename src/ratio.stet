@@ -36,6 +36,13 @@ pub spec fn is_no_further(a: Ratio, b: Ratio, length: Ratio) -> Bool {
   -most <= gap <= most
 }
 
+// The distance from `a` to `b` is less than half of `length`.
+pub spec fn is_under_half_apart(a: Ratio, b: Ratio, length: Ratio) -> Bool {
+  gap = 2 * (a.n() * b.d() - b.n() * a.d()) * length.d()
+  most = length.n() * (a.d() * b.d())
+  -most < gap < most
+}
+
 pub fn Ratio.reduced(numerator: Integer, denominator: Integer) -> Ratio {
   require not denominator.is_zero()
   claim result.n() * denominator.value() == numerator.value() * result.d()
@@ -107,6 +114,14 @@ pub fn Ratio.is_below(self, other: Ratio) -> Bool {
   claim result == less(self, other)
 
   @numerator.mul(other.denominator).compare(other.numerator.mul(@denominator)) < 0
+}
+
+pub fn Ratio.is_under_half_from(self, other: Ratio, length: Ratio) -> Bool {
+  claim result == is_under_half_apart(self, other, length)
+
+  gap = @numerator.mul(other.denominator).sub(other.numerator.mul(@denominator)).abs()
+  most = length.numerator.mul(@denominator.mul(other.denominator))
+  gap.mul_int(2).mul(length.denominator).compare(most) < 0
 }
 
 // This agrees with `==`, but only this can be proved to, since lowest terms rest on an unproved

@@ -4,10 +4,12 @@ import ./geometry { Axis }
 import ./instructions { instructions, mark_name }
 import ./marking { Division, Marking }
 import ./meaning { only_adds_presses }
+import ./paper { Paper }
 import ./plan { Plan, lands_on }
 import ./ratio { Ratio, parse }
 import ./recipe { has_room_to_mark }
 import ./sheet { Edge, Sheet, fits_no_pinch }
+import ./warning { warnings }
 
 const most_approximations = 3
 
@@ -90,7 +92,10 @@ fn finished(plan: Plan, target: Ratio, wants_crease: Bool, wants_both_ends: Bool
     }
   }
 
-  if wants_crease and plan.with_full_crease() is some(creased) { return section(creased, target) }
+  warned = warnings_text(plan.paper, plan.axis, [plan.fold_count() - 1])
+  if wants_crease and plan.with_full_crease() is some(creased) {
+    return section(creased, target) + warned
+  }
 
   pinched = if wants_both_ends { plan.with_both_ends() } else { plan }
   var text = section(pinched, target)
@@ -102,7 +107,7 @@ fn finished(plan: Plan, target: Ratio, wants_crease: Bool, wants_both_ends: Bool
     text.add("The last fold isn't pinched at both ends, since that would enter a protected area.\n")
   }
 
-  text
+  text + warned
 }
 
 fn section(plan: Plan, target: Ratio) -> Text {
@@ -121,15 +126,30 @@ fn section(plan: Plan, target: Ratio) -> Text {
 
 fn error_text(plan: Plan, target: Ratio) -> Text {
   error = plan.error(target)
-  distance = measure(error.abs().mul(plan.paper.sheet.length(plan.axis)))
-  side = match Edge.of(plan.axis, error.is_positive()) {
+  offset = offset_text(plan.axis, error.mul(plan.paper.sheet.length(plan.axis)))
+  "Error: {error} of the {plan.axis.name}, which is {offset} the target."
+}
+
+fn warnings_text(paper: Paper, axis: Axis, marks: [Size]) -> Text {
+  var text = ""
+  for warning in warnings(paper, axis, marks) {
+    position = paper.creases[warning.mark].line.position(axis) else panic("it's beside a guide")
+    (offset, share) = (offset_text(axis, warning.offset), position.div(paper.sheet.length(axis)))
+    text.add("Step {warning.guide + 1} is only a guide, and lies {offset} {share}.\n")
+  }
+
+  text
+}
+
+fn offset_text(axis: Axis, offset: Ratio) -> Text {
+  side = match Edge.of(axis, offset.is_positive()) {
     :left => "left of"
     :right => "right of"
     :bottom => "below"
     :top => "above"
   }
 
-  "Error: {error} of the {plan.axis.name}, which is {distance} {side} the target."
+  "{measure(offset.abs())} {side}"
 }
 
 // The report for `--divide`: the steps, and then a list of the divisions.
@@ -159,6 +179,9 @@ pub fn report_divisions(found: Marking, wants_crease: Bool, wants_both_ends: Boo
   )
   guides = marking.guides().map(step => "{step + 1}")
   if not guides.is_empty() { list.push("Only guides: {guides.join(", ")}.\n") }
+  list.push(
+    warnings_text(marking.paper, axis, marking.divisions.filter_map(division => division.step))
+  )
   sections.push(list.join(""))
   sections.join("\n")
 }

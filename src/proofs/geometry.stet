@@ -23,6 +23,40 @@ proof fn square_line_lies_at(line: Line, axis: Axis, position: Ratio) {
   }
 }
 
+const sample_low = Ratio(0)
+const sample_high = Ratio(1)
+
+// A line that isn't square to the axis can't have two different points at one position along it.
+proof fn slanted_lies_nowhere(line: Line, axis: Axis) {
+  spec along = if axis == :width { line.a.value() } else { line.b.value() }
+  spec across = if axis == :width { line.b.value() } else { line.a.value() }
+  claim every position: Ratio { across == 0 or not lies_at(line, axis, position) }
+
+  prove every position: Ratio { across == 0 or not lies_at(line, axis, position) } by {
+    one_height(along, across, line.c.value(), position, sample_low, sample_high)
+    prove across == 0
+      or not (is_on(line, Point(axis, position, sample_low))
+        and is_on(line, Point(axis, position, sample_high)))
+  }
+}
+
+proof fn one_height(a: Int, b: Int, c: Int, x: Ratio, y: Ratio, other: Ratio) {
+  spec at_y = a * x.n() * y.d() + b * y.n() * x.d() + c * x.d() * y.d()
+  spec at_other = a * x.n() * other.d() + b * other.n() * x.d() + c * x.d() * other.d()
+  claim if b != 0 and less(y, other) { at_y != 0 or at_other != 0 }
+
+  gap = other.n() * y.d() - y.n() * other.d()
+  prove at_other * y.d() - at_y * other.d() == b * (gap * x.d())
+  keeps_sign(gap, x.d())
+  keeps_sign(b, gap * x.d())
+}
+
+pub proof fn has_one_position(line: Line, axis: Axis, a: Ratio, b: Ratio) {
+  claim if lies_at(line, axis, a) and lies_at(line, axis, b) { same(a, b) }
+
+  prove if lies_at(line, axis, a) { is_on(line, Point { x: a, y: a }) }
+}
+
 // If the point (px/w, py/w) is on the line, so is the same point in lowest terms.
 proof fn on_when_reduced(line: Line, px: Int, py: Int, w: Int, x: Ratio, y: Ratio) {
   require w != 0, x.n() * w == px * x.d(), y.n() * w == py * y.d()

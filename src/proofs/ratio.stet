@@ -49,6 +49,22 @@ pub proof fn close_to_same(value: Ratio, a: Ratio, b: Ratio, length: Ratio) {
   keeps_sign(most * b.d() + gap_b, a.d())
 }
 
+pub proof fn half_apart_if_same(a: Ratio, b: Ratio, value: Ratio, length: Ratio) {
+  claim if same(a, b) {
+    is_under_half_apart(a, value, length) == is_under_half_apart(b, value, length)
+  }
+
+  // Over one denominator, the two gaps are equal, and so are their bounds.
+  gap_a = 2 * (a.n() * value.d() - value.n() * a.d()) * length.d()
+  gap_b = 2 * (b.n() * value.d() - value.n() * b.d()) * length.d()
+  most = length.n() * value.d()
+  prove if same(a, b) { gap_a * b.d() == gap_b * a.d() }
+  keeps_sign(most * a.d() - gap_a, b.d())
+  keeps_sign(most * a.d() + gap_a, b.d())
+  keeps_sign(most * b.d() - gap_b, a.d())
+  keeps_sign(most * b.d() + gap_b, a.d())
+}
+
 // Two lengths from a spot that's one length off is within three.
 pub proof fn close_if_slid(value: Ratio, placed: Ratio, center: Ratio, length: Ratio) {
   claim if is_no_further(placed, center, length) and is_close(value, placed, 2, length) {
