@@ -23,18 +23,18 @@ check 0 'Error: -1/56 of the height, which is 2.5 below' 1/7 --sheet 100x140 --a
 check 1 'no room to mark 1/2' 1/2 --keep-clean 0,0,1,1
 check 2 'between 0 and 1' 8/7
 
-# Usage: check_lost ARGUMENTS...
-check_lost() {
-  code=0
-  "$PROGRAM" "$@" > /dev/full 2> out || code=$?
-  if [ "$code" != 3 ] || ! grep -qF 'the output is incomplete' out; then
-    echo "$*: expected exit code 3 for lost output, but got $code:"
-    cat out
-    exit 1
-  fi
-}
-
-check_lost --help
+# Whatever it has to print, and however that's lost, it says so and exits with 3.
+for job in --help -h '1/3 --help' '--divide 7 -h' 1/3 '1/2 -k 0,0,1,1' '-d 7' '-d 2 -k 0,0,1,1'; do
+  for loss in '> /dev/full' '>&-'; do
+    code=0
+    eval "\"\$PROGRAM\" $job $loss" 2> out || code=$?
+    if [ "$code" != 3 ] || ! grep -qF 'the output is incomplete' out; then
+      echo "$job $loss: expected exit code 3, but got $code:"
+      cat out
+      exit 1
+    fi
+  done
+done
 
 # Nothing limits the size of a job, so these are far beyond any real one.
 zeros=$(printf '%0300d' 0)
