@@ -122,14 +122,18 @@ fn main() -> u8 {
     }
   }
 
-  claim if result <= 1 {
+  claim before print_help(request) { request.reason == :help }
+  claim if result <= 1 and print_help never called {
     (any report(_, _, _, found, _, _, _) returned _ { (result == 0) == (found is not none) })
       or any report_divisions(marking, _, _) returned _ {
         (result == 0) == every division in marking.divisions { division.step is not none }
       }
   }
 
-  options = cli.read<Options>("foldmark") catch e { return cli.report(e) }
+  options = cli.read<Options>("foldmark", prints_help: false) catch e {
+    return if e.reason == :help { print_help(e) } else { cli.report(e) }
+  }
+
   (size, axis) = (options.sheet, options.along)
   areas = options.keep_clean.map(area => area.rect)
   sheet = Sheet(size.width, size.height, areas, options.min_angle, options.pinch) catch e {
@@ -149,9 +153,18 @@ fn main() -> u8 {
     )
   }
 
-  io.with_stdout(print => print(text)) catch e {
+  print(text, if is_marked { 0 } else { 1 })
+}
+
+fn print_help(request: cli.Error) -> u8 {
+  print(request.help.map(line => "{line.unquoted()}\n").join(""), 0)
+}
+
+// All of the output goes through here. Returns the exit code, which is 3 if any was lost.
+fn print(text: Str, exit_code: u8) -> u8 {
+  io.with_stdout(add => add(text)) catch e {
     return io.report(3, "foldmark: the output is incomplete: {e}")
   }
 
-  if is_marked { 0 } else { 1 }
+  exit_code
 }
