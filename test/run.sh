@@ -68,3 +68,8 @@ stack=$(for y in $(seq 0 999); do echo "--keep-clean 100,$y,900,$((y + 1))"; don
 check_in_time 1 'no room to mark 1/2' --divide 64 --sheet 1000x1000 $stack
 check_in_time 0 '60 of 60 marked' --divide 61 --sheet 100x100 --min-angle 90 $tiles --both-ends
 check_in_time 1 'and at the top edge' --divide 64 --sheet 1000x1000 $stack --both-ends
+
+# A spreadsheet's 210 * 11 / 13 is a hair short, so this area just covers that division.
+panel='--sheet 210x297 --keep-clean 177.69230769230768,0,193.84615384615384,297'
+check_in_time 1 'Exact, in 15 folds: 10 of 12 marked' --divide 13 $panel
+check_in_time 1 'no room to mark 11/13' 11/13 $panel
