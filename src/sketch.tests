@@ -1,13 +1,28 @@
-import ./geometry { Line, Point }
+import ./geometry { Line, Point, Rect }
 import ./samples { area, at, sheet_of }
 
-// On a small grid, lines often touch areas exactly, which is where floats could go wrong.
+// On a small grid, lines often touch areas exactly, or miss or enter them by the last of 17 digits.
+// That's where rounding could go wrong.
 type Tick = Int where 0 <= it <= 10
 type Slant = Int where -3 <= it <= 3
-data Patchwork { left: Tick, bottom: Tick, right: Tick, top: Tick }
+type Hairs = Int where -1 <= it <= 1
+data Border { tick: Tick, hairs: Hairs }
+data Patchwork { left: Border, bottom: Border, right: Border, top: Border }
+
+fn Border.at(self, unit: Int) -> Ratio { Ratio(unit * @tick).add(Ratio(@hairs, 10.pow(16))) }
 
 fn sheet_with(patches: [Patchwork], degrees: Int = 30, reach: Int = 7) -> Sheet {
-  areas = patches.map(p => area(3 * p.left, 7 * p.bottom, 3 * p.right, 7 * p.top))
+  areas = patches.map(p => {
+    rect = Rect {
+      left: p.left.at(3),
+      bottom: p.bottom.at(7),
+      right: p.right.at(3),
+      top: p.top.at(7),
+    }
+
+    rect.overlap(area(0, 0, 30, 70))
+  })
+
   sheet_of(30, 70, areas.filter(rect => not rect.is_empty()), degrees, reach)
 }
 
