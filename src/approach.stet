@@ -22,12 +22,12 @@ fn is_promising(share: Ratio) -> Bool {
 // promising. The shortest approach comes first.
 pub fn approaches(sketch: Sketch, axis: Axis, target: Ratio, enough: Int) -> List<Approach> {
   var found = List<Approach>(), next = Approach { share: target, moves: [] }, promising = 0
-  if not sketch.has_room_at_x(target.to_float()) { return found }
+  if not sketch.has_room_at_x(target) { return found }
 
   loop {
     found.push(next)
     promising += Int(is_promising(next.share))
-    if promising >= enough or not sketch.has_room_at_x(next.share.to_float()) { break }
+    if promising >= enough or not sketch.has_room_at_x(next.share) { break }
 
     (edge, guide) = unhalve(axis, next.share)
     if guide == Ratio(1) or found.any(earlier => earlier.share == guide) { break }

@@ -110,13 +110,14 @@ fn Shortlist.try_crossing(edit self, sketch: Sketch, first: GridChord, second: G
   folds = folds_to_cross(first, second)
   if folds >= @most_folds { return }
 
-  x = F64(numerator) / F64(denominator)
-  steepness = sketch.rate_crossing(first.point_at(x), first.heading(), second.heading()) else return
+  center = first.point_at(numerator, denominator)
+  steepness = sketch.rate_crossing(center, first.heading(), second.heading()) else return
   for count in 0..=@most_folds - folds {
     for choices in 0..(1 << count) {
       share = F64(numerator + choices * denominator) / F64(denominator << count)
       score = Score { distance: (share - @goal).abs(), steepness }
-      if @would_prefer(folds + max(count, 1), score) and has_room(sketch, x, count, choices) {
+      if @would_prefer(folds + max(count, 1), score)
+          and has_room(sketch, numerator, denominator, count, choices) {
         moves = List.filled_by(count, index => Edge.of(@axis, (choices >> index) % 2 == 1))
         @offer(:crossing(first.chord(@axis), second.chord(@axis), moves), score)
       }
@@ -124,10 +125,10 @@ fn Shortlist.try_crossing(edit self, sketch: Sketch, first: GridChord, second: G
   }
 }
 
-fn has_room(sketch: Sketch, x: F64, count: Int, choices: Int) -> Bool {
+fn has_room(sketch: Sketch, numerator: Int, denominator: Int, count: Int, choices: Int) -> Bool {
   for done in min(count, 1)..=count {
-    parts = 1 << done
-    if not sketch.has_room_at_x((x + F64(choices % parts)) / F64(parts)) { return false }
+    share = Ratio(numerator + choices % (1 << done) * denominator, denominator << done)
+    if not sketch.has_room_at_x(share) { return false }
   }
 
   true

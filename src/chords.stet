@@ -1,9 +1,10 @@
 // The chords that searches choose from, and what each costs in folds. Their ends lie on a grid, so
 // that the arithmetic fits in an Int. As in a sketch, the target is measured along x.
+import ./fixed { Fixed }
 import ./geometry { Axis, Point }
 import ./ratio { Ratio }
 import ./recipe { Chord }
-import ./sketch { Sketch, Vector }
+import ./sketch { Heading, Sketch, Vector }
 
 // Each line of the grid takes at most this many halvings.
 pub const grid_depth = 10
@@ -15,7 +16,9 @@ pub data Node { x: Tick, y: Tick }
 // It runs from left to right, so it crosses any x between its ends just once.
 pub data GridChord { start: Node, end: Node } where start.x < end.x
 
-pub fn share_of(tick: Tick) -> F64 { F64(tick) / F64(grid_size) }
+const tick_size = fixed.quotient(1, grid_size)
+
+fn share_of(ticks: Int) -> Fixed { tick_size * ticks }
 
 // Returns how many halvings reach the tick.
 fn depth(tick: Tick) -> Int {
@@ -80,18 +83,18 @@ pub fn chords_costing(sketch: Sketch, cost: Int) -> List<GridChord> {
 fn can_mark_x(sketch: Sketch, x: Tick, y: Tick) -> Bool {
   depth(x) == 0
     or (has_way_to(x, share => sketch.has_room_at_x(share))
-      and sketch.can_pinch(Node { x, y }.vector(), Vector { x: 0.0, y: 1.0 }))
+      and sketch.can_pinch(Node { x, y }.vector(), heading_of(0, grid_size)))
 }
 
 fn can_mark_y(sketch: Sketch, x: Tick, y: Tick) -> Bool {
   has_way_to(y, share => sketch.has_room_at_y(share))
-    and sketch.can_pinch(Node { x, y }.vector(), Vector { x: 1.0, y: 0.0 })
+    and sketch.can_pinch(Node { x, y }.vector(), heading_of(grid_size, 0))
 }
 
 // Returns true if there's room for each of the halvings that lead to the tick.
-fn has_way_to(tick: Tick, has_room: fn(F64) -> Bool) -> Bool {
+fn has_way_to(tick: Tick, has_room: fn(Ratio) -> Bool) -> Bool {
   for doublings in 0..depth(tick) {
-    if not has_room(share_of((tick << doublings) % grid_size)) { return false }
+    if not has_room(Ratio((tick << doublings) % grid_size, grid_size)) { return false }
   }
 
   true
@@ -101,8 +104,10 @@ fn Node.vector(self) -> Vector { Vector { x: share_of(@x), y: share_of(@y) } }
 
 pub fn GridChord.is_diagonal(self) -> Bool { @start.y != @end.y }
 
-pub fn GridChord.heading(self) -> Vector {
-  Vector { x: F64(@end.x - @start.x), y: F64(@end.y - @start.y) }
+pub fn GridChord.heading(self) -> Heading { heading_of(@end.x - @start.x, @end.y - @start.y) }
+
+fn heading_of(run: Int, rise: Int) -> Heading {
+  Heading { way: Vector { x: share_of(run), y: share_of(rise) }, run: F64(run), rise: F64(rise) }
 }
 
 // Returns the chord as it lies on the real sheet.
@@ -149,7 +154,11 @@ pub fn GridChord.crossing_x(self, other: GridChord) -> (Int, Int)? {
   (@start.x * whole + run * part, grid_size * whole)
 }
 
-pub fn GridChord.point_at(self, x: F64) -> Vector {
-  heading = @heading()
-  Vector { x, y: share_of(@start.y) + (x - share_of(@start.x)) * heading.y / heading.x }
+// Returns the chord's point where x is `numerator / denominator`, which is between its ends.
+pub fn GridChord.point_at(self, numerator: Int, denominator: Int) -> Vector {
+  (height, divisor) = @height_at(numerator, denominator) else panic("x is between its ends")
+  Vector {
+    x: fixed.quotient(numerator, denominator),
+    y: fixed.quotient(height, divisor * grid_size * denominator),
+  }
 }

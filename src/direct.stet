@@ -6,7 +6,7 @@ import ./geometry { Axis, Point }
 import ./ratio { Ratio }
 import ./recipe { Chord, Recipe }
 import ./sheet { Sheet }
-import ./sketch { Sketch, Vector }
+import ./sketch { Heading, Sketch, Vector }
 
 pub data Proposal { recipe: Recipe, steepness: F64, folds: Int }
 
@@ -87,8 +87,7 @@ fn Cross.swapped(self) -> Cross { Cross { first: @second, second: @first, center
 fn upside_down(point: Point) -> Point { Point { x: point.x, y: Ratio(1).sub(point.y) } }
 
 fn Cross.propose(self, sketch: Sketch, axis: Axis, way: Approach) -> Proposal? {
-  center = Vector { x: @center.x.to_float(), y: @center.y.to_float() }
-  steepness = try sketch.rate_crossing(center, heading(@first), heading(@second))
+  steepness = try sketch.rate_crossing(Vector.of(@center), heading(@first), heading(@second))
   first = moved(@first, point => Point(axis, point.x, point.y))
   second = moved(@second, point => Point(axis, point.x, point.y))
   Proposal {
@@ -133,9 +132,6 @@ fn moved(chord: Chord, move: fn(Point) -> Point) -> Chord {
   Chord { start: move(chord.start), end: move(chord.end) }
 }
 
-fn heading(chord: Chord) -> Vector {
-  Vector {
-    x: chord.end.x.sub(chord.start.x).to_float(),
-    y: chord.end.y.sub(chord.start.y).to_float(),
-  }
+fn heading(chord: Chord) -> Heading {
+  Heading.of(chord.end.x.sub(chord.start.x), chord.end.y.sub(chord.start.y))
 }

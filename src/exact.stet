@@ -1,8 +1,6 @@
 // Finds a short sequence that lands exactly on the target.
 import ./approach { Approach, approaches }
-import ./chords {
-  GridChord, chords_costing, folds_to_cross, grid_depth, grid_size, largest_denominator,
-}
+import ./chords { GridChord, chords_costing, folds_to_cross, grid_depth, largest_denominator }
 import ./direct { proposals }
 import ./geometry { Axis }
 import ./plan { Plan, lands_on }
@@ -143,11 +141,7 @@ fn cross_grid_chords(edit searches: [Search], sketch: Sketch, effort: Int) {
 
 fn add_to_column(edit searches: [Search], sketch: Sketch, edit column: Column, chord: GridChord) {
   height = chord.height_at(column.numerator, column.denominator) else return
-  center = Vector {
-    x: F64(column.numerator) / F64(column.denominator),
-    y: F64(height.0) / F64(height.1 * grid_size * column.denominator),
-  }
-
+  center = chord.point_at(column.numerator, column.denominator)
   if not sketch.can_pinch(center, chord.heading()) { return }
 
   edit others = column.heights.get_or_insert(height, [])

@@ -1,28 +1,43 @@
-// A quick copy of the sheet in floats, which lets a search drop hopeless candidates. It gives each
-// the benefit of any doubt, since the exact paper has the last word.
+// A quick copy of the sheet in rounded numbers, which lets a search drop hopeless candidates. It
+// gives each the benefit of any doubt, since the exact paper has the last word. But the paper is
+// slow to refuse one, so the doubt has to be far finer than a designer's borders.
 //
 // Positions are shares of the sheet, turned so that the target is measured along x.
-import ./geometry { Axis, Rect }
+import ./fixed { Fixed, product }
+import ./geometry { Axis, Point, Rect }
 import ./ratio { Ratio }
 import ./recipe { place_pinch }
 import ./sheet { Sheet, allowance_factor }
 
-// This is well above the rounding error of a few operations on shares.
-const doubt = 1e-12
+// These are above the rounding error of a few operations on shares, and on a crossing's steepness.
+const doubt: Fixed = 32
+const steepness_doubt = 1e-12
 
-// A position, or the direction of a line.
-pub data Vector { x: F64, y: F64 }
+pub data Vector { x: Fixed, y: Fixed }
 
-data Span { low: F64, high: F64 }
+pub fn Vector.of(point: Point) -> Vector { Vector { x: fixed.of(point.x), y: fixed.of(point.y) } }
+
+// The direction of a line, with no part above 1. Angles are worked out from the floats, which keep
+// their precision however thin the sheet is.
+pub data Heading { way: Vector, run: F64, rise: F64 }
+
+pub fn Heading.of(run: Ratio, rise: Ratio) -> Heading {
+  Heading { way: Vector.of(Point { x: run, y: rise }), run: run.to_float(), rise: rise.to_float() }
+}
+
+data Span { low: Fixed, high: Fixed }
 data Patch { x: Span, y: Span }
+
+// The shares strictly between these two.
+data Stretch { low: Ratio, high: Ratio }
 
 pub type Sketch {
   protected: List<Patch>,
   reach: Vector,
-  proportions: Vector,
+  proportions: (F64, F64),
   least_steepness: F64,
-  blocked_x: List<Span>,
-  blocked_y: List<Span>,
+  blocked_x: List<Stretch>,
+  blocked_y: List<Stretch>,
 }
 
 pub fn Sketch.new(sheet: Sheet, axis: Axis) -> Sketch {
@@ -33,23 +48,23 @@ pub fn Sketch.new(sheet: Sheet, axis: Axis) -> Sketch {
       x: span_of(sheet, area, axis),
       y: span_of(sheet, area, axis.other()),
     }),
-    reach: Vector { x: sheet.reach.div(along).to_float(), y: sheet.reach.div(across).to_float() },
-    proportions: Vector { x: along.div(total).to_float(), y: across.div(total).to_float() },
+    reach: Vector.of(Point { x: sheet.reach.div(along), y: sheet.reach.div(across) }),
+    proportions: (along.div(total).to_float(), across.div(total).to_float()),
     least_steepness: sheet.limit.least_steepness.to_float(),
-    blocked_x: blocked_spans(sheet, axis),
-    blocked_y: blocked_spans(sheet, axis.other()),
+    blocked_x: blocked_stretches(sheet, axis),
+    blocked_y: blocked_stretches(sheet, axis.other()),
   }
 }
 
 fn span_of(sheet: Sheet, area: Rect, axis: Axis) -> Span {
   (low, high) = area.span(axis)
   length = sheet.length(axis)
-  Span { low: low.div(length).to_float(), high: high.div(length).to_float() }
+  Span { low: fixed.of(low.div(length)), high: fixed.of(high.div(length)) }
 }
 
-// Returns where a fold that's square to the axis has no room for a pinch. That can only change at
-// the side of an area, so it's enough to try at each side, and once between each two.
-fn blocked_spans(sheet: Sheet, axis: Axis) -> List<Span> {
+// Returns where a fold that's square to the axis has no room for a pinch, in order. That can only
+// change at the side of an area, so it's enough to try at each side, and once between each two.
+fn blocked_stretches(sheet: Sheet, axis: Axis) -> List<Stretch> {
   var sides = List<Ratio>()
   for area in sheet.protected {
     (low, high) = area.span(axis)
@@ -59,57 +74,60 @@ fn blocked_spans(sheet: Sheet, axis: Axis) -> List<Span> {
   sides.sort_with((a, b) => a.is_below(b))
   sides.dedup()
 
-  var blocked = List<Span>()
+  var blocked = List<Stretch>()
   for index in 1..sides.size {
     (low, high) = (sides[index - 1], sides[index])
     if place_pinch(sheet, axis, low.midway_to(high)) is not none { continue }
 
-    // A span leaves out its ends, so it has to run on through a side that has no room either.
+    // A stretch leaves out its ends, so it has to run on through a side that has no room either.
     if place_pinch(sheet, axis, low) is none {
       edit previous = blocked.last() else panic("what blocks a side also blocks just before it")
-      previous.high = high.to_float()
+      previous.high = high
     } else {
-      blocked.push(Span { low: low.to_float(), high: high.to_float() })
+      blocked.push(Stretch { low, high })
     }
   }
 
   blocked
 }
 
-fn Span.surely_has(self, share: F64) -> Bool { @low + doubt < share < @high - doubt }
+fn is_blocked(blocked: [Stretch], share: Ratio) -> Bool {
+  count = blocked.partition_point(stretch => stretch.low.is_below(share))
+  count > 0 and share.is_below(blocked[count - 1].high)
+}
 
-// These say whether a fold that's parallel to an edge can be pinched anywhere.
-pub fn Sketch.has_room_at_x(self, x: F64) -> Bool { not @blocked_x.any(span => span.surely_has(x)) }
-pub fn Sketch.has_room_at_y(self, y: F64) -> Bool { not @blocked_y.any(span => span.surely_has(y)) }
+// These say exactly whether a fold that's parallel to an edge can be pinched anywhere.
+pub fn Sketch.has_room_at_x(self, x: Ratio) -> Bool { not is_blocked(@blocked_x, x) }
+pub fn Sketch.has_room_at_y(self, y: Ratio) -> Bool { not is_blocked(@blocked_y, y) }
 
-pub fn Sketch.can_pinch(self, center: Vector, heading: Vector) -> Bool {
-  @can_press(center, heading, 1.0)
+pub fn Sketch.can_pinch(self, center: Vector, heading: Heading) -> Bool {
+  @can_press(center, heading.way, 1)
 }
 
 // Returns the steepness of a crossing, if it may be made and used. Its first line is pinched by
 // eye, and so needs an allowance.
-pub fn Sketch.rate_crossing(self, center: Vector, first: Vector, second: Vector) -> F64? {
+pub fn Sketch.rate_crossing(self, center: Vector, first: Heading, second: Heading) -> F64? {
   steepness = @steepness(first, second)
-  is_usable = steepness >= @least_steepness - doubt
-    and @can_press(center, first, F64(allowance_factor))
+  is_usable = steepness >= @least_steepness - steepness_doubt
+    and @can_press(center, first.way, allowance_factor)
     and @can_pinch(center, second)
   if is_usable { steepness } else { none }
 }
 
-fn Sketch.steepness(self, first: Vector, second: Vector) -> F64 {
-  (ax, ay) = (first.x * @proportions.x, first.y * @proportions.y)
-  (bx, by) = (second.x * @proportions.x, second.y * @proportions.y)
+fn Sketch.steepness(self, first: Heading, second: Heading) -> F64 {
+  (ax, ay) = (first.run * @proportions.0, first.rise * @proportions.1)
+  (bx, by) = (second.run * @proportions.0, second.rise * @proportions.1)
   (ax * by - ay * bx).powi(2) / ((ax * ax + ay * ay) * (bx * bx + by * by))
 }
 
-fn Sketch.can_press(self, center: Vector, heading: Vector, factor: F64) -> Bool {
+fn Sketch.can_press(self, center: Vector, heading: Vector, factor: Int) -> Bool {
   for area in @protected {
     x = area.x.near(center.x, @reach.x * factor) else continue
     y = area.y.near(center.y, @reach.y * factor) else continue
 
     // The line cuts that part of the area if it has corners on both sides.
-    (left, right) = (heading.y * x.low, heading.y * x.high)
-    (bottom, top) = (heading.x * y.low, heading.x * y.high)
+    (left, right) = (product(heading.y, x.low), product(heading.y, x.high))
+    (bottom, top) = (product(heading.x, y.low), product(heading.x, y.high))
     if min(left, right) - max(bottom, top) < -doubt
         and max(left, right) - min(bottom, top) > doubt {
       return false
@@ -121,7 +139,7 @@ fn Sketch.can_press(self, center: Vector, heading: Vector, factor: F64) -> Bool 
 
 // Returns the part of the span that's within reach of the center, measured from there, or none if
 // there may be no such part.
-fn Span.near(self, center: F64, reach: F64) -> Span? {
+fn Span.near(self, center: Fixed, reach: Fixed) -> Span? {
   (low, high) = (@low - center, @high - center)
   if low >= reach - doubt or high <= doubt - reach { return none }
   Span { low: max(low, -reach), high: min(high, reach) }

@@ -26,8 +26,12 @@ fn sheet_with(patches: [Patchwork], degrees: Int = 30, reach: Int = 7) -> Sheet 
   sheet_of(30, 70, areas.filter(rect => not rect.is_empty()), degrees, reach)
 }
 
-fn turned(axis: Axis, x: F64, y: F64) -> Vector {
-  if axis == :width { Vector { x, y } } else { Vector { x: y, y: x } }
+// These take tenths of the sheet's width and height.
+fn spot(axis: Axis, x: Int, y: Int) -> Vector { Vector.of(Point(axis, Ratio(x, 10), Ratio(y, 10))) }
+
+fn heading(axis: Axis, run: Int, rise: Int) -> Heading {
+  way = Point(axis, Ratio(run, 10), Ratio(rise, 10))
+  Heading.of(way.x, way.y)
 }
 
 test "agrees with the exact sheet about a pinch" (
@@ -41,8 +45,7 @@ test "agrees with the exact sheet about a pinch" (
   sheet = sheet_with(patches)
   center = at(3 * x, 7 * y)
   line = Line.through(center, at(3 * (x + run), 7 * (y + rise))) else return
-  spot = turned(axis, F64(x) / 10.0, F64(y) / 10.0)
-  expect Sketch(sheet, axis).can_pinch(spot, turned(axis, F64(run), F64(rise)))
+  expect Sketch(sheet, axis).can_pinch(spot(axis, x, y), heading(axis, run, rise))
     == sheet.may_crease(line, sheet.pinch_at(center))
 }
 
@@ -59,11 +62,8 @@ test "agrees with the exact sheet about a crossing's pinch by eye" (
   center = at(3 * x, 7 * y)
   first = Line.through(center, at(3 * (x + run), 7 * (y + rise))) else return
   second = Line.through(center, at(3 * (x - rise), 7 * (y + run))) else return
-  rating = Sketch(sheet, axis).rate_crossing(
-    turned(axis, F64(x) / 10.0, F64(y) / 10.0),
-    turned(axis, F64(run), F64(rise)),
-    turned(axis, F64(-rise), F64(run)),
-  )
+  rating = Sketch(sheet, axis)
+    .rate_crossing(spot(axis, x, y), heading(axis, run, rise), heading(axis, -rise, run))
   expect (rating is not none)
     == (sheet.may_crease(first, sheet.allowance_at(center))
       and sheet.may_crease(second, sheet.pinch_at(center)))
@@ -77,21 +77,20 @@ test "agrees with the exact sheet about room for a straight fold" (
   sheet = sheet_with(patches)
   sketch = Sketch(sheet, axis)
   for tick in 1..20 {
-    (share, rough) = (Ratio(tick, 20), F64(tick) / 20.0)
-    expect sketch.has_room_at_x(rough) == (place_pinch(sheet, axis, share) is not none)
-    expect sketch.has_room_at_y(rough) == (place_pinch(sheet, axis.other(), share) is not none)
+    share = Ratio(tick, 20)
+    expect sketch.has_room_at_x(share) == (place_pinch(sheet, axis, share) is not none)
+    expect sketch.has_room_at_y(share) == (place_pinch(sheet, axis.other(), share) is not none)
   }
 }
 
 test "knows where a straight fold has no room" {
   sketch = Sketch(sheet_of(100, 200, [area(20, 0, 60, 120), area(40, 100, 80, 200)]), :width)
-  expect [0.3, 0.4, 0.5, 0.6].map(x => sketch.has_room_at_x(x)) == [true, true, false, true]
-  expect sketch.has_room_at_y(0.55)
+  expect [3, 4, 5, 6].map(x => sketch.has_room_at_x(Ratio(x, 10))) == [true, true, false, true]
+  expect sketch.has_room_at_y(Ratio(55, 100))
 }
 
 test "measures angles on the real proportions" {
-  (center, flat, diagonal) =
-    (turned(:width, 0.5, 0.5), turned(:width, 1.0, 0.0), turned(:width, 1.0, 1.0))
+  (center, flat, diagonal) = (spot(:width, 5, 5), heading(:width, 10, 0), heading(:width, 10, 10))
   wide = sheet_of(300, 100)
   expect Sketch(wide, :width).rate_crossing(center, flat, diagonal) is none
   expect Sketch(wide, :height).rate_crossing(center, flat, diagonal) is some(steepness)

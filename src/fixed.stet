@@ -1,0 +1,32 @@
+// Numbers with 120 binary places, which is about 36 digits. They're nearly as quick as floats, but
+// can tell a border of 17 digits from the fraction that it was rounded from.
+import ./ratio { Ratio }
+
+const half_places = 60
+
+// This is in units of the last place, and has room for anything between -8 and 8.
+pub type Fixed = i128
+
+// Each of these rounds down, by less than one unit.
+pub fn of(value: Ratio) -> Fixed {
+  scaled = value.numerator.shl(2 * half_places).div_rem_floor(value.denominator)
+  scaled?.quotient.to_i128() else panic("only shares of the sheet are held this way")
+}
+
+pub fn quotient(numerator: Int, denominator: Int) -> Fixed {
+  require denominator > 0
+
+  scaled = i128(numerator) << half_places
+  high = scaled.floor_div(denominator)
+  (high << half_places) + ((scaled - high * denominator) << half_places) / denominator
+}
+
+// This is less than two units short.
+pub fn product(a: Fixed, b: Fixed) -> Fixed {
+  ((a_high, a_low), (b_high, b_low)) = (halves(a), halves(b))
+  i128(a_high) * b_high + ((i128(a_high) * b_low + i128(a_low) * b_high) >> half_places)
+}
+
+fn halves(value: Fixed) -> (Int, Int) {
+  (Int(value >> half_places), Int(value & ((1 << half_places) - 1)))
+}
