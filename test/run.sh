@@ -73,3 +73,8 @@ check_in_time 1 'and at the top edge' --divide 64 --sheet 1000x1000 $stack --bot
 panel='--sheet 210x297 --keep-clean 177.69230769230768,0,193.84615384615384,297'
 check_in_time 1 'Exact, in 15 folds: 10 of 12 marked' --divide 13 $panel
 check_in_time 1 'no room to mark 11/13' 11/13 $panel
+
+# Each area on the left shares some of a border with each on the right.
+panels() { for y in $(seq "$1" "$2"); do echo "-k 100,100,500,$y -k 500,100,900,$y"; done; }
+check_in_time 0 'Exact, in 67 folds: 60 of 60 marked' --divide 61 --sheet 1000x1000 $(panels 400 599)
+check_in_time 0 'Exact, in' 1/61 --sheet 1000x1000 $(panels 101 600)
