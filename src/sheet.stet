@@ -86,6 +86,7 @@ pub fn Sheet.new(
   }
 
   claim if succeeds { covers_shared_borders(result.protected, areas) }
+  claim if succeeds { result.protected.size <= 5 * areas.size }
   claim if succeeds { result.bounds.right == width and result.bounds.top == height }
   claim if succeeds and reach is some(given) { result.reach == given }
 
