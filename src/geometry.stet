@@ -265,6 +265,14 @@ pub fn Rect.span(self, axis: Axis) -> (Ratio, Ratio) {
   if axis == :width { (@left, @right) } else { (@bottom, @top) }
 }
 
+pub fn Rect.low(self, axis: Axis) -> read Ratio {
+  if axis == :width { @left } else { @bottom }
+}
+
+pub fn Rect.high(self, axis: Axis) -> read Ratio {
+  if axis == :width { @right } else { @top }
+}
+
 pub fn Rect.has(self, point: Point) -> Bool {
   claim result == is_inside(self, point)
 

@@ -12,7 +12,8 @@ import ./geometry { Axis, Rect }
 import ./marking { Parts }
 import ./ratio { Ratio, parse }
 import ./report { report, report_divisions }
-import ./sheet { Sheet, covers_border }
+import ./seams { covers_border }
+import ./sheet { Sheet }
 
 // Finds a short sequence of folds that marks an exact fraction of a sheet, such as 3/7.
 data Options {

@@ -144,6 +144,10 @@ pub proof fn order_chains(a: Ratio, b: Ratio, c: Ratio) {
   claim if not less(b, a) and less(b, c) { less(a, c) }
 }
 
+pub proof fn same_chains(a: Ratio, b: Ratio, c: Ratio) {
+  claim if same(a, b) and same(b, c) { same(a, c) }
+}
+
 pub fn smaller(a: Ratio, b: Ratio) -> Ratio {
   if b.is_below(a) { b } else { a }
 }

@@ -2,6 +2,7 @@
 import ./angle { AngleLimit }
 import ./geometry { Axis, Line, Point, Rect, is_around, is_inside, lies_at, stays_out }
 import ./ratio { Ratio, close_if_scaled, is_close, less, order_chains, same, smaller }
+import ./seams { covers_shared_borders, seams }
 
 pub table Edge | axis: Axis | is_far: Bool {
   left         | :width     | false
@@ -42,37 +43,6 @@ pub table SheetError | message: LogLine {
   area_off_sheet     | "a protected area has to be inside the sheet"
 }
 
-// The point is between the ends of a border that has `first` to its left or below it, and `second`
-// on its other side.
-spec fn is_between(first: Rect, second: Rect, point: Point) -> Bool {
-  is_level = less(first.bottom, point.y)
-    and less(point.y, first.top)
-    and less(second.bottom, point.y)
-    and less(point.y, second.top)
-  is_in_column = less(first.left, point.x)
-    and less(point.x, first.right)
-    and less(second.left, point.x)
-    and less(point.x, second.right)
-  (is_level and same(point.x, first.right) and same(point.x, second.left))
-    or (is_in_column and same(point.y, first.top) and same(point.y, second.bottom))
-}
-
-spec fn covers(rects: [Rect], point: Point) -> Bool {
-  any rect in rects { is_inside(rect, point) }
-}
-
-pub spec fn covers_border(rects: [Rect], first: Rect, second: Rect) -> Bool {
-  every point: Point {
-    if is_between(first, second, point) { covers(rects, point) }
-  }
-}
-
-spec fn covers_shared_borders(rects: [Rect], areas: [Rect]) -> Bool {
-  every first in areas {
-    every second in areas { covers_border(rects, first, second) }
-  }
-}
-
 // With no `reach`, a pinch runs 1/40 of the shorter side, which is about 5 mm on A4.
 pub fn Sheet.new(
   width: Ratio,
@@ -104,63 +74,6 @@ pub fn Sheet.new(
   var protected = copy areas
   protected.append(seams(areas))
   Sheet { bounds, protected, limit, reach: pinch }
-}
-
-// A crease may run along an area's border, so each border that two areas share gets an area of its
-// own that straddles it.
-fn seams(areas: [Rect]) -> List<Rect> {
-  proved require every area in areas { has_size(area) }
-  claim covers_shared_borders(result, areas)
-
-  var found = List<Rect>()
-  for i, first in areas {
-    // Each earlier area's borders stay covered as more seams are added.
-    invariant every a in areas[..i] {
-      every b in areas { covers_border(found, a, b) }
-    }
-
-    for j, second in areas {
-      invariant every a in areas[..i] {
-        every b in areas { covers_border(found, a, b) }
-      }
-
-      invariant every b in areas[..j] { covers_border(found, first, b) }
-
-      if seam_between(first, second) is some(seam) { found.push(seam) }
-    }
-  }
-
-  found
-}
-
-spec fn has_size(area: Rect) -> Bool { less(area.left, area.right) and less(area.bottom, area.top) }
-
-fn seam_between(first: Rect, second: Rect) -> Rect? {
-  proved require has_size(first) and has_size(second)
-  claim every point: Point {
-    if is_between(first, second, point) { result is some(seam) and is_inside(seam, point) }
-  }
-
-  seam = if first.right.equals(second.left) {
-    Rect { ..first.overlap(second), left: first.left, right: second.right }
-  } else if first.top.equals(second.bottom) {
-    Rect { ..first.overlap(second), bottom: first.bottom, top: second.top }
-  } else {
-    return none
-  }
-
-  prove every point: Point {
-    if is_between(first, second, point) { is_inside(seam, point) }
-  } by {
-    order_chains(first.left, first.right, point.x)
-    order_chains(point.x, second.left, second.right)
-    order_chains(first.bottom, first.top, point.y)
-    order_chains(point.y, second.bottom, second.top)
-    order_chains(first.right, second.left, point.x)
-    order_chains(second.left, first.right, point.x)
-  }
-
-  if seam.is_empty() { none } else { seam }
 }
 
 pub fn Sheet.length(self, axis: Axis) -> Ratio { @bounds.span(axis).1 }
