@@ -2,7 +2,9 @@
 part proofs/geometry
 
 import big { Integer }
-import ./ratio { Ratio, close_if_between, is_close, keeps_sign, larger, less, same, smaller }
+import ./ratio {
+  Ratio, close_if_between, is_close, keeps_sign, larger, less, order_chains, same, smaller,
+}
 
 pub type Axis = width | height
 pub data Point { x: Ratio, y: Ratio }
@@ -250,6 +252,24 @@ pub fn Rect.overlap(self, other: Rect) -> Rect {
     right: smaller(@right, other.right),
     top: smaller(@top, other.top),
   }
+}
+
+// Returns the smallest rectangle that holds both.
+pub fn Rect.hull(self, other: Rect) -> Rect {
+  claim every point: Point {
+    if is_inside(self, point) or is_inside(other, point) { is_inside(result, point) }
+  }
+
+  hull = Rect {
+    left: smaller(@left, other.left),
+    bottom: smaller(@bottom, other.bottom),
+    right: larger(@right, other.right),
+    top: larger(@top, other.top),
+  }
+
+  proof inside_if_within(self, hull)
+  proof inside_if_within(other, hull)
+  hull
 }
 
 pub fn Rect.is_empty(self) -> Bool {

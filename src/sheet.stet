@@ -1,5 +1,6 @@
 // The sheet, and what the designer allows on it. Its bottom left corner is at (0, 0).
 import ./angle { AngleLimit }
+import ./cluster { Cluster, holds_all }
 import ./geometry { Axis, Line, Point, Rect, is_around, is_inside, lies_at, stays_out }
 import ./ratio { Ratio, close_if_scaled, is_close, less, order_chains, same, smaller }
 import ./seams { covers_shared_borders, seams }
@@ -29,12 +30,15 @@ pub const allowance_factor = by_eye_factor + 1
 
 pub type Sheet {
   pub readonly bounds: Rect,
-  pub readonly protected: List<Rect>,
+  // Each plan has a copy of the sheet, and shares these.
+  pub readonly protected: Frozen<List<Rect>>,
+  pub readonly cluster: Frozen<Cluster>,
   pub readonly limit: AngleLimit,
   pub readonly reach: Ratio,  // how far a pinch runs from its center, along each axis
 }
   claim @bounds.left.n() == 0 and @bounds.bottom.n() == 0
   claim @bounds.right.n() > 0 and @bounds.top.n() > 0 and @reach.n() > 0
+  claim holds_all(@cluster, @protected)
 
 pub table SheetError | message: LogLine {
   no_size            | "the sheet's width and height have to be above 0"
@@ -73,7 +77,8 @@ pub fn Sheet.new(
 
   var protected = copy areas
   protected.append(seams(areas))
-  Sheet { bounds, protected, limit, reach: pinch }
+  cluster = Frozen.of(Cluster.of(protected))
+  Sheet { bounds, protected: Frozen.of(protected), cluster, limit, reach: pinch }
 }
 
 pub fn Sheet.length(self, axis: Axis) -> Ratio { @bounds.span(axis).1 }
@@ -149,11 +154,7 @@ pub spec fn keeps_clean(sheet: Sheet, line: Line, extent: Rect) -> Bool {
 pub fn Sheet.may_crease(self, line: Line, extent: Rect) -> Bool {
   claim if result { keeps_clean(self, line, extent) }
 
-  for area in @protected {
-    if line.enters(extent, area) { return false }
-  }
-
-  true
+  not @cluster.is_entered(line, extent)
 }
 
 // The line that's square to the axis at this position runs through the area, somewhere between

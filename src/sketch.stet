@@ -3,6 +3,7 @@
 // slow to refuse one, so the doubt has to be far finer than a designer's borders.
 //
 // Positions are shares of the sheet, turned so that the target is measured along x.
+import ./cluster { Cluster }
 import ./fixed { Fixed, product }
 import ./geometry { Axis, Point, Rect }
 import ./ratio { Ratio }
@@ -28,11 +29,14 @@ pub fn Heading.of(run: Ratio, rise: Ratio) -> Heading {
 data Span { low: Fixed, high: Fixed }
 data Patch { x: Span, y: Span }
 
+// The sheet's cluster of areas.
+type Patches = nothing | area(Patch) | pair(bounds: Patch, Patches, Patches)
+
 // The shares strictly between these two.
 data Stretch { low: Ratio, high: Ratio }
 
 pub type Sketch {
-  protected: List<Patch>,
+  protected: Patches,
   reach: Vector,
   proportions: (F64, F64),
   least_steepness: F64,
@@ -44,16 +48,29 @@ pub fn Sketch.new(sheet: Sheet, axis: Axis) -> Sketch {
   (along, across) = (sheet.length(axis), sheet.length(axis.other()))
   total = along.add(across)
   Sketch {
-    protected: sheet.protected.map(area => Patch {
-      x: span_of(sheet, area, axis),
-      y: span_of(sheet, area, axis.other()),
-    }),
+    protected: patches_of(sheet, sheet.cluster, axis),
     reach: Vector.of(Point { x: sheet.reach.div(along), y: sheet.reach.div(across) }),
     proportions: (along.div(total).to_float(), across.div(total).to_float()),
     least_steepness: sheet.limit.least_steepness.to_float(),
     blocked_x: blocked_stretches(sheet, axis),
     blocked_y: blocked_stretches(sheet, axis.other()),
   }
+}
+
+fn patches_of(sheet: Sheet, cluster: Cluster, axis: Axis) -> Patches {
+  match cluster {
+    :nothing => :nothing
+    :area(area) => :area(patch_of(sheet, area, axis))
+    :pair(bounds, first, second) => :pair(
+      patch_of(sheet, bounds, axis),
+      patches_of(sheet, first, axis),
+      patches_of(sheet, second, axis),
+    )
+  }
+}
+
+fn patch_of(sheet: Sheet, area: Rect, axis: Axis) -> Patch {
+  Patch { x: span_of(sheet, area, axis), y: span_of(sheet, area, axis.other()) }
 }
 
 fn span_of(sheet: Sheet, area: Rect, axis: Axis) -> Span {
@@ -121,20 +138,27 @@ fn Sketch.steepness(self, first: Heading, second: Heading) -> F64 {
 }
 
 fn Sketch.can_press(self, center: Vector, heading: Vector, factor: Int) -> Bool {
-  for area in @protected {
-    x = area.x.near(center.x, @reach.x * factor) else continue
-    y = area.y.near(center.y, @reach.y * factor) else continue
+  reach = Vector { x: @reach.x * factor, y: @reach.y * factor }
+  not @protected.is_entered(center, heading, reach)
+}
 
-    // The line cuts that part of the area if it has corners on both sides.
-    (left, right) = (product(heading.y, x.low), product(heading.y, x.high))
-    (bottom, top) = (product(heading.x, y.low), product(heading.x, y.high))
-    if min(left, right) - max(bottom, top) < -doubt
-        and max(left, right) - min(bottom, top) > doubt {
-      return false
-    }
+fn Patches.is_entered(self, center: Vector, heading: Vector, reach: Vector) -> Bool {
+  match self {
+    :nothing => false
+    :area(area) => area.is_entered(center, heading, reach)
+    :pair(bounds, first, second) => bounds.is_entered(center, heading, reach)
+      and (first.is_entered(center, heading, reach) or second.is_entered(center, heading, reach))
   }
+}
 
-  true
+fn Patch.is_entered(self, center: Vector, heading: Vector, reach: Vector) -> Bool {
+  x = @x.near(center.x, reach.x) else return false
+  y = @y.near(center.y, reach.y) else return false
+
+  // The line cuts that part of the patch if it has corners on both sides.
+  (left, right) = (product(heading.y, x.low), product(heading.y, x.high))
+  (bottom, top) = (product(heading.x, y.low), product(heading.x, y.high))
+  min(left, right) - max(bottom, top) < -doubt and max(left, right) - min(bottom, top) > doubt
 }
 
 // Returns the part of the span that's within reach of the center, measured from there, or none if

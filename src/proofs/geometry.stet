@@ -107,6 +107,19 @@ proof fn offset_grows(line: Line, x: Ratio, y: Ratio, next_x: Ratio, next_y: Rat
   }
 }
 
+proof fn inside_if_within(inner: Rect, outer: Rect) {
+  require not less(inner.left, outer.left), not less(outer.right, inner.right)
+  require not less(inner.bottom, outer.bottom), not less(outer.top, inner.top)
+  claim every point: Point {
+    if is_inside(inner, point) { is_inside(outer, point) }
+  } by {
+    order_chains(outer.left, inner.left, point.x)
+    order_chains(point.x, inner.right, outer.right)
+    order_chains(outer.bottom, inner.bottom, point.y)
+    order_chains(point.y, inner.top, outer.top)
+  }
+}
+
 // The way from p to q, multiplied by all four denominators.
 spec fn run_between(p: Point, q: Point) -> Int {
   (q.x.n() * p.x.d() - p.x.n() * q.x.d()) * (p.y.d() * q.y.d())

@@ -1,0 +1,86 @@
+// The protected areas, gathered into nested boxes. A crease that misses a box misses all of the
+// areas in it, so only a few of them have to be tried.
+import ./geometry { Line, Point, Rect, is_inside, is_on }
+import ./ratio { Ratio }
+import ./sheet { Edge }
+
+pub type Cluster = nothing | area(Rect) | pair(bounds: Rect, Cluster, Cluster)
+
+// The point is inside one of the areas, and inside each box on the way to it.
+pub spec fn holds(cluster: Cluster, point: Point) -> Bool {
+  match cluster {
+    :nothing => false
+    :area(area) => is_inside(area, point)
+    :pair(bounds, first, second) =>
+      is_inside(bounds, point) and (holds(first, point) or holds(second, point))
+  }
+}
+
+pub spec fn holds_all(cluster: Cluster, areas: [Rect]) -> Bool {
+  every area in areas {
+    every point: Point {
+      if is_inside(area, point) { holds(cluster, point) }
+    }
+  }
+}
+
+// Splits the areas in half by whichever side varies most, so that like ones end up together.
+pub fn Cluster.of(areas: [Rect]) -> Cluster {
+  claim holds_all(result, areas)
+
+  if areas.is_empty() { return :nothing }
+  if areas.size == 1 { return :area(areas[0]) }
+
+  side = Edge.all.max_by(side => spread(areas, side).to_float()) else panic("there are four")
+  var sorted = copy areas
+  sorted.sort_with((a, b) => side_of(a, side).is_below(side_of(b, side)))
+  half = sorted.size / 2
+  Cluster.of(sorted[..half]).joined_to(Cluster.of(sorted[half..]))
+}
+
+fn side_of(area: Rect, side: Edge) -> read Ratio {
+  if side.is_far { area.high(side.axis) } else { area.low(side.axis) }
+}
+
+fn spread(areas: [Rect], side: Edge) -> Ratio {
+  var least = areas[0], most = areas[0]
+  for area in areas {
+    if side_of(area, side).is_below(side_of(least, side)) { least = area }
+    if side_of(most, side).is_below(side_of(area, side)) { most = area }
+  }
+
+  side_of(most, side).sub(side_of(least, side))
+}
+
+fn Cluster.joined_to(take self, take other: Cluster) -> Cluster {
+  claim every point: Point {
+    if holds(old self, point) or holds(old other, point) { holds(result, point) }
+  }
+
+  first = @bounds() else return other
+  second = other.bounds() else return self
+  :pair(first.hull(second), self, other)
+}
+
+fn Cluster.bounds(self) -> Rect? {
+  match self {
+    :nothing => none
+    :area(rect) | :pair(rect, _, _) => rect
+  }
+}
+
+// Returns true if the part of the line that's inside `extent` passes through one of the areas.
+pub fn Cluster.is_entered(self, line: Line, extent: Rect) -> Bool {
+  claim if not result {
+    every point: Point {
+      not (is_on(line, point) and is_inside(extent, point) and holds(self, point))
+    }
+  }
+
+  match self {
+    :nothing => false
+    :area(area) => line.enters(extent, area)
+    :pair(bounds, first, second) => line.enters(extent, bounds)
+      and (first.is_entered(line, extent) or second.is_entered(line, extent))
+  }
+}
