@@ -1,6 +1,7 @@
 // The two constructions, and the steps that carry them out. Positions here are shares of the
 // sheet, from 0 to 1.
-import ./geometry { Axis, Line, Point, Rect }
+import ./gaps { Gaps }
+import ./geometry { Axis, Line, Point }
 import ./paper { Fold, Landmark, Press, Refusal, Step, Trace }
 import ./plan { Plan }
 import ./ratio { Ratio }
@@ -33,13 +34,19 @@ pub fn unhalve(axis: Axis, share: Ratio) -> (Edge, Ratio) {
 // Chooses where to pinch a fold that's square to the axis: at an edge if there's room, or else
 // between two protected areas. Returns none if there's no room anywhere along it.
 pub fn place_pinch(sheet: Sheet, axis: Axis, share: Ratio) -> Press? {
-  find_room(sheet, axis, share, center => sheet.allowance_at(center))
+  if edge_with_room(sheet, axis, share) is some(edge) { return :pinch(:edge(edge)) }
+
+  position = share.mul(sheet.length(axis))
+  :by_eye(Point(axis, position, try sheet.gaps_by_eye(axis).first_spot(position)))
 }
 
 // Returns false only if no sequence with pinches this long could mark the share. A gap that's too
 // narrow for a pinch by eye may still hold one of the usual length, made where it crosses another.
 pub fn has_room_to_mark(sheet: Sheet, axis: Axis, share: Ratio) -> Bool {
-  find_room(sheet, axis, share, center => sheet.pinch_at(center)) is not none
+  if edge_with_room(sheet, axis, share) is not none { return true }
+
+  gaps = Gaps(sheet.protected, axis, sheet.reach.mul(Ratio(2)))
+  gaps.first_spot(share.mul(sheet.length(axis))) is not none
 }
 
 // Returns true if a fold that's square to the axis may be pinched where it meets the edge.
@@ -49,28 +56,9 @@ pub fn has_room_at_edge(sheet: Sheet, axis: Axis, share: Ratio, edge: Edge) -> B
   sheet.may_crease(Line.square_to(axis, position), sheet.pinch_at(center))
 }
 
-fn find_room(sheet: Sheet, axis: Axis, share: Ratio, extent_in_gap: fn(Point) -> Rect) -> Press? {
-  for is_far in [false, true] {
-    edge = Edge.of(axis.other(), is_far)
-    if has_room_at_edge(sheet, axis, share, edge) { return :pinch(:edge(edge)) }
-  }
-
-  position = share.mul(sheet.length(axis))
-  line = Line.square_to(axis, position)
-  var spans = sheet.protected.filter(area => line.cuts(area)).map(area => area.span(axis.other()))
-  spans.sort_with((a, b) => a.0.is_below(b.0))
-  for (_, gap_start) in spans {
-    next = spans.partition_point(span => not gap_start.is_below(span.0))
-    (gap_end, _) = spans.get(next) else continue
-    center = Point(axis, position, gap_start.midway_to(gap_end))
-    extent = extent_in_gap(center)
-
-    // The area just before the gap usually rules it out, which saves looking at all the others.
-    if extent.span(axis.other()).0.is_below(spans[next - 1].1) { continue }
-    if sheet.may_crease(line, extent) { return :by_eye(center) }
-  }
-
-  none
+fn edge_with_room(sheet: Sheet, axis: Axis, share: Ratio) -> Edge? {
+  ends = [Edge.of(axis.other(), false), Edge.of(axis.other(), true)]
+  ends.first_where(edge => has_room_at_edge(sheet, axis, share, edge))
 }
 
 // Fails if the paper refuses one of the steps.

@@ -1,6 +1,7 @@
 // The sheet, and what the designer allows on it. Its bottom left corner is at (0, 0).
 import ./angle { AngleLimit }
 import ./cluster { Cluster, holds_all }
+import ./gaps { Gaps }
 import ./geometry { Axis, Line, Point, Rect, is_around, is_inside, lies_at, stays_out }
 import ./ratio { Ratio, close_if_scaled, is_close, less, order_chains, same, smaller }
 import ./seams { covers_shared_borders, seams }
@@ -33,6 +34,7 @@ pub type Sheet {
   // Each plan has a copy of the sheet, and shares these.
   pub readonly protected: Frozen<List<Rect>>,
   pub readonly cluster: Frozen<Cluster>,
+  gaps: Frozen<(Gaps, Gaps)>,  // for a pinch by eye, along the width and along the height
   pub readonly limit: AngleLimit,
   pub readonly reach: Ratio,  // how far a pinch runs from its center, along each axis
 }
@@ -78,7 +80,9 @@ pub fn Sheet.new(
   var protected = copy areas
   protected.append(seams(areas))
   cluster = Frozen.of(Cluster.of(protected))
-  Sheet { bounds, protected: Frozen.of(protected), cluster, limit, reach: pinch }
+  allowance = pinch.mul(Ratio(2 * allowance_factor))
+  gaps = Frozen.of((Gaps(protected, :width, allowance), Gaps(protected, :height, allowance)))
+  Sheet { bounds, protected: Frozen.of(protected), cluster, gaps, limit, reach: pinch }
 }
 
 pub fn Sheet.length(self, axis: Axis) -> Ratio { @bounds.span(axis).1 }
@@ -146,6 +150,10 @@ pub fn Sheet.reach_by_eye(self) -> Ratio {
   @reach.mul(Ratio(by_eye_factor))
 }
 
+pub fn Sheet.gaps_by_eye(self, axis: Axis) -> read Gaps {
+  if axis == :width { @gaps.value.0 } else { @gaps.value.1 }
+}
+
 pub spec fn keeps_clean(sheet: Sheet, line: Line, extent: Rect) -> Bool {
   every area in sheet.protected { stays_out(line, extent, area) }
 }
@@ -185,8 +193,9 @@ pub spec fn fits_no_pinch(sheet: Sheet, axis: Axis, position: Ratio) -> Bool {
 pub fn Sheet.has_free_stretch(self, axis: Axis, position: Ratio) -> Bool {
   claim if not result { fits_no_pinch(self, axis, position) }
 
-  var reached = Ratio(0)
-  while reached.is_below(@length(axis.other())) {
+  var reached = Ratio(0), in_order = copy @protected.value
+  in_order.sort_with((a, b) => a.low(axis.other()).is_below(b.low(axis.other())))
+  for next in in_order {
     // The line is protected from the near edge as far as `reached`.
     invariant every from: Ratio {
       every to: Ratio {
@@ -196,7 +205,7 @@ pub fn Sheet.has_free_stretch(self, axis: Axis, position: Ratio) -> Bool {
       }
     }
 
-    next = @protected.first_where(area => blocks(area, axis, position, reached)) else return true
+    if not blocks(next, axis, position, reached) { continue }
     (low, high) = next.span(axis.other())
 
     // A stretch that starts from here on, but before this area's far side, runs through it.
@@ -214,6 +223,8 @@ pub fn Sheet.has_free_stretch(self, axis: Axis, position: Ratio) -> Bool {
 
     reached = high
   }
+
+  if reached.is_below(@length(axis.other())) { return true }
 
   // The walk has reached the far edge, so every stretch on the sheet starts behind it.
   prove every from: Ratio {

@@ -5,6 +5,7 @@
 // Positions are shares of the sheet, turned so that the target is measured along x.
 import ./cluster { Cluster }
 import ./fixed { Fixed, product }
+import ./gaps
 import ./geometry { Axis, Point, Rect }
 import ./ratio { Ratio }
 import ./recipe { place_pinch }
@@ -82,15 +83,7 @@ fn span_of(sheet: Sheet, area: Rect, axis: Axis) -> Span {
 // Returns where a fold that's square to the axis has no room for a pinch, in order. That can only
 // change at the side of an area, so it's enough to try at each side, and once between each two.
 fn blocked_stretches(sheet: Sheet, axis: Axis) -> List<Stretch> {
-  var sides = List<Ratio>()
-  for area in sheet.protected {
-    (low, high) = area.span(axis)
-    sides.extend([low.div(sheet.length(axis)), high.div(sheet.length(axis))])
-  }
-
-  sides.sort_with((a, b) => a.is_below(b))
-  sides.dedup()
-
+  sides = gaps.sides(sheet.protected, axis).map(side => side.div(sheet.length(axis)))
   var blocked = List<Stretch>()
   for index in 1..sides.size {
     (low, high) = (sides[index - 1], sides[index])
