@@ -1,5 +1,6 @@
 // Finds sequences that are shorter than the exact one, and land near the target.
 import ./chords { GridChord, chords_costing, folds_to_cross }
+import ./fixed
 import ./geometry { Axis }
 import ./plan { Plan, lands_on }
 import ./ratio { Ratio }
@@ -110,7 +111,7 @@ fn Shortlist.try_crossing(edit self, sketch: Sketch, first: GridChord, second: G
   folds = folds_to_cross(first, second)
   if folds >= @most_folds { return }
 
-  center = first.point_at(numerator, denominator)
+  center = first.point_at(fixed.quotient(numerator, denominator))
   steepness = sketch.rate_crossing(center, first.heading(), second.heading()) else return
   for count in 0..=@most_folds - folds {
     for choices in 0..(1 << count) {

@@ -11,14 +11,16 @@ pub const grid_depth = 10
 pub const grid_size = 1 << grid_depth
 
 pub type Tick = Int where 0 <= it <= grid_size
+type Offset = Int where -grid_size <= it <= grid_size
 pub data Node { x: Tick, y: Tick }
 
 // It runs from left to right, so it crosses any x between its ends just once.
 pub data GridChord { start: Node, end: Node } where start.x < end.x
 
-const tick_size = fixed.quotient(1, grid_size)
+const tick_size: Fixed = 1 << (fixed.places - grid_depth)
+const tick_shares = List.filled_by(grid_size, tick => Ratio(tick, grid_size))
 
-fn share_of(ticks: Int) -> Fixed { tick_size * ticks }
+fn share_of(ticks: Offset) -> Fixed { tick_size * ticks }
 
 // Returns how many halvings reach the tick.
 fn depth(tick: Tick) -> Int {
@@ -94,7 +96,7 @@ fn can_mark_y(sketch: Sketch, x: Tick, y: Tick) -> Bool {
 // Returns true if there's room for each of the halvings that lead to the tick.
 fn has_way_to(tick: Tick, has_room: fn(Ratio) -> Bool) -> Bool {
   for doublings in 0..depth(tick) {
-    if not has_room(Ratio((tick << doublings) % grid_size, grid_size)) { return false }
+    if not has_room(tick_shares[(tick << doublings) % grid_size]) { return false }
   }
 
   true
@@ -106,7 +108,7 @@ pub fn GridChord.is_diagonal(self) -> Bool { @start.y != @end.y }
 
 pub fn GridChord.heading(self) -> Heading { heading_of(@end.x - @start.x, @end.y - @start.y) }
 
-fn heading_of(run: Int, rise: Int) -> Heading {
+fn heading_of(run: Offset, rise: Offset) -> Heading {
   Heading { way: Vector { x: share_of(run), y: share_of(rise) }, run: F64(run), rise: F64(rise) }
 }
 
@@ -154,11 +156,11 @@ pub fn GridChord.crossing_x(self, other: GridChord) -> (Int, Int)? {
   (@start.x * whole + run * part, grid_size * whole)
 }
 
-// Returns the chord's point where x is `numerator / denominator`, which is between its ends.
-pub fn GridChord.point_at(self, numerator: Int, denominator: Int) -> Vector {
-  (height, divisor) = @height_at(numerator, denominator) else panic("x is between its ends")
-  Vector {
-    x: fixed.quotient(numerator, denominator),
-    y: fixed.quotient(height, divisor * grid_size * denominator),
-  }
+type PartOfTick = Fixed where 0 <= it <= tick_size
+
+// x has to be between the chord's ends.
+pub fn GridChord.point_at(self, x: Fixed) -> Vector {
+  (run, rise) = (@end.x - @start.x, @end.y - @start.y)
+  per_tick: PartOfTick = (x - share_of(@start.x)) / run
+  Vector { x, y: share_of(@start.y) + per_tick * rise }
 }

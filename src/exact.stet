@@ -2,6 +2,7 @@
 import ./approach { Approach, approaches }
 import ./chords { GridChord, chords_costing, folds_to_cross, grid_depth, largest_denominator }
 import ./direct { proposals }
+import ./fixed { Fixed }
 import ./geometry { Axis }
 import ./plan { Plan, lands_on }
 import ./ratio { Ratio }
@@ -96,6 +97,7 @@ data Lead { search: Size, approach: Approach }
 type Column {
   numerator: Int,
   denominator: Int,
+  x: Fixed,
   leads: List<Lead> = [],  // those that start from this x
   heights: Map<(Int, Int), List<GridChord>> = Map(),
 }
@@ -104,7 +106,7 @@ type Column {
 fn Column.of(share: Ratio) -> Column? {
   denominator = try share.denominator.to_int()
   if denominator > largest_denominator { return none }
-  Column { numerator: try share.numerator.to_int(), denominator }
+  Column { numerator: try share.numerator.to_int(), denominator, x: fixed.of(share) }
 }
 
 fn columns_for(searches: [Search]) -> List<Column> {
@@ -141,7 +143,7 @@ fn cross_grid_chords(edit searches: [Search], sketch: Sketch, effort: Int) {
 
 fn add_to_column(edit searches: [Search], sketch: Sketch, edit column: Column, chord: GridChord) {
   height = chord.height_at(column.numerator, column.denominator) else return
-  center = chord.point_at(column.numerator, column.denominator)
+  center = chord.point_at(column.x)
   if not sketch.can_pinch(center, chord.heading()) { return }
 
   edit others = column.heights.get_or_insert(height, [])

@@ -2,14 +2,15 @@
 // can tell a border of 17 digits from the fraction that it was rounded from.
 import ./ratio { Ratio }
 
-const half_places = 60
+pub const places = 120
+const half_places = places / 2
 
 // This is in units of the last place, and has room for anything between -8 and 8.
 pub type Fixed = i128
 
 // Each of these rounds down, by less than one unit.
 pub fn of(value: Ratio) -> Fixed {
-  scaled = value.numerator.shl(2 * half_places).div_rem_floor(value.denominator)
+  scaled = value.numerator.shl(places).div_rem_floor(value.denominator)
   scaled?.quotient.to_i128() else panic("only shares of the sheet are held this way")
 }
 

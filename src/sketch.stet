@@ -11,8 +11,9 @@ import ./ratio { Ratio }
 import ./recipe { place_pinch }
 import ./sheet { Sheet, allowance_factor }
 
-// These are above the rounding error of a few operations on shares, and on a crossing's steepness.
-const doubt: Fixed = 32
+// Both are well above the rounding error. For a share, that's up to 2,000 units, in the height of a
+// steep chord, so the doubt starts at about the 32nd digit.
+const doubt: Fixed = 1 << 14
 const steepness_doubt = 1e-12
 
 pub data Vector { x: Fixed, y: Fixed }
@@ -39,6 +40,7 @@ data Stretch { low: Ratio, high: Ratio }
 pub type Sketch {
   protected: Patches,
   reach: Vector,
+  allowance: Vector,
   proportions: (F64, F64),
   least_steepness: F64,
   blocked_x: List<Stretch>,
@@ -48,9 +50,11 @@ pub type Sketch {
 pub fn Sketch.new(sheet: Sheet, axis: Axis) -> Sketch {
   (along, across) = (sheet.length(axis), sheet.length(axis.other()))
   total = along.add(across)
+  reach = Vector.of(Point { x: sheet.reach.div(along), y: sheet.reach.div(across) })
   Sketch {
     protected: patches_of(sheet, sheet.cluster, axis),
-    reach: Vector.of(Point { x: sheet.reach.div(along), y: sheet.reach.div(across) }),
+    reach,
+    allowance: Vector { x: reach.x * allowance_factor, y: reach.y * allowance_factor },
     proportions: (along.div(total).to_float(), across.div(total).to_float()),
     least_steepness: sheet.limit.least_steepness.to_float(),
     blocked_x: blocked_stretches(sheet, axis),
@@ -111,7 +115,7 @@ pub fn Sketch.has_room_at_x(self, x: Ratio) -> Bool { not is_blocked(@blocked_x,
 pub fn Sketch.has_room_at_y(self, y: Ratio) -> Bool { not is_blocked(@blocked_y, y) }
 
 pub fn Sketch.can_pinch(self, center: Vector, heading: Heading) -> Bool {
-  @can_press(center, heading.way, 1)
+  not @protected.is_entered(center, heading.way, @reach)
 }
 
 // Returns the steepness of a crossing, if it may be made and used. Its first line is pinched by
@@ -119,7 +123,7 @@ pub fn Sketch.can_pinch(self, center: Vector, heading: Heading) -> Bool {
 pub fn Sketch.rate_crossing(self, center: Vector, first: Heading, second: Heading) -> F64? {
   steepness = @steepness(first, second)
   is_usable = steepness >= @least_steepness - steepness_doubt
-    and @can_press(center, first.way, allowance_factor)
+    and not @protected.is_entered(center, first.way, @allowance)
     and @can_pinch(center, second)
   if is_usable { steepness } else { none }
 }
@@ -128,11 +132,6 @@ fn Sketch.steepness(self, first: Heading, second: Heading) -> F64 {
   (ax, ay) = (first.run * @proportions.0, first.rise * @proportions.1)
   (bx, by) = (second.run * @proportions.0, second.rise * @proportions.1)
   (ax * by - ay * bx).powi(2) / ((ax * ax + ay * ay) * (bx * bx + by * by))
-}
-
-fn Sketch.can_press(self, center: Vector, heading: Vector, factor: Int) -> Bool {
-  reach = Vector { x: @reach.x * factor, y: @reach.y * factor }
-  not @protected.is_entered(center, heading, reach)
 }
 
 fn Patches.is_entered(self, center: Vector, heading: Vector, reach: Vector) -> Bool {
@@ -147,8 +146,9 @@ fn Patches.is_entered(self, center: Vector, heading: Vector, reach: Vector) -> B
 fn Patch.is_entered(self, center: Vector, heading: Vector, reach: Vector) -> Bool {
   x = @x.near(center.x, reach.x) else return false
   y = @y.near(center.y, reach.y) else return false
+  if max(x.low, y.low) < -doubt and min(x.high, y.high) > doubt { return true }
 
-  // The line cuts that part of the patch if it has corners on both sides.
+  // With its center outside, the line cuts that part of the patch if it has corners on both sides.
   (left, right) = (product(heading.y, x.low), product(heading.y, x.high))
   (bottom, top) = (product(heading.x, y.low), product(heading.x, y.high))
   min(left, right) - max(bottom, top) < -doubt and max(left, right) - min(bottom, top) > doubt
