@@ -46,6 +46,20 @@ test "a division is pinched at both edges if a later one needs it" {
   expect pinched_twice(marking) == [Ratio(1, 2)]
 }
 
+// This is A4 with a 20 mm margin, in quarters of a millimetre.
+test "a division isn't pinched at both edges if another crossing does without that" {
+  marking = divide(sheet_of(840, 1188, [area(80, 80, 760, 1108)], reach: 21), :width, 18)
+  expect marking.is_complete() and marking.paper.creases.size <= 22
+  expect pinched_twice(marking) == []
+}
+
+test "doing without a pinch at the opposite edge can save a fold" {
+  areas = [area(35, 0, 143, 20), area(65, 0, 136, 200), area(127, 0, 138, 180)]
+  marking = divide(sheet_of(320, 200, areas, reach: 5), :width, 22)
+  expect steps_of(marking).count(step => step is not none) == 15
+  expect marking.paper.creases.size <= 23 and pinched_twice(marking) == []
+}
+
 test "a division with no room is left out" {
   expect steps_of(divide(sheet_of(400, 120, [area(280, 0, 320, 120)]), :width, 4)) == [1, 0, none]
 }

@@ -243,6 +243,41 @@ test "a division waits for two pinches at the same edge" with scenarios {
   })
 }
 
+test "sixths of a square need no pinch at the top edge" with scenarios {
+  stdout = """
+    Target: 6 equal parts of the width of a 100 x 100 sheet, each 50/3 (about 16.667).
+    Line each fold up loosely, press only where it says, and unfold.
+    A pinch runs 2.5 each way from its center, or 5 if it's placed by eye.
+
+    Exact, in 7 folds: 5 of 5 marked
+      1. Bring the left edge to the right edge (1/2 across).
+         Pinch at the bottom edge.
+      2. Fold through the bottom left corner and the top right corner.
+         Pinch by eye around 1/3 across (33.3%) and 1/3 up (33.3%).
+      3. Fold through the top left corner and pinch 1 at the bottom edge.
+         Pinch where it crosses pinch 2, at 71.6 degrees.
+      4. Bring the left edge to the crossing of pinches 2 and 3 (1/6 across).
+         Pinch at the bottom edge.
+      5. Bring pinch 4 to pinch 1, along the bottom edge (1/3 across).
+         Pinch at the bottom edge.
+      6. Bring the right edge to pinch 5 (2/3 across).
+         Pinch at the bottom edge.
+      7. Bring the right edge to pinch 6 (5/6 across).
+         Pinch at the bottom edge.
+
+    1/6: pinch 4, 50/3 (about 16.667) from the left edge.
+    1/3: pinch 5, 100/3 (about 33.333) from the left edge.
+    1/2: pinch 1, 50 from the left edge.
+    2/3: pinch 6, 200/3 (about 66.667) from the left edge.
+    5/6: pinch 7, 250/3 (about 83.333) from the left edge.
+    Only guides: 2, 3.
+
+    """
+  with_tool(() => {
+    expect run_command("-d 6 -s 100x100") == CommandResult { exit_code: 0, stdout }
+  })
+}
+
 test "an unmarked division gets its own run's sentence" with scenarios {
   stdout = """
     Target: 4 equal parts of the width of a 400 x 120 sheet, each 100.
