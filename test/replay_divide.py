@@ -180,6 +180,28 @@ def single_runs(job):
             for share, output in outputs.items()}
 
 
+def score(job):
+    """Returns the divisions that are pinched at both edges, how many are marked, and the folds."""
+    output = output_of(["-d", str(job.target.denominator), *options(job)]).stdout
+    steps = follow(job, [line for line in output.splitlines() if line.startswith(" ")])
+    marks = [step for step in steps if step.share in divisions(job)]
+    return [step.share for step in marks if len(step.presses) > 1], len(marks), len(steps)
+
+
+def check_stray_pinches(job):
+    """Protecting a division's pinch at the opposite edge mustn't lead to a tidier sequence."""
+    twice, marked, folds = score(job)
+    hair, far = min(job.size) / 10**9, job.size[1 - job.axis]
+    for share in twice:
+        at = share * job.size[job.axis]
+        spot = point(job.axis, at - hair, far - hair) + point(job.axis, at + hair, far)
+        other_twice, other_marked, other_folds = score(job._replace(areas=[*job.areas, spot]))
+        seen["needed at both edges"] += 1
+        if len(other_twice) < len(twice) and other_marked >= marked and other_folds <= folds:
+            raise SystemExit(f"-d {job.target.denominator} {' '.join(options(job))}: "
+                             f"pinches {share} at both edges for nothing")
+
+
 def run(job):
     """Checks the job with and without --crease, and returns its steps."""
     alone, folds = single_runs(job._replace(crease=False)), []
@@ -195,6 +217,7 @@ def run(job):
         except Broken as rule:
             raise SystemExit(f"{' '.join(arguments)}: {rule}\n{done.stdout}{done.stderr}")
 
+    check_stray_pinches(job._replace(crease=False))
     seen["complete" if is_complete else "incomplete"] += 1
     seen["several crossings"] += sum("the crossing" in step.how for step in steps) > 1
     return steps
@@ -260,7 +283,17 @@ def main():
         run(notched_job(rng))
     for _ in range(40):
         run(random_job(rng)._replace(target=F(1, rng.randint(2, 14))))
-    for kind in "complete", "incomplete", "one edge", "both edges", "several crossings", "warnings":
+
+    # A run can only pinch a division at both edges if halving reaches it, so these are all even.
+    for width, height in (100, 100), (210, 297), (400, 120):
+        for margin in 0, 15, 20:
+            areas = [(margin, margin, width - margin, height - margin)] * (margin > 0)
+            for parts in 6, 10, 12, 14, 18, 20, 24, 28, 40, 48:
+                size = F(width), F(height)
+                check_stray_pinches(Job(F(1, parts), size, 0, areas, 30, min(size) / 40, False))
+
+    for kind in ("complete", "incomplete", "one edge", "both edges", "several crossings", "warnings",
+                 "needed at both edges"):
         assert seen[kind] >= 5, seen
 
 
