@@ -59,10 +59,9 @@ pub fn chords_costing(sketch: Sketch, cost: Int) -> List<GridChord> {
   var chords = List<GridChord>(), nodes = List<Node>()
   for tick in 0..=grid_size by grid_size >> cost {
     for side in [0, grid_size] {
-      if can_mark_x(sketch, tick, side) { nodes.push(Node { x: tick, y: side }) }
-      if depth(tick) > 0 and can_mark_y(sketch, side, tick) {
-        nodes.push(Node { x: side, y: tick })
-      }
+      (at_end, at_side) = (Node { x: tick, y: side }, Node { x: side, y: tick })
+      if can_mark(sketch, at_end) { nodes.push(at_end) }
+      if depth(tick) > 0 and can_mark(sketch, at_side) { nodes.push(at_side) }
     }
 
     // A level chord is a halving fold itself, so it needs no marks at the edges.
@@ -82,15 +81,10 @@ pub fn chords_costing(sketch: Sketch, cost: Int) -> List<GridChord> {
   chords
 }
 
-fn can_mark_x(sketch: Sketch, x: Tick, y: Tick) -> Bool {
-  depth(x) == 0
-    or (has_way_to(x, share => sketch.has_room_at_x(share))
-      and sketch.can_pinch(Node { x, y }.vector(), heading_of(0, grid_size)))
-}
-
-fn can_mark_y(sketch: Sketch, x: Tick, y: Tick) -> Bool {
-  has_way_to(y, share => sketch.has_room_at_y(share))
-    and sketch.can_pinch(Node { x, y }.vector(), heading_of(grid_size, 0))
+fn can_mark(sketch: Sketch, node: Node) -> Bool {
+  has_way_to(node.x, share => sketch.has_room_at_x(share))
+    and has_way_to(node.y, share => sketch.has_room_at_y(share))
+    and sketch.can_mark(node.vector())
 }
 
 // Returns true if there's room for each of the halvings that lead to the tick.
@@ -106,9 +100,8 @@ fn Node.vector(self) -> Vector { Vector { x: share_of(@x), y: share_of(@y) } }
 
 pub fn GridChord.is_diagonal(self) -> Bool { @start.y != @end.y }
 
-pub fn GridChord.heading(self) -> Heading { heading_of(@end.x - @start.x, @end.y - @start.y) }
-
-fn heading_of(run: Offset, rise: Offset) -> Heading {
+pub fn GridChord.heading(self) -> Heading {
+  (run, rise) = (@end.x - @start.x, @end.y - @start.y)
   Heading { way: Vector { x: share_of(run), y: share_of(rise) }, run: F64(run), rise: F64(rise) }
 }
 

@@ -88,6 +88,8 @@ fn upside_down(point: Point) -> Point { Point { x: point.x, y: Ratio(1).sub(poin
 
 fn Cross.propose(self, sketch: Sketch, axis: Axis, way: Approach) -> Proposal? {
   steepness = try sketch.rate_crossing(Vector.of(@center), heading(@first), heading(@second))
+  if not @ends().all(end => sketch.can_mark(Vector.of(end))) { return none }
+
   first = moved(@first, point => Point(axis, point.x, point.y))
   second = moved(@second, point => Point(axis, point.x, point.y))
   Proposal {
@@ -97,9 +99,11 @@ fn Cross.propose(self, sketch: Sketch, axis: Axis, way: Approach) -> Proposal? {
   }
 }
 
+fn Cross.ends(self) -> [Point; 4] { [@first.start, @first.end, @second.start, @second.end] }
+
 // Counts the halvings that mark the four ends, and the two diagonals.
 fn Cross.fold_count(self) -> Int {
-  ends = [@first.start, @first.end, @second.start, @second.end]
+  ends = @ends()
   halvings(ends.map(end => end.x)) + halvings(ends.map(end => end.y)) + 2
 }
 

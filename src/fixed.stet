@@ -8,6 +8,8 @@ const half_places = places / 2
 // This is in units of the last place, and has room for anything between -8 and 8.
 pub type Fixed = i128
 
+pub const one: Fixed = 1 << places
+
 // Each of these rounds down, by less than one unit.
 pub fn of(value: Ratio) -> Fixed {
   scaled = value.numerator.shl(places).div_rem_floor(value.denominator)

@@ -118,6 +118,14 @@ pub fn Sketch.can_pinch(self, center: Vector, heading: Heading) -> Bool {
   not @protected.is_entered(center, heading.way, @reach)
 }
 
+// Returns true if a point of the border is a corner, or may be pinched by a fold that's square to
+// its edge.
+pub fn Sketch.can_mark(self, spot: Vector) -> Bool {
+  (is_at_side, is_at_end) = (spot.x == 0 or spot.x == fixed.one, spot.y == 0 or spot.y == fixed.one)
+  way = if is_at_side { Vector { x: fixed.one, y: 0 } } else { Vector { x: 0, y: fixed.one } }
+  (is_at_side and is_at_end) or not @protected.is_entered(spot, way, @reach)
+}
+
 // Returns the steepness of a crossing, if it may be made and used. Its first line is pinched by
 // eye, and so needs an allowance.
 pub fn Sketch.rate_crossing(self, center: Vector, first: Heading, second: Heading) -> F64? {
