@@ -63,7 +63,10 @@
   brought together. It uses an edge if one will do, or else the closest two pinches, and names the
   lower first. They meet at the bottom or left edge if both are there.
 - Guides are folded only when no such division is left. They come from the single run that leads to
-  the most divisions, then in the fewest folds, and then with the steepest crossing.
+  the most divisions, then in the fewest folds, and then with the steepest crossing. That may be the
+  run for a sheet with some pinches at the opposite edge protected, if it does without one of those.
+- Of the sequences that do with fewer such pinches, the one with the most divisions is printed, then
+  the fewest folds, and then the fewest such pinches.
 - A division is pinched where its own run would pinch it, and at the opposite edge too only to save
   folds, to reach a division that would otherwise go unmarked, or for `--both-ends`.
 - An unmarked division gets the sentence that its own run would print. If none is marked, there's no

@@ -53,6 +53,16 @@ end says which step marks each division, and which steps are only guides.
     ...
     Only guides: 1, 2, 3, 4, 5, 6, 7.
 
+A division is pinched at the opposite edge too only where that helps. The program tries the job again
+with each such spot protected, and then with each spot that those trials pinch instead. If one has
+fewer such pinches, as many divisions and no more folds, you get one as good, even if its crossing is
+shallower, within your limit. This has three limits:
+- A trial protects just the point where the division meets that edge, and not an area around it.
+- There are at most 40 trials, with single spots first. Together they search for about as long as one
+  full search for 60 divisions, and after that a trial only finds the crossings that are worked out
+  from the fraction.
+- A trial is passed over if it leaves out more of the divisions that runs of their own can mark.
+
 | Option | Meaning | Default |
 |-|-|-|
 | `-d, --divide N` | Marks 1/N to (N-1)/N, for N from 2 to 64, with no approximations. | one fraction |
@@ -155,7 +165,7 @@ separate model, and check every rule there.
   folds, and takes the lowest division next.
 - That no step which is called a guide lies on a division, and that no guide is creased in full.
 - That a division is pinched in its usual place, and that without `--both-ends`, a later fold uses any
-  pinch at the opposite edge. That such a pinch saves folds, or reaches another division, is tested
-  only on a few examples.
+  pinch at the opposite edge. That protecting such a pinch gives no sequence with fewer of them, as
+  many divisions and no more folds.
 - That `--divide` takes under 10 seconds, with up to 1,000 areas. It doesn't yet where hundreds of
   overlapping areas meet at one border (see REVIEWS.md).

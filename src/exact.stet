@@ -13,6 +13,9 @@ import ./sketch { Sketch, Vector }
 // How many promising places for the crossing to try. About every other approach is one.
 const places = 8
 
+// Listing a chord takes about as long as trying it at this many places.
+const tries_to_list = 8
+
 // The target is a share of the axis, strictly between 0 and 1. The search tries every two chords
 // that take up to `effort` halvings each, and the crossings that are worked out from the fraction.
 // Of the shortest sequences, it picks the one whose crossing is steepest.
@@ -37,9 +40,26 @@ pub fn find_each_exact(
   claim result.size == targets.size
   claim every index, found in result { is_answer(found, sheet, axis, targets[index]) }
 
-  sketch = Sketch(sheet, axis)
+  var tries = Int.max_value()
+  find_each_within(sheet, Sketch(sheet, axis), axis, targets, edit tries, effort)
+}
+
+// The sketch may protect more than the sheet does. Trying a chord at one place uses up one of
+// `tries`, and the search leaves out its longer chords if there aren't enough.
+pub fn find_each_within(
+  sheet: Sheet,
+  sketch: Sketch,
+  axis: Axis,
+  targets: [Ratio],
+  edit tries: Int,
+  effort: Int = grid_depth,
+) -> List<Plan?> {
+  require 0 <= effort <= grid_depth
+  claim result.size == targets.size
+  claim every index, found in result { is_answer(found, sheet, axis, targets[index]) }
+
   var searches = targets.map(target => Search(sheet, sketch, axis, target))
-  cross_grid_chords(edit searches, sketch, effort)
+  cross_grid_chords(edit searches, sketch, effort, edit tries)
   for edit search in searches { search.cross_directly(sketch) }
 
   List.filled_by(targets.size, index => checked(searches[index].best, sheet, axis, targets[index]))
@@ -121,7 +141,7 @@ fn columns_for(searches: [Search]) -> List<Column> {
   columns.values()
 }
 
-fn cross_grid_chords(edit searches: [Search], sketch: Sketch, effort: Int) {
+fn cross_grid_chords(edit searches: [Search], sketch: Sketch, effort: Int, edit tries: Int) {
   var columns = columns_for(searches)
   for cost in 0..=effort {
     // A crossing takes at least the halvings for one of its chords, and one diagonal.
@@ -135,6 +155,9 @@ fn cross_grid_chords(edit searches: [Search], sketch: Sketch, effort: Int) {
     if columns.is_empty() { return }
 
     chords = chords_costing(sketch, cost)
+    tries -= chords.size * (columns.size + tries_to_list)
+    if tries < 0 { return }
+
     for edit column in columns {
       for chord in chords { add_to_column(edit searches, sketch, edit column, chord) }
     }

@@ -27,6 +27,10 @@ pub fn Run.new(plan: Plan, parts: Parts, division: Int) -> Run {
   run
 }
 
+pub fn Run.presses(self, division: Int, press: Press) -> Bool {
+  @steps.any(own => own.division == division and own.step.presses.has(press))
+}
+
 fn whole_number(count: Ratio?) -> Int? {
   number = try count
   if number.denominator.to_int() == 1 { number.numerator.to_int() } else { none }

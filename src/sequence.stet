@@ -47,6 +47,13 @@ pub fn Sequence.following(self, run: Run) -> Sequence? {
   next
 }
 
+// Returns the marked divisions that are pinched at the opposite edge too, lowest first.
+pub fn Sequence.pinched_twice(self) -> List<Int> {
+  @marks
+    .filter_map((division, step) => if @steps[step].presses.size > 1 { division } else { none })
+    .sorted()
+}
+
 // Returns the step that marks the division, which is this one if there's none yet.
 fn Sequence.reach(edit self, division: Int, step: Step) -> Size? {
   presses = try @pinches.get(division)

@@ -38,7 +38,7 @@ type Patches = nothing | area(Patch) | pair(bounds: Patch, Patches, Patches)
 data Stretch { low: Ratio, high: Ratio }
 
 pub type Sketch {
-  protected: Patches,
+  protected: Frozen<Patches>,
   reach: Vector,
   allowance: Vector,
   proportions: (F64, F64),
@@ -52,7 +52,7 @@ pub fn Sketch.new(sheet: Sheet, axis: Axis) -> Sketch {
   total = along.add(across)
   reach = Vector.of(Point { x: sheet.reach.div(along), y: sheet.reach.div(across) })
   Sketch {
-    protected: patches_of(sheet, sheet.cluster, axis),
+    protected: Frozen.of(patches_of(sheet, sheet.cluster, axis)),
     reach,
     allowance: Vector { x: reach.x * allowance_factor, y: reach.y * allowance_factor },
     proportions: (along.div(total).to_float(), across.div(total).to_float()),
@@ -60,6 +60,20 @@ pub fn Sketch.new(sheet: Sheet, axis: Axis) -> Sketch {
     blocked_x: blocked_stretches(sheet, axis),
     blocked_y: blocked_stretches(sheet, axis.other()),
   }
+}
+
+// Returns the sketch with a speck protected too, where the fold at `x` meets the far edge.
+pub fn Sketch.protecting_far_end(self, x: Ratio) -> Sketch {
+  speck = Patch { x: Span.around(fixed.of(x), 4 * doubt), y: Span.around(fixed.one, 4 * doubt) }
+  whole = Span { low: 0, high: fixed.one }
+  Sketch {
+    ..self,
+    protected: Frozen.of(:pair(Patch { x: whole, y: whole }, :area(speck), @protected.value)),
+  }
+}
+
+fn Span.around(center: Fixed, reach: Fixed) -> Span {
+  Span { low: center - reach, high: center + reach }
 }
 
 fn patches_of(sheet: Sheet, cluster: Cluster, axis: Axis) -> Patches {
