@@ -1,3 +1,4 @@
+import ./angle { AngleLimit }
 import ./geometry { Line, Point, Rect }
 import ./samples { area, at, sheet_of }
 
@@ -81,6 +82,35 @@ test "agrees with the exact sheet about room for a straight fold" (
     expect sketch.has_room_at_x(share) == (place_pinch(sheet, axis, share) is not none)
     expect sketch.has_room_at_y(share) == (place_pinch(sheet, axis.other(), share) is not none)
   }
+}
+
+// On a square, many crossings are right at one of these limits. A hair more or less height tips
+// them.
+test "agrees with the exact sheet about a crossing's angle" (
+  hairs: Hairs,
+  axis: Axis,
+  run: Slant,
+  rise: Slant,
+) {
+  limit = AngleLimit.of(Ratio(each(45, 90))) else panic("it's from 0 to 90")
+  height = Border { tick: 10, hairs }.at(1)
+  sketch = Sketch(Sheet(Ratio(10), height, [], limit, none), axis)
+  first = line_toward(height, run, rise) else return
+  for other_run in -3..=3 {
+    for other_rise in -3..=3 {
+      second = line_toward(height, other_run, other_rise) else continue
+      rating = sketch.rate_crossing(
+        spot(axis, 5, 5),
+        heading(axis, run, rise),
+        heading(axis, other_run, other_rise),
+      )
+      expect (rating is not none) == limit.allows(first, second)
+    }
+  }
+}
+
+fn line_toward(height: Ratio, run: Int, rise: Int) -> Line? {
+  Line.through(at(0, 0), Point { x: Ratio(run), y: height.mul(Ratio(rise, 10)) })
 }
 
 test "knows where a straight fold has no room" {

@@ -74,6 +74,9 @@ panel='--sheet 210x297 --keep-clean 177.69230769230768,0,193.84615384615384,297'
 check_in_time 1 'Exact, in 15 folds: 10 of 12 marked' --divide 13 $panel
 check_in_time 1 'no room to mark 11/13' 11/13 $panel
 
+# This height is 1000 times the root of 2, so many crossings miss a right angle by a hair.
+check_in_time 1 '15 of 47 marked' --divide 48 --sheet 1000x1414.2135623730951 --pinch 300 -a 90
+
 # Each area on the left shares some of a border with each on the right.
 panels() { for y in $(seq "$1" "$2"); do echo "-k 100,100,500,$y -k 500,100,900,$y"; done; }
 check_in_time 0 'Exact, in 67 folds: 60 of 60 marked' --divide 61 --sheet 1000x1000 $(panels 400 599)
