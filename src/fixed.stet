@@ -13,7 +13,14 @@ pub const one: Fixed = 1 << places
 // Each of these rounds down, by less than one unit.
 pub fn of(value: Ratio) -> Fixed {
   scaled = value.numerator.shl(places).div_rem_floor(value.denominator)
-  scaled?.quotient.to_i128() else panic("only shares of the sheet are held this way")
+  scaled?.quotient.to_i128() else panic("nothing larger than a share of the sheet is held this way")
+}
+
+pub fn square_root(value: Ratio) -> Fixed {
+  require not value.numerator.negative
+
+  scaled = value.numerator.shl(2 * places).div_rem_floor(value.denominator)
+  scaled?.quotient.magnitude.sqrt().to_integer().to_i128() else panic("it's at most 1")
 }
 
 pub fn quotient(numerator: Int, denominator: Int) -> Fixed {

@@ -9,3 +9,8 @@ test "a product is within a few units" (a: Top, b: Bottom, c: Top, d: Bottom) {
   (left, right) = (Ratio(a, b), Ratio(c, d))
   expect (product(of(left), of(right)) - of(left.mul(right))).abs() <= 6
 }
+
+test "a square's root is what was squared" (numerator: Top, denominator: Bottom) {
+  root = Ratio(numerator.abs(), denominator)
+  expect square_root(root.mul(root)) == of(root)
+}

@@ -43,20 +43,24 @@ pub type Sketch {
   allowance: Vector,
   proportions: (F64, F64),
   least_steepness: F64,
+  shape: Vector,  // the proportions again, but finer
+  limit: Vector,  // the cosine and the sine of the shallowest crossing
   blocked_x: List<Stretch>,
   blocked_y: List<Stretch>,
 }
 
 pub fn Sketch.new(sheet: Sheet, axis: Axis) -> Sketch {
   (along, across) = (sheet.length(axis), sheet.length(axis.other()))
-  total = along.add(across)
+  (total, least) = (along.add(across), sheet.limit.least_steepness)
   reach = Vector.of(Point { x: sheet.reach.div(along), y: sheet.reach.div(across) })
   Sketch {
     protected: Frozen.of(patches_of(sheet, sheet.cluster, axis)),
     reach,
     allowance: Vector { x: reach.x * allowance_factor, y: reach.y * allowance_factor },
     proportions: (along.div(total).to_float(), across.div(total).to_float()),
-    least_steepness: sheet.limit.least_steepness.to_float(),
+    least_steepness: least.to_float(),
+    shape: Vector.of(Point { x: along.div(total), y: across.div(total) }),
+    limit: Vector { x: fixed.square_root(Ratio(1).sub(least)), y: fixed.square_root(least) },
     blocked_x: blocked_stretches(sheet, axis),
     blocked_y: blocked_stretches(sheet, axis.other()),
   }
@@ -145,6 +149,7 @@ pub fn Sketch.can_mark(self, spot: Vector) -> Bool {
 pub fn Sketch.rate_crossing(self, center: Vector, first: Heading, second: Heading) -> F64? {
   steepness = @steepness(first, second)
   is_usable = steepness >= @least_steepness - steepness_doubt
+    and not @is_surely_shallow(first.way, second.way)
     and not @protected.is_entered(center, first.way, @allowance)
     and @can_pinch(center, second)
   if is_usable { steepness } else { none }
@@ -154,6 +159,14 @@ fn Sketch.steepness(self, first: Heading, second: Heading) -> F64 {
   (ax, ay) = (first.run * @proportions.0, first.rise * @proportions.1)
   (bx, by) = (second.run * @proportions.0, second.rise * @proportions.1)
   (ax * by - ay * bx).powi(2) / ((ax * ax + ay * ay) * (bx * bx + by * by))
+}
+
+// Floats can't tell that a crossing misses the limit by a hair, as many do if a side was rounded.
+fn Sketch.is_surely_shallow(self, first: Vector, second: Vector) -> Bool {
+  (ax, ay) = (product(first.x, @shape.x), product(first.y, @shape.y))
+  (bx, by) = (product(second.x, @shape.x), product(second.y, @shape.y))
+  (cosine, sine) = (product(ax, bx) + product(ay, by), product(ax, by) - product(ay, bx))
+  product(cosine.abs(), @limit.y) - product(sine.abs(), @limit.x) > doubt
 }
 
 fn Patches.is_entered(self, center: Vector, heading: Vector, reach: Vector) -> Bool {
