@@ -1,7 +1,6 @@
 // The protected areas, gathered into nested boxes. A crease that misses a box misses all of the
 // areas in it, so only a few of them have to be tried.
 import ./geometry { Line, Point, Rect, is_inside, is_on }
-import ./ratio { Ratio }
 import ./sheet { Edge }
 
 pub type Cluster = nothing | area(Rect) | pair(bounds: Rect, Cluster, Cluster)
@@ -24,32 +23,34 @@ pub spec fn holds_all(cluster: Cluster, areas: [Rect]) -> Bool {
   }
 }
 
-// Splits the areas in half by whichever side varies most, so that like ones end up together.
+// Splits the areas in half, in the order of whichever side gives the smallest boxes.
 pub fn Cluster.of(areas: [Rect]) -> Cluster {
   claim holds_all(result, areas)
 
   if areas.is_empty() { return :nothing }
   if areas.size == 1 { return :area(areas[0]) }
 
-  side = Edge.all.max_by(side => spread(areas, side).to_float()) else panic("there are four")
-  var sorted = copy areas
-  sorted.sort_with((a, b) => side_of(a, side).is_below(side_of(b, side)))
-  half = sorted.size / 2
+  half = areas.size / 2
+  best = Edge.all.min_by(side => {
+    trial = sorted_by_side(areas, side)
+    box_size(trial[..half]) + box_size(trial[half..])
+  }) else panic("there are four sides")
+
+  sorted = sorted_by_side(areas, best)
   Cluster.of(sorted[..half]).joined_to(Cluster.of(sorted[half..]))
 }
 
-fn side_of(area: Rect, side: Edge) -> read Ratio {
-  if side.is_far { area.high(side.axis) } else { area.low(side.axis) }
+fn sorted_by_side(areas: [Rect], side: Edge) -> List<Rect> {
+  areas.sorted_by(
+    area => (if side.is_far { area.high(side.axis) } else { area.low(side.axis) }).to_float()
+  )
 }
 
-fn spread(areas: [Rect], side: Edge) -> Ratio {
-  var least = areas[0], most = areas[0]
-  for area in areas {
-    if side_of(area, side).is_below(side_of(least, side)) { least = area }
-    if side_of(most, side).is_below(side_of(area, side)) { most = area }
-  }
+fn box_size(areas: [Rect]) -> F64 {
+  var box = areas[0]
+  for area in areas { box = box.hull(area) }
 
-  side_of(most, side).sub(side_of(least, side))
+  box.right.sub(box.left).mul(box.top.sub(box.bottom)).to_float()
 }
 
 fn Cluster.joined_to(take self, take other: Cluster) -> Cluster {

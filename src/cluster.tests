@@ -1,4 +1,5 @@
 import ./samples { area, at }
+import ./ratio { Ratio }
 
 type Tick = Int where 0 <= it <= 12
 type Side = Int where 1 <= it <= 3
