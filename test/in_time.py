@@ -2,7 +2,7 @@
 """Gives $PROGRAM the most awkward jobs that it has to answer in 10 seconds.
 
 They have up to 1,000 areas, and borders of up to 17 digits. The sheet is 1000 x 1000, so a pinch
-runs 25 each way unless a job says otherwise.
+runs 25 each way unless a job says otherwise. slow/in_time_steep.py adds a steep limit to each.
 """
 import os
 import random
@@ -57,33 +57,33 @@ def corridors(parts, half_width):
 
 
 def jobs():
-    """Yields the areas, and any options. With a limit of 90, most searches try everything."""
-    steep = ["-a", "90"]
-    yield "staircases", staircases(1000), steep
+    """Yields a name, the areas, and any options."""
+    yield "staircases", staircases(1000), []
     yield "two pairs of staircases", staircases(500) + turned(staircases(500)), []
-    yield "quarters", quarters(1000), steep
-    yield "specks", strewn(1000, 10), ["-p", "2", *steep]
-    yield "a heap of specks", strewn(1000, 1, 490, 510), ["-p", "200", *steep]
+    yield "quarters", quarters(1000), []
+    yield "specks", strewn(1000, 10), ["-p", "2"]
+    yield "a heap of specks", strewn(1000, 1, 490, 510), ["-p", "200"]
     yield "a frame that hides every edge", strewn(996, 5, 100, 200) + frame(1), []
     yield "narrow gaps", stripes(1000, 0.5), ["-p", "0.1"]
     yield "no gaps", stripes(998, 1.01) + turned(frame(11)[:2]), []
-    yield "a lattice", stripes(500, 0.1) + turned(stripes(500, 0.1)), ["-p", "0.1", *steep]
-    yield "room only by eye", stripes(998, 0.1) + [(30, 0, 970, 1), (30, 999, 970, 1000)], ["-p", "0.1"]
+    yield "a lattice", stripes(500, 0.1) + turned(stripes(500, 0.1)), ["-p", "0.1"]
+    yield "room only by eye", stripes(998, 0.1) + [
+        (30, 0, 970, 1), (30, 999, 970, 1000)], ["-p", "0.1"]
     yield "slivers on the divisions", strewn(940, 3) + [
         (1000 * count / 61 - HAIR, 0, 1000 * count / 61 + HAIR, 1000) for count in range(1, 61)], []
     yield "slivers on the halves", strewn(998, 3, 100, 200) + [
         (500 - HAIR, 0, 500 + HAIR, 1000), (0, 500 - HAIR, 1000, 500 + HAIR)], []
     yield "a margin that's a hair too narrow", [
         (25 - HAIR, 25 - HAIR, 975 + HAIR, about(900, 980)) for _ in range(1000)], []
-    yield "lanes that are a hair too narrow", corridors(61, 6) * 16, ["-p", "2", *steep]
+    yield "lanes that are a hair too narrow", corridors(61, 6) * 16, ["-p", "2"]
 
 
-def main():
+def check(*targets):
     for name, areas, options in jobs():
         assert len(areas) <= 1000, name
         for area in areas:
             options += ["-k", ",".join(f"{side:.14f}" for side in area)]
-        for target in ["-d", "61"], ["-d", "48", "--along", "height", "-b", "-c"], ["1/61"]:
+        for target in targets:
             try:
                 done = subprocess.run([os.environ["PROGRAM"], *target, "-s", "1000x1000", *options],
                                       capture_output=True, text=True, timeout=10)
@@ -93,4 +93,4 @@ def main():
 
 
 if __name__ == "__main__":
-    main()
+    check(["-d", "61"], ["-d", "48", "--along", "height", "-b", "-c"], ["1/61"])
