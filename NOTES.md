@@ -1,10 +1,7 @@
 # Notes
 
 ## Open questions about the spec
-1. What should `--both-ends` do where an end of the line is protected? The ticket says to pinch both
-   ends, but rule 3 comes first. For now that end is left alone, a sentence says so, and the exit code
-   doesn't change. That leaves one point for the straightedge. Would you like a second pinch by eye,
-   further along the line, where there's room for one?
+None.
 
 ## Rules that must always hold
 1. Every fold uses only edges and marks that are already on the sheet.
@@ -22,6 +19,8 @@
 11. `--both-ends` never takes away a pinch that I'd have made without it.
 12. I'm warned of every guide that's parallel to a mark and less than half a pinch length from it, and
     of no other.
+13. `--divide` answers within 10 seconds with up to 1,000 areas, however they overlap, and with borders
+    of up to 17 digits.
 
 ## Other rules
 - Fewer folds come first, and then the steeper crossing. One fold may be pinched in several places.
@@ -44,6 +43,7 @@
   rounded up by a hair, since its sine can't be held exactly.
 - The search tries halving alone, each pair of lines that take up to ten halvings each, and some
   crossings that are worked out from the fraction, which reach larger denominators.
+- A run for one fraction never brings two pinches together.
 - With no exact sequence, it says "no room to mark" if no stretch of the target's line is free. If
   some is, but a pinch of the usual length fits nowhere, it says "no room for a pinch this long".
   Otherwise it says that none was found.
@@ -77,5 +77,6 @@
   the usual length. Each edge is named once, the bottom or left one first. Guides get nothing more,
   and nor does a fold that's creased from edge to edge.
 - No fold is lined up by an extra pinch, and the exit code is the same as without the option.
-- An end is left alone if its pinch would enter a protected area. A sentence says so, after the
-  steps or in the list of divisions, and after any sentence about a full crease.
+- An end is left alone if its pinch would enter a protected area, and no pinch by eye takes its place.
+  A sentence says so, after the steps or in the list of divisions, and after any sentence about a full
+  crease.

@@ -58,8 +58,8 @@ with each such spot protected, and then with each spot that those trials pinch i
 fewer such pinches, as many divisions and no more folds, you get one as good, even if its crossing is
 shallower, within your limit. This has three limits:
 - A trial protects just the point where the division meets that edge, and not an area around it.
-- There are at most 40 trials, with single spots first. Together they search for about as long as one
-  full search for 60 divisions, and after that a trial only finds the crossings that are worked out
+- There are at most 40 trials, with single spots first. Together they may do two thirds of the work of
+  the longest search for 60 divisions. After that, a trial finds only the crossings that are worked out
   from the fraction.
 - A trial is passed over if it leaves out more of the divisions that runs of their own can mark.
 
@@ -132,7 +132,8 @@ what each kind of step means there. For any job:
 - Each sequence uses the size, direction, areas, limit and any pinch length that were read from the
   command line.
 - For one fraction, the exit code is 0 only with an exact sequence, and 1 only if none was found. With
-  `--divide`, it's 0 only if the list names a step for every division, and 1 only if it doesn't.
+  `--divide`, it's 0 only if the list names a step for every division, and 1 only if it doesn't. A
+  request for the help is the one other way to get 0.
 
 The proofs start from the options once they're read, and stop where the steps are put into words.
 They take each fold and pinch to be made exactly as described, apart from the allowance for a pinch by
@@ -167,5 +168,7 @@ separate model, and check every rule there.
 - That a division is pinched in its usual place, and that without `--both-ends`, a later fold uses any
   pinch at the opposite edge. That protecting such a pinch gives no sequence with fewer of them, as
   many divisions and no more folds.
-- That `--divide` takes under 10 seconds, with up to 1,000 areas. It doesn't yet where hundreds of
-  overlapping areas meet at one border (see REVIEWS.md).
+- That lost output gives exit code 3, even if it's the help.
+- That `--divide` takes under 10 seconds with up to 1,000 areas, however they overlap, and with borders
+  of up to 17 digits. test/in_time.py times awkward layouts, and slow/in_time_steep.py adds a steep
+  limit. A number of over 30 digits is still kept exact, but can make the search slow.

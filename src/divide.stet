@@ -10,8 +10,8 @@ import ./sequence { Pinches, Sequence }
 import ./sheet { Edge, Sheet }
 import ./sketch { Sketch }
 
-// These keep the hunt for stray pinches within the 10 seconds that dividing has. The tries are
-// those of about one full search for 60 divisions.
+// These keep the hunt for stray pinches within the 10 seconds that dividing has. The longest search
+// for 60 divisions takes 6,000,000 tries.
 const most_trials = 40
 const most_tries = 4_000_000
 
