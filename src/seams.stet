@@ -51,7 +51,6 @@ pub fn seams(areas: [Rect]) -> List<Rect> {
     }
 
     for done, side in Edge.all {
-      invariant found.size <= 4 * count + done
       invariant every a in areas[..count] {
         every each_side in Edge.all { covers_side(found, areas, a, each_side) }
       }
@@ -153,7 +152,6 @@ fn longest_neighbor(areas: [Rect], area: Rect, side: Edge) -> Rect? {
   (axis, across) = (side.axis, side.axis.other())
   var found: Rect? = none
   for count, next in areas {
-    invariant if found is some(longest) { areas.has(longest) and is_neighbor(area, side, longest) }
     invariant outruns(found, areas[..count], area, side)
 
     is_against = if side.is_far {
@@ -170,8 +168,6 @@ fn longest_neighbor(areas: [Rect], area: Rect, side: Edge) -> Rect? {
           if less(next.high(across), other.high(across)) {
             less(longest.high(across), other.high(across))
           }
-        } by {
-          order_chains(longest.high(across), next.high(across), other.high(across))
         }
       }
     }

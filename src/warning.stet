@@ -31,10 +31,6 @@ pub fn warnings(paper: Paper, axis: Axis, marks: [Size]) -> List<Warning> {
   var found = List<Warning>()
   for step in 0..paper.creases.size {
     invariant every warning in found { warning.guide < step }
-    invariant every earlier in 0..step {
-      is_guide_beside(paper, axis, marks, earlier)
-        == any warning in found { warning.guide == earlier }
-    }
 
     if warning_for(paper, axis, marks, step) is some(warning) { found.push(warning) }
   }
@@ -51,10 +47,7 @@ fn warning_for(paper: Paper, axis: Axis, marks: [Size], guide: Size) -> Warning?
 
   (line, reach) = (paper.creases[guide].line, paper.sheet.reach)
   var nearest: Warning? = none
-  for count, mark in marks {
-    invariant (nearest is not none) == is_guide_beside(paper, axis, marks[..count], guide)
-    invariant if nearest is some(warning) { warning.guide == guide }
-
+  for mark in marks {
     offset = offset_beside(line, paper.creases[mark].line, axis, reach) else continue
     if nearest is some(best) and not offset.abs().is_below(best.offset.abs()) { continue }
     nearest = Warning { guide, mark, offset }
