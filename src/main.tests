@@ -3,18 +3,22 @@ import server/scenarios { CommandResult, run_command }
 
 fn with_tool(scene: fn()) { scenarios.run(main, autostart: false, scene) }
 
+// Returns the paragraph that every answer opens with.
+fn opening(target: Str, pinch: F64) -> Text {
+  """
+    Target: {target}.
+    Line each fold up loosely, press only where it says, and unfold.
+    A pinch runs {pinch} each way from its center, or {2.0 * pinch} if it's placed by eye.
+
+
+    """
+}
+
 // Returns the whole result of a job for 1/2 of a 100 x 100 sheet, with a pinch of 2.
 fn half_result(exit_code: u8, verdict: Str, axis: Axis = :width) -> CommandResult {
   edge = if axis == :width { "left" } else { "bottom" }
-  stdout = """
-    Target: 1/2 of the {axis.name} of a 100 x 100 sheet, 50 from the {edge} edge.
-    Line each fold up loosely, press only where it says, and unfold.
-    A pinch runs 2 each way from its center, or 4 if it's placed by eye.
-
-    {verdict}
-
-    """
-  CommandResult { exit_code, stdout }
+  target = "1/2 of the {axis.name} of a 100 x 100 sheet, 50 from the {edge} edge"
+  CommandResult { exit_code, stdout: "{opening(target, pinch: 2.0)}{verdict}\n" }
 }
 
 fn halved(press: Str) -> CommandResult {
@@ -61,6 +65,62 @@ test "prints the three closest approximations, with their errors" with scenarios
   })
 }
 
+test "approximations are printed even if there's no exact sequence" with scenarios {
+  stdout = opening("1/3 of the width of a 96 x 96 sheet, 32 from the left edge", pinch: 2.4) + """
+    No exact sequence was found. A shorter --pinch, a lower --min-angle or less to keep clean may help.
+
+    Approximate, in 7 folds: 43/128
+    Error: 1/384 of the width, which is 0.25 right of the target.
+      1. Bring the left edge to the right edge (1/2 across).
+         Pinch at the bottom edge.
+      2. Bring the right edge to pinch 1 (3/4 across).
+         Pinch at the bottom edge.
+      3. Bring the left edge to pinch 2 (3/8 across).
+         Pinch at the bottom edge.
+      4. Bring the right edge to pinch 3 (11/16 across).
+         Pinch at the bottom edge.
+      5. Bring the left edge to pinch 4 (11/32 across).
+         Pinch at the bottom edge.
+      6. Bring the right edge to pinch 5 (43/64 across).
+         Pinch at the bottom edge.
+      7. Bring the left edge to pinch 6 (43/128 across).
+         Pinch at the bottom edge.
+    Step 5 is only a guide, and lies 0.75 right of 43/128.
+
+    Approximate, in 6 folds: 21/64
+    Error: -1/192 of the width, which is 0.5 left of the target.
+      1. Bring the left edge to the right edge (1/2 across).
+         Pinch at the bottom edge.
+      2. Bring the left edge to pinch 1 (1/4 across).
+         Pinch at the bottom edge.
+      3. Bring the right edge to pinch 2 (5/8 across).
+         Pinch at the bottom edge.
+      4. Bring the left edge to pinch 3 (5/16 across).
+         Pinch at the bottom edge.
+      5. Bring the right edge to pinch 4 (21/32 across).
+         Pinch at the bottom edge.
+      6. Bring the left edge to pinch 5 (21/64 across).
+         Pinch at the bottom edge.
+
+    Approximate, in 5 folds: 11/32
+    Error: 1/96 of the width, which is 1 right of the target.
+      1. Bring the left edge to the right edge (1/2 across).
+         Pinch at the bottom edge.
+      2. Bring the right edge to pinch 1 (3/4 across).
+         Pinch at the bottom edge.
+      3. Bring the left edge to pinch 2 (3/8 across).
+         Pinch at the bottom edge.
+      4. Bring the right edge to pinch 3 (11/16 across).
+         Pinch at the bottom edge.
+      5. Bring the left edge to pinch 4 (11/32 across).
+         Pinch at the bottom edge.
+
+    """
+  with_tool(() => {
+    expect run_command("1/3 -s 96x96 -a 90") == CommandResult { exit_code: 1, stdout }
+  })
+}
+
 test "the last fold is a full crease only if it's asked for and stays clean" with scenarios {
   with_tool(() => {
     expect not run_command("1/4").stdout.contains("Crease")
@@ -104,6 +164,14 @@ test "a pinch by eye passes over a narrow gap for a wider one" with scenarios {
   with_tool(() => {
     expect run_command("1/2 -s 100x100 -p 2 -k 0,0,100,20 -k 0,30,100,60 -k 0,80,100,100")
       == halved("Pinch by eye around 1/2 across (50%) and 7/10 up (70%).")
+  })
+}
+
+// The gap runs from 30 to 80, but the pinch is midway from 20, where the first area ends.
+test "a pinch by eye can be off the middle of its gap where areas overlap" with scenarios {
+  with_tool(() => {
+    expect run_command("1/2 -s 100x100 -p 2 -k 0,0,100,20 -k 0,10,100,30 -k 0,80,100,100")
+      == halved("Pinch by eye around 1/2 across (50%) and 1/2 up (50%).")
   })
 }
 
@@ -243,6 +311,34 @@ test "a division waits for two pinches at the same edge" with scenarios {
   })
 }
 
+// 1/4 has room only at the top, and nothing to the right of 1/2 has any.
+test "a division is pinched at the opposite edge too if that reaches another" with scenarios {
+  stdout = opening("8 equal parts of the width of a 160 x 100 sheet, each 20", pinch: 2.5) + """
+    Exact, in 4 folds: 4 of 7 marked
+      1. Bring the left edge to the right edge (1/2 across).
+         Pinch at the bottom edge, and at the top edge.
+      2. Bring the left edge to pinch 1 (1/4 across).
+         Pinch at the top edge.
+      3. Bring the left edge to pinch 2 (1/8 across).
+         Pinch at the bottom edge.
+      4. Bring pinch 2 to pinch 1, along the top edge (3/8 across).
+         Pinch at the bottom edge.
+
+    1/8: pinch 3, 20 from the left edge.
+    1/4: pinch 2, 40 from the left edge.
+    3/8: pinch 4, 60 from the left edge.
+    1/2: pinch 1, 80 from the left edge.
+    5/8: No exact sequence: the protected areas leave no room to mark 5/8 of the width.
+    3/4: No exact sequence: the protected areas leave no room to mark 3/4 of the width.
+    7/8: No exact sequence: the protected areas leave no room to mark 7/8 of the width.
+
+    """
+  with_tool(() => {
+    expect run_command("-d 8 -s 160x100 -k 35,0,45,30 -k 90,0,160,100")
+      == CommandResult { exit_code: 1, stdout }
+  })
+}
+
 test "sixths of a square need no pinch at the top edge" with scenarios {
   stdout = """
     Target: 6 equal parts of the width of a 100 x 100 sheet, each 50/3 (about 16.667).
@@ -356,6 +452,27 @@ test "each division is creased in full at its own step, if that stays clean" wit
     """
   with_tool(() => {
     expect run_command("-d 4 -s 100x120 --along height -c -k 40,20,60,40")
+      == CommandResult { exit_code: 0, stdout }
+  })
+}
+
+test "a division isn't creased in full along a border that two areas share" with scenarios {
+  stdout = opening("4 equal parts of the width of a 100 x 100 sheet, each 25", pinch: 2.0) + """
+    Exact, in 3 folds: 3 of 3 marked
+      1. Bring the left edge to the right edge (1/2 across).
+         Pinch at the bottom edge.
+      2. Bring the left edge to pinch 1 (1/4 across).
+         Pinch at the bottom edge.
+      3. Bring the right edge to pinch 1 (3/4 across).
+         Pinch at the bottom edge.
+
+    1/4: pinch 2, 25 from the left edge. A full crease would enter a protected area.
+    1/2: pinch 1, 50 from the left edge. A full crease would enter a protected area.
+    3/4: pinch 3, 75 from the left edge. A full crease would enter a protected area.
+
+    """
+  with_tool(() => {
+    expect run_command("-d 4 -s 100x100 -p 2 -k 0,40,50,100 -k 50,40,100,100 -c")
       == CommandResult { exit_code: 0, stdout }
   })
 }
@@ -522,6 +639,7 @@ test "a protected end isn't pinched, and the usual pinch stays" with scenarios {
   (areas, press) = each(
     ("-k 0,50,100,98.1", "Pinch at the bottom edge."),
     ("-k 0,1.9,100,50", "Pinch at the top edge."),
+    ("-k 0,0,100,20", "Pinch at the top edge."),
     ("-k 0,99,50,100 -k 50,99,100,100", "Pinch at the bottom edge."),
     ("-k 0,0,100,44 -k 0,56,100,100", "Pinch by eye around 1/2 across (50%) and 1/2 up (50%)."),
   )
@@ -652,6 +770,34 @@ test "a division names each edge once, and says so if one of its ends is protect
   })
 }
 
+test "a full crease replaces both pinches, and a division that has neither says so twice"
+    with scenarios {
+  stdout = opening("8 equal parts of the width of a 160 x 100 sheet, each 20", pinch: 2.5) + """
+    Exact, in 4 folds: 4 of 7 marked
+      1. Bring the left edge to the right edge (1/2 across).
+         Crease from edge to edge.
+      2. Bring the left edge to crease 1 (1/4 across).
+         Pinch at the top edge.
+      3. Bring the left edge to pinch 2 (1/8 across).
+         Crease from edge to edge.
+      4. Bring pinch 2 to crease 1, along the top edge (3/8 across).
+         Crease from edge to edge.
+
+    1/8: crease 3, 20 from the left edge.
+    1/4: pinch 2, 40 from the left edge. A full crease would enter a protected area. Pinching both ends would enter a protected area.
+    3/8: crease 4, 60 from the left edge.
+    1/2: crease 1, 80 from the left edge.
+    5/8: No exact sequence: the protected areas leave no room to mark 5/8 of the width.
+    3/4: No exact sequence: the protected areas leave no room to mark 3/4 of the width.
+    7/8: No exact sequence: the protected areas leave no room to mark 7/8 of the width.
+
+    """
+  with_tool(() => {
+    expect run_command("-d 8 -s 160x100 -k 35,0,45,30 -k 90,0,160,100 -c -b")
+      == CommandResult { exit_code: 1, stdout }
+  })
+}
+
 test "an extra pinch never lines up a fold, even where it would let one come sooner"
     with scenarios {
   with_tool(() => {
@@ -734,6 +880,27 @@ test "an approximation's warning names its own mark, after any other sentence" w
     warning = "Step 5 is only a guide, and lies 1.640625 right of 43/128."
     expect stdout.contains("{stays_a_pinch}\n{warning}\n\nApproximate, in 6 folds")
     expect stdout.count("only a guide") == 1
+  })
+}
+
+test "a full crease gets its warning too" with scenarios {
+  stdout =
+    opening("1/4 of the width of a 100 x 100 sheet, 25 from the left edge", pinch: 51.0) + """
+      Exact, in 2 folds: 1/4
+        1. Bring the left edge to the right edge (1/2 across).
+           Pinch at the bottom edge.
+        2. Bring the left edge to pinch 1 (1/4 across).
+           Crease from edge to edge.
+      Step 1 is only a guide, and lies 25 right of 1/4.
+
+      Approximate, in 1 fold: 1/2
+      Error: 1/4 of the width, which is 25 right of the target.
+        1. Bring the left edge to the right edge (1/2 across).
+           Crease from edge to edge.
+
+      """
+  with_tool(() => {
+    expect run_command("1/4 -s 100x100 -p 51 -c") == CommandResult { exit_code: 0, stdout }
   })
 }
 
