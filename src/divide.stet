@@ -15,7 +15,7 @@ import ./sketch { Sketch }
 const most_trials = 40
 const most_tries = 4_000_000
 
-pub fn divide(sheet: Sheet, axis: Axis, parts: Parts, wants_crease: Bool = false) -> Marking {
+pub fn divide(sheet: Sheet, axis: Axis, parts: Parts) -> Marking {
   claim result.paper.sheet == sheet and result.axis == axis and result.parts == parts
 
   job = Job {
@@ -26,7 +26,7 @@ pub fn divide(sheet: Sheet, axis: Axis, parts: Parts, wants_crease: Bool = false
   }
 
   sequence = job.without_stray_pinches(sheet, job.best_sequence())
-  Marking(sheet, axis, parts, sequence.steps, wants_crease) catch _ {
+  Marking(sheet, axis, parts, sequence.steps) catch _ {
     panic("each step uses marks that are there, and is pinched where there's room")
   }
 }

@@ -8,6 +8,7 @@ import ./angle { AngleLimit }
 import ./approximate { approximations }
 import ./divide { divide }
 import ./exact { find_exact }
+import ./finish { Finish }
 import ./geometry { Axis, Rect }
 import ./marking { Parts }
 import ./ratio { Ratio, parse }
@@ -100,61 +101,68 @@ spec fn is_sheet_for(options: Options, sheet: Sheet) -> Bool {
     }
 }
 
+spec fn is_finish_for(options: Options, finish: Finish) -> Bool {
+  finish.full_crease == options.crease and finish.both_ends == options.both_ends
+}
+
 fn main() -> u8 {
   // The report is about the job that was asked for.
-  claim before report(used, along, fraction, _, _, crease, both_ends) {
+  claim before report(used, along, fraction, longest, shorter) {
     any cli.read<Options>(_, _, _, _, _) returned asked {
       is_sheet_for(asked, used)
         and along == asked.along
         and asked.fraction == fraction
-        and crease == asked.crease
-        and both_ends == asked.both_ends
+        and (if longest is some(plan) { is_finish_for(asked, plan.finish) })
+        and every plan in shorter { is_finish_for(asked, plan.finish) }
     }
   }
 
-  claim before report_divisions(marking, crease, both_ends) {
+  claim before report_divisions(marking) {
     any cli.read<Options>(_, _, _, _, _) returned asked {
       is_sheet_for(asked, marking.paper.sheet)
         and marking.axis == asked.along
         and asked.divide is some(count)
         and marking.parts == count.parts
-        and crease == asked.crease
-        and both_ends == asked.both_ends
+        and is_finish_for(asked, marking.finish)
     }
   }
 
   claim before print_help(request) { request.reason == :help }
   claim if result <= 1 and print_help never called {
-    (any report(_, _, _, found, _, _, _) returned _ { (result == 0) == (found is not none) })
-      or any report_divisions(marking, _, _) returned _ {
+    (any report(_, _, _, found, _) returned _ { (result == 0) == (found is not none) })
+      or any report_divisions(marking) returned _ {
         (result == 0) == every division in marking.divisions { division.step is not none }
       }
   }
 
   options = cli.read<Options>("foldmark", prints_help: false) catch e {
-    return if e.reason == :help { print_help(e) } else { cli.report(e) }
+    return if e.reason == :help { print_help(e) } else { refuse(e) }
   }
 
   (size, axis) = (options.sheet, options.along)
   areas = options.keep_clean.map(area => area.rect)
   sheet = Sheet(size.width, size.height, areas, options.min_angle, options.pinch) catch e {
-    return cli.report(cli.invalid("foldmark", e.message))
+    return refuse(cli.invalid("foldmark", e.message))
   }
 
+  finish = Finish { full_crease: options.crease, both_ends: options.both_ends }
   (text, is_marked) = if options.divide is some(count) {
-    marking = divide(sheet, axis, count.parts, options.crease)
-    (report_divisions(marking, options.crease, options.both_ends), marking.is_complete())
+    marking = divide(sheet, axis, count.parts).finished(finish)
+    (report_divisions(marking), marking.is_complete())
   } else {
     target = options.fraction else panic("one of the two is given")
-    exact = find_exact(sheet, axis, target)
-    simpler = approximations(sheet, axis, target, exact)
-    (
-      report(sheet, axis, target, exact, simpler, options.crease, options.both_ends),
-      exact is not none,
-    )
+    exact = find_exact(sheet, axis, target)?.finished(finish)
+    simpler = approximations(sheet, axis, target, exact).map(plan => plan.finished(finish))
+    (report(sheet, axis, target, exact, simpler), exact is not none)
   }
 
   print(text, if is_marked { 0 } else { 1 })
+}
+
+fn refuse(mistake: cli.Error) -> u8 {
+  claim if mistake.reason != :help { result == 2 }
+
+  cli.report(mistake)
 }
 
 fn print_help(request: cli.Error) -> u8 {

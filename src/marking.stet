@@ -1,8 +1,8 @@
-// A finished sequence of folds that divides a sheet into equal parts, and which step marks each
+// A whole sequence of folds that divides a sheet into equal parts, and which step marks each
 // division.
 import ./geometry { Axis, Line, lies_at }
-import ./meaning { only_adds_presses }
-import ./paper { Crease, Paper, Step }
+import ./finish { Finish, is_finish_of }
+import ./paper { Paper, Step }
 import ./ratio { Ratio }
 import ./sheet { Sheet }
 
@@ -16,6 +16,7 @@ pub type Marking {
   pub readonly axis: Axis,
   pub readonly parts: Parts,
   pub readonly divisions: List<Division>,
+  pub readonly finish: Finish = Finish {},  // what has been applied to the paper
 }
   // Each division is listed once, lowest first.
   claim @divisions.size == @parts - 1
@@ -52,49 +53,23 @@ spec fn lies_on_share(sheet: Sheet, line: Line, axis: Axis, share: Ratio) -> Boo
   }
 }
 
-spec fn follows(creases: [Crease], steps: [Step], may_be_full: Bool) -> Bool {
-  creases.size == steps.size and every index, crease in creases {
-    crease.step.fold == steps[index].fold
-      and (crease.step.presses == steps[index].presses
-        or (may_be_full and crease.step.presses == [:full]))
-  }
-}
-
 // Returns the divisions' shares of the sheet, lowest first.
 pub fn shares(parts: Parts) -> List<Ratio> {
   List.filled_by(parts - 1, index => Ratio(index + 1, parts))
 }
 
 // Takes the steps on a fresh sheet. The divisions are found on the paper, whatever was intended.
-// With `wants_crease`, each is creased from edge to edge at its own step, if that's allowed.
-pub fn Marking.new(
-  sheet: Sheet,
-  axis: Axis,
-  parts: Parts,
-  steps: [Step],
-  wants_crease: Bool = false,
-) -> Marking {
+pub fn Marking.new(sheet: Sheet, axis: Axis, parts: Parts, steps: [Step]) -> Marking {
   claim if succeeds {
     result.paper.sheet == sheet and result.axis == axis and result.parts == parts
   }
 
-  // A full crease changes no fold, and is made only on request.
-  claim if succeeds { follows(result.paper.creases, steps, wants_crease) }
+  claim if succeeds { result.paper.creases.map(crease => crease.step) == steps }
 
-  targets = shares(parts)
   var paper = Paper(sheet)
-  for index, step in steps {
-    // A full crease touches only the step that was just made, so the earlier ones stay as they are.
-    invariant paper.sheet == sheet and follows(paper.creases, steps[..index], wants_crease)
+  for step in steps { paper.fold(step) }
 
-    paper.fold(step)
-    line = paper.creases[index].line
-    if wants_crease and targets.any(share => is_on_share(sheet, line, axis, share)) {
-      paper.crease_in_full() catch :enters_protected_area {}
-    }
-  }
-
-  divisions = targets.map(share => Division {
+  divisions = shares(parts).map(share => Division {
     share,
     step: paper.creases.find_where(crease => is_on_share(sheet, crease.line, axis, share)),
   })
@@ -102,27 +77,22 @@ pub fn Marking.new(
   Marking { paper, axis, parts, divisions }
 }
 
-// Returns the same marking with each marked division pinched at each end that isn't protected. The
-// folds are all settled by now, so none of them can come to rely on an extra pinch.
-pub fn Marking.with_both_ends(self) -> Marking {
-  claim result.paper.sheet == @paper.sheet and result.axis == @axis
-  claim result.parts == @parts and result.divisions == @divisions
-  claim only_adds_presses(@paper.creases, result.paper.creases)
-  claim leaves_guides_alone(self, result.paper)
+pub fn Marking.finished(self, finish: Finish) -> Marking {
+  claim result.axis == @axis and result.parts == @parts and result.divisions == @divisions
+  claim result.finish == finish
+  claim if finish.apply(@paper, @axis, @marks()) returns applied { result.paper == applied }
+  claim is_finish_of(@paper, result.paper, @marks(), finish)
 
-  var paper = @paper
-  for division in @divisions {
-    if division.step is some(step) { paper.pinch_ends(step, @axis) }
-  }
-
-  Marking { paper, axis: @axis, parts: @parts, divisions: @divisions }
+  Marking { ..self, paper: finish.apply(@paper, @axis, @marks()), finish }
 }
 
-spec fn leaves_guides_alone(marking: Marking, paper: Paper) -> Bool {
-  paper.creases.size == marking.paper.creases.size and every turn, crease in paper.creases {
-    crease == marking.paper.creases[turn]
-      or any division in marking.divisions { division.step == turn }
+// Returns the steps that mark a division, the lowest division first.
+pub fn Marking.marks(self) -> List<Size> {
+  claim every step in result {
+    any division in @divisions { division.step == step }
   }
+
+  @divisions.filter_map(division => division.step)
 }
 
 fn is_on_share(sheet: Sheet, line: Line, axis: Axis, share: Ratio) -> Bool {

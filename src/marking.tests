@@ -37,7 +37,7 @@ test "only a step that's square to the axis marks a division" {
 
 test "a division is creased in full if that stays clean, and a guide never is" {
   sheet = sheet_of(100, 100, [area(20, 70, 30, 80)])
-  marking = Marking(sheet, :width, 4, halvings(), wants_crease: true)
+  marking = Marking(sheet, :width, 4, halvings()).finished(Finish { full_crease: true })
   expect marking.paper.creases.map(crease => crease.is_full()) == [false, true, false, false]
 }
 

@@ -144,15 +144,22 @@ pub spec fn follows_its_step(sheet: Sheet, earlier: [Crease], crease: Crease) ->
     }
 }
 
-// The same folds are made in the same order and along the same lines, and each is still pressed
-// wherever it was.
+// It's the same fold along the same line, and it's still pressed wherever it was.
+pub spec fn keeps_presses(was: Crease, now: Crease) -> Bool {
+  now.step.fold == was.step.fold
+    and now.line == was.line
+    and was.step.presses.is_prefix_of(now.step.presses)
+    and was.extents.is_prefix_of(now.extents)
+}
+
+// The same folds are made in the same order, and each keeps its presses.
 pub spec fn only_adds_presses(was: [Crease], now: [Crease]) -> Bool {
-  now.size == was.size and every turn, crease in was {
-    now[turn].step.fold == crease.step.fold
-      and now[turn].line == crease.line
-      and crease.step.presses.is_prefix_of(now[turn].step.presses)
-      and crease.extents.is_prefix_of(now[turn].extents)
-  }
+  now.size == was.size and every turn, crease in was { keeps_presses(crease, now[turn]) }
+}
+
+// It's the same fold along the same line, but it's now pressed all along.
+pub spec fn is_creased_in_full(was: Crease, now: Crease) -> Bool {
+  now.step.fold == was.step.fold and now.line == was.line and now.step.presses == [:full]
 }
 
 // A landmark names just one spot, so the designer can't find it anywhere else.

@@ -7,8 +7,9 @@ import ./geometry {
   same_point,
 }
 import ./meaning {
-  brings_edge_to, follows_its_step, has_allowance, is_extent_of, is_landmark_at, is_lined_up,
-  is_pressed_at, is_pressed_on_edge, is_seen_at, only_adds_presses, runs_along,
+  brings_edge_to, follows_its_step, has_allowance, is_creased_in_full, is_extent_of, is_landmark_at,
+  is_lined_up, keeps_presses, is_pressed_at, is_pressed_on_edge, is_seen_at, only_adds_presses,
+  runs_along,
 }
 import ./ratio { Ratio, close_if_slid, close_to_same, is_no_further }
 import ./sheet { Edge, Sheet, keeps_clean }
@@ -119,28 +120,27 @@ pub fn Paper.fold(edit self, step: Step) {
   @creases.push(Crease { step, line, extents })
 }
 
-// Presses the last fold from edge to edge, in place of its pinches.
-pub fn Paper.crease_in_full(edit self) {
-  require not @creases.is_empty()
-  claim if succeeds { is_creased_in_full(old self, self) }
+// Presses a step from edge to edge in place of its pinches, unless that would enter a protected
+// area.
+pub fn Paper.crease_if_clean(edit self, turn: Size) {
+  require turn < @creases.size
+  claim @sheet == old @sheet and @creases.size == (old @creases).size
+  claim @creases == old @creases or is_creased_in_full((old @creases)[turn], @creases[turn])
+  claim every other, crease in @creases { other == turn or crease == (old @creases)[other] }
 
-  last = @creases.size - 1
-  extent = @extent_of(@creases[last].line, :full)
-  if not @sheet.may_crease(@creases[last].line, extent) { fail Refusal.enters_protected_area }
-  @creases[last].step.presses = [:full]
-  @creases[last].extents = [extent]
-}
+  extent = @extent_of(@creases[turn].line, :full) catch _ {
+    panic("any fold can be pressed all along")
+  }
 
-// The only change is that the last fold is pressed all along.
-pub spec fn is_creased_in_full(was: Paper, now: Paper) -> Bool {
-  last = was.creases.size - 1
-  now.sheet == was.sheet
-    and now.creases.size == was.creases.size
-    and last >= 0
-    and now.creases[..last] == was.creases[..last]
-    and now.creases[last].line == was.creases[last].line
-    and now.creases[last].step.fold == was.creases[last].step.fold
-    and now.creases[last].step.presses == [:full]
+  if not @sheet.may_crease(@creases[turn].line, extent) { return }
+  @creases[turn].step.presses = [:full]
+  @creases[turn].extents = [extent]
+
+  // A full crease hides nothing, so each step still has the marks that it was lined up by.
+  prove hides_nothing(@sheet, old @creases, @creases)
+  prove every index, crease in @creases { follows_its_step(@sheet, @creases[..index], crease) } by {
+    still_follows(@sheet, (old @creases)[..index], @creases[..index], (old @creases)[index])
+  }
 }
 
 // Has a step that's square to the axis pinch each end of its line too, unless that end is
@@ -149,6 +149,7 @@ pub fn Paper.pinch_ends(edit self, turn: Size, axis: Axis) {
   require turn < @creases.size
   claim @sheet == old @sheet and only_adds_presses(old @creases, @creases)
   claim every other, crease in @creases { other == turn or crease == (old @creases)[other] }
+  claim if (old @creases)[turn].step.presses.has(:full) { @creases == old @creases }
 
   for edge in @creases[turn].bare_ends(axis) { @pinch_if_clean(turn, edge) }
 }
@@ -165,7 +166,7 @@ fn Paper.pinch_if_clean(edit self, turn: Size, edge: Edge) {
   @creases[turn].extents.push(extent)
 
   // An extra pinch hides nothing, so each step still has the marks that it was lined up by.
-  prove only_adds_presses(old @creases, @creases)
+  prove hides_nothing(@sheet, old @creases, @creases)
   prove every index, crease in @creases { follows_its_step(@sheet, @creases[..index], crease) } by {
     still_follows(@sheet, (old @creases)[..index], @creases[..index], (old @creases)[index])
   }

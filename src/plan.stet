@@ -1,11 +1,16 @@
-// A finished sequence of folds, and the share of the sheet that its last crease marks.
+// A whole sequence of folds, and the share of the sheet that its last crease marks.
 import ./geometry { Axis, Point, coordinate, is_on }
-import ./meaning { only_adds_presses }
-import ./paper { Paper, Refusal, Step, is_creased_in_full }
+import ./finish { Finish, is_finish_of }
+import ./paper { Paper, Refusal, Step }
 import ./ratio { Ratio, keeps_sign, same }
 import ./sheet { Sheet }
 
-pub type Plan { pub readonly paper: Paper, pub readonly axis: Axis, pub readonly share: Ratio }
+pub type Plan {
+  pub readonly paper: Paper,
+  pub readonly axis: Axis,
+  pub readonly share: Ratio,
+  pub readonly finish: Finish = Finish {},  // what has been applied to the paper
+}
   claim lands_on(@paper, @axis, @share)
 
 // The last crease is square to the axis, at this share of the way along it.
@@ -48,33 +53,16 @@ pub fn Plan.new(sheet: Sheet, axis: Axis, steps: [Step]) -> Plan {
   Plan { paper, axis, share }
 }
 
-// Returns the same plan with its last fold creased from edge to edge, if that's allowed.
-pub fn Plan.with_full_crease(self) -> Plan? {
-  claim if result is some(plan) {
-    plan.axis == @axis and plan.share == @share and plan.fold_count() == @fold_count()
-  }
+pub fn Plan.finished(self, finish: Finish) -> Plan {
+  claim result.axis == @axis and result.share == @share and result.finish == finish
+  claim if finish.apply(@paper, @axis, [@mark()]) returns applied { result.paper == applied }
+  claim is_finish_of(@paper, result.paper, [@paper.creases.size - 1], finish)
 
-  claim if result is some(plan) { is_creased_in_full(@paper, plan.paper) }
-
-  var paper = @paper
-  paper.crease_in_full() catch _ { return none }
-  Plan { paper, axis: @axis, share: @share }
+  Plan { ..self, paper: finish.apply(@paper, @axis, [@mark()]), finish }
 }
 
-// Returns the same plan with its last fold pinched at each end that isn't protected.
-pub fn Plan.with_both_ends(self) -> Plan {
-  claim result.paper.sheet == @paper.sheet and result.axis == @axis and result.share == @share
-  claim only_adds_presses(@paper.creases, result.paper.creases)
-  claim every turn in 0..@fold_count() - 1 { result.paper.creases[turn] == @paper.creases[turn] }
-
-  var paper = @paper
-  paper.pinch_ends(@fold_count() - 1, @axis)
-  Plan { paper, axis: @axis, share: @share }
-}
-
-pub fn Plan.has_bare_end(self) -> Bool {
-  not @paper.creases[@fold_count() - 1].bare_ends(@axis).is_empty()
-}
+// Returns the step that marks the share, which is the last.
+pub fn Plan.mark(self) -> Size { @fold_count() - 1 }
 
 pub fn Plan.fold_count(self) -> Size { @paper.creases.size }
 

@@ -3,7 +3,7 @@ import ./approximate { approximates }
 import ./geometry { Axis }
 import ./instructions { instructions, mark_name }
 import ./marking { Division, Marking }
-import ./meaning { only_adds_presses }
+import ./finish { Extra }
 import ./paper { Paper }
 import ./plan { Plan, lands_on }
 import ./ratio { Ratio, parse }
@@ -20,8 +20,6 @@ pub fn report(
   target: Ratio,
   exact: Plan?,
   approximations: [Plan],
-  wants_crease: Bool,
-  wants_both_ends: Bool,
 ) -> Text {
   proved require if exact is some(plan) {
     plan.paper.sheet == sheet and plan.axis == axis and lands_on(plan.paper, axis, target)
@@ -29,10 +27,12 @@ pub fn report(
 
   proved require every plan in approximations { approximates(plan, sheet, axis, target, exact) }
 
-  // Each sequence that's put into words is for this job, even after a full crease or an extra
-  // pinch.
+  // Each sequence is put into words just as it was given, and is for this job.
   claim before section(plan, goal) {
-    plan.paper.sheet == sheet and plan.axis == axis and goal == target
+    (exact == plan or approximations.has(plan))
+      and plan.paper.sheet == sheet
+      and plan.axis == axis
+      and goal == target
   }
 
   // None hits the target under "No exact sequence", and each that misses is shorter than the exact
@@ -48,13 +48,13 @@ pub fn report(
   var sections: List<Text> = [introduction(sheet, axis, target)]
   sections.push(
     if exact is some(plan) {
-      finished(plan, target, wants_crease, wants_both_ends)
+      section(plan, target) + remarks(plan)
     } else {
       no_exact(sheet, axis, target)
     }
   )
   for plan in reverse approximations.last_items(most_approximations) {
-    sections.push(finished(plan, target, wants_crease, wants_both_ends))
+    sections.push(section(plan, target) + remarks(plan))
   }
 
   sections.join("\n")
@@ -82,34 +82,6 @@ fn opening(sheet: Sheet, target: Str) -> Text {
     """
 }
 
-fn finished(plan: Plan, target: Ratio, wants_crease: Bool, wants_both_ends: Bool) -> Text {
-  // Whether or not both ends are wanted, the designer gets the same folds and loses no pinch.
-  claim before section(printed, _) {
-    if wants_crease and plan.with_full_crease() is some(creased) {
-      printed == creased
-    } else {
-      printed.share == plan.share and only_adds_presses(plan.paper.creases, printed.paper.creases)
-    }
-  }
-
-  warned = warnings_text(plan.paper, plan.axis, [plan.fold_count() - 1])
-  if wants_crease and plan.with_full_crease() is some(creased) {
-    return section(creased, target) + warned
-  }
-
-  pinched = if wants_both_ends { plan.with_both_ends() } else { plan }
-  var text = section(pinched, target)
-  if wants_crease {
-    text.add("The last fold stays a pinch, since a full crease would enter a protected area.\n")
-  }
-
-  if wants_both_ends and pinched.has_bare_end() {
-    text.add("The last fold isn't pinched at both ends, since that would enter a protected area.\n")
-  }
-
-  text + warned
-}
-
 fn section(plan: Plan, target: Ratio) -> Text {
   claim result.starts_with("Exact") == lands_on(plan.paper, plan.axis, target)
 
@@ -128,6 +100,18 @@ fn error_text(plan: Plan, target: Ratio) -> Text {
   error = plan.error(target)
   offset = offset_text(plan.axis, error.mul(plan.paper.sheet.length(plan.axis)))
   "Error: {error} of the {plan.axis.name}, which is {offset} the target."
+}
+
+// Returns the sentences that follow a plan's steps.
+fn remarks(plan: Plan) -> Text {
+  refused = plan.finish.refused(plan.paper.creases[plan.mark()], plan.axis)
+  refused.map(extra => "{last_fold_refusal(extra)}\n").join("")
+    + warnings_text(plan.paper, plan.axis, [plan.mark()])
+}
+
+table last_fold_refusal(extra: Extra) -> Str {
+  :full_crease => "The last fold stays a pinch, since a full crease would enter a protected area."
+  :both_ends   => "The last fold isn't pinched at both ends, since that would enter a protected area."
 }
 
 fn warnings_text(paper: Paper, axis: Axis, marks: [Size]) -> Text {
@@ -153,15 +137,11 @@ fn offset_text(axis: Axis, offset: Ratio) -> Text {
 }
 
 // The report for `--divide`: the steps, and then a list of the divisions.
-pub fn report_divisions(found: Marking, wants_crease: Bool, wants_both_ends: Bool) -> Text {
-  // Whether or not both ends are wanted, the designer gets the same folds and loses no pinch.
-  claim before instructions(paper) {
-    paper.sheet == found.paper.sheet and only_adds_presses(found.paper.creases, paper.creases)
-  }
+pub fn report_divisions(marking: Marking) -> Text {
+  // The marking is put into words just as it was given.
+  claim before instructions(paper) { paper == marking.paper }
+  claim before division_text(listed, _) { listed == marking }
 
-  claim before division_text(listed, _, _, _) { listed.divisions == found.divisions }
-
-  marking = if wants_both_ends { found.with_both_ends() } else { found }
   (sheet, axis) = (marking.paper.sheet, marking.axis)
   each_part = measure(sheet.length(axis).div(Ratio(marking.parts)))
   target = "{marking.parts} equal parts of {side_text(sheet, axis)}, each {each_part}"
@@ -174,37 +154,28 @@ pub fn report_divisions(found: Marking, wants_crease: Bool, wants_both_ends: Boo
     sections.push("{heading}\n{instructions(marking.paper)}")
   }
 
-  var list = marking.divisions.map(
-    division => division_text(marking, division, wants_crease, wants_both_ends)
-  )
+  var list = marking.divisions.map(division => division_text(marking, division))
   guides = marking.guides().map(step => "{step + 1}")
   if not guides.is_empty() { list.push("Only guides: {guides.join(", ")}.\n") }
-  list.push(
-    warnings_text(marking.paper, axis, marking.divisions.filter_map(division => division.step))
-  )
+  list.push(warnings_text(marking.paper, axis, marking.marks()))
   sections.push(list.join(""))
   sections.join("\n")
 }
 
-fn division_text(
-  marking: Marking,
-  division: Division,
-  wants_crease: Bool,
-  wants_both_ends: Bool,
-) -> Text {
+fn division_text(marking: Marking, division: Division) -> Text {
   (sheet, axis, share) = (marking.paper.sheet, marking.axis, division.share)
   step = division.step else return "{share}: {no_exact(sheet, axis, share)}"
-  crease = marking.paper.creases[step]
   var text = "{share}: {mark_name(marking.paper, step)}, {distance_text(sheet, axis, share)}."
-  if wants_crease and not crease.is_full() {
-    text.add(" A full crease would enter a protected area.")
-  }
-
-  if wants_both_ends and not crease.bare_ends(axis).is_empty() {
-    text.add(" Pinching both ends would enter a protected area.")
+  for extra in marking.finish.refused(marking.paper.creases[step], axis) {
+    text.add(" {division_refusal(extra)}")
   }
 
   "{text}\n"
+}
+
+table division_refusal(extra: Extra) -> Str {
+  :full_crease => "A full crease would enter a protected area."
+  :both_ends   => "Pinching both ends would enter a protected area."
 }
 
 fn no_exact(sheet: Sheet, axis: Axis, target: Ratio) -> Text {

@@ -1,5 +1,5 @@
 // Why a press creases nothing beyond its extent, or by eye, beyond its allowance, and why an extra
-// pinch spoils no later step.
+// pinch or a full crease spoils no later step.
 part of paper
 
 proof fn pinch_has_one_center(
@@ -83,8 +83,18 @@ proof fn allowance_has_all_pressed(
   }
 }
 
+// Each crease can still be seen wherever it could.
+spec fn hides_nothing(sheet: Sheet, was: [Crease], now: [Crease]) -> Bool {
+  now.size == was.size and every turn, crease in was {
+    keeps_presses(crease, now[turn])
+      or (is_creased_in_full(crease, now[turn])
+        and now[turn].extents.size == 1
+        and is_extent_of(sheet, [], crease.line, :full, now[turn].extents[0]))
+  }
+}
+
 proof fn still_follows(sheet: Sheet, was: [Crease], now: [Crease], crease: Crease) {
-  require only_adds_presses(was, now), follows_its_step(sheet, was, crease)
+  require hides_nothing(sheet, was, now), follows_its_step(sheet, was, crease)
   claim follows_its_step(sheet, now, crease)
 
   prove every trace: Trace {
