@@ -1,4 +1,5 @@
 import ./exact { find_exact }
+import ./guides { guides }
 import ./paper { Fold }
 import ./ratio { Ratio }
 import ./samples { area, sheet_of }
@@ -75,7 +76,7 @@ test "sevenths of A4 take at most 13 folds, and thirteenths 19" {
 test "divisions that need no guides come before any guide" {
   marking = divide(sheet_of(210, 297), :width, 12)
   expect [5, 2, 8].map(index => marking.divisions[index].step) == [0, 1, 2]
-  expect marking.is_complete() and marking.guides().size <= 3
+  expect marking.is_complete() and guides(marking.paper, marking.marks()).size <= 3
 }
 
 // 2/7 and 6/7 have no room at the bottom, where the others are usually pinched.
@@ -106,7 +107,7 @@ test "it marks divisions that no run can, in one fold each" {
   sheet = sheet_of(320, 100, [area(0, 2, 320, 100), area(165, 0, 320, 2)])
   (parts, folds) = each((16, 8), (32, 16), (64, 33))  // 33/64 runs along the border at 165.
   marking = divide(sheet, :width, parts)
-  expect marking.paper.creases.size == folds and marking.guides() == []
+  expect marking.paper.creases.size == folds and guides(marking.paper, marking.marks()) == []
   for division in marking.divisions {
     expect division.step is not none or find_exact(sheet, :width, division.share) is none
   }

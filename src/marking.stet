@@ -103,13 +103,3 @@ fn is_on_share(sheet: Sheet, line: Line, axis: Axis, share: Ratio) -> Bool {
 }
 
 pub fn Marking.is_complete(self) -> Bool { @divisions.all(division => division.step is not none) }
-
-// Returns the steps that mark no division.
-pub fn Marking.guides(self) -> List<Size> {
-  var guides = List<Size>()
-  for step in 0..@paper.creases.size {
-    if not @divisions.any(division => division.step == step) { guides.push(step) }
-  }
-
-  guides
-}

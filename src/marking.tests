@@ -1,3 +1,4 @@
+import ./guides { guides }
 import ./paper { Trace }
 import ./samples { area, sheet_of }
 import ./sheet { Edge }
@@ -27,12 +28,12 @@ test "each division names the step that lies on it, and the other steps are guid
     Division { share: Ratio(3, 4), step: none },
   ]
 
-  expect marking.guides() == [0, 3] and not marking.is_complete()
+  expect guides(marking.paper, marking.marks()) == [0, 3] and not marking.is_complete()
 }
 
 test "only a step that's square to the axis marks a division" {
   marking = Marking(sheet_of(100, 100), :height, 2, halvings())
-  expect marking.guides() == [1, 2, 3] and marking.is_complete()
+  expect guides(marking.paper, marking.marks()) == [1, 2, 3] and marking.is_complete()
 }
 
 test "a division is creased in full if that stays clean, and a guide never is" {

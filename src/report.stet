@@ -9,7 +9,7 @@ import ./plan { Plan, lands_on }
 import ./ratio { Ratio, parse }
 import ./recipe { has_room_to_mark }
 import ./sheet { Edge, Sheet, fits_no_pinch }
-import ./warning { warnings }
+import ./guides as warning { guides, warnings }
 
 const most_approximations = 3
 
@@ -155,8 +155,8 @@ pub fn report_divisions(marking: Marking) -> Text {
   }
 
   var list = marking.divisions.map(division => division_text(marking, division))
-  guides = marking.guides().map(step => "{step + 1}")
-  if not guides.is_empty() { list.push("Only guides: {guides.join(", ")}.\n") }
+  numbers = guides(marking.paper, marking.marks()).map(step => "{step + 1}")
+  if not numbers.is_empty() { list.push("Only guides: {numbers.join(", ")}.\n") }
   list.push(warnings_text(marking.paper, axis, marking.marks()))
   sections.push(list.join(""))
   sections.join("\n")

@@ -1,10 +1,24 @@
-// Finds the guides that lie so close to a mark that the designer could score along the wrong one.
+// A guide is any step that isn't a mark. This finds the guides, and those that lie so close to a
+// mark that the designer could score along the wrong one. `marks` are steps, the lowest on the
+// sheet first.
 import ./geometry { Axis, Line, has_one_position, lies_at }
 import ./paper { Paper }
 import ./ratio { Ratio, half_apart_if_same, is_under_half_apart }
 
 // `offset` is how far the guide is past the nearest mark, along the axis. Both are steps.
 pub data Warning { guide: Size, mark: Size, offset: Ratio }
+
+pub fn guides(paper: Paper, marks: [Size]) -> List<Size> {
+  claim every step in result { step < paper.creases.size }
+  claim every step in 0..paper.creases.size { result.has(step) == not marks.has(step) }
+
+  var found = List<Size>()
+  for step in 0..paper.creases.size {
+    if not marks.has(step) { found.push(step) }
+  }
+
+  found
+}
 
 // The lines are both square to the axis, and less than half a pinch length apart.
 spec fn is_beside(guide: Line, mark: Line, axis: Axis, reach: Ratio) -> Bool {
@@ -15,35 +29,26 @@ spec fn is_beside(guide: Line, mark: Line, axis: Axis, reach: Ratio) -> Bool {
   }
 }
 
-spec fn is_guide_beside(paper: Paper, axis: Axis, marks: [Size], step: Size) -> Bool {
-  not marks.has(step) and any mark in marks {
+spec fn is_beside_a_mark(paper: Paper, axis: Axis, marks: [Size], step: Size) -> Bool {
+  any mark in marks {
     is_beside(paper.creases[step].line, paper.creases[mark].line, axis, paper.sheet.reach)
   }
 }
 
-// `marks` are steps, the lowest on the sheet first. Every other step is a guide.
 pub fn warnings(paper: Paper, axis: Axis, marks: [Size]) -> List<Warning> {
   require every mark in marks { mark < paper.creases.size }
   claim every step in 0..paper.creases.size {
-    is_guide_beside(paper, axis, marks, step) == any warning in result { warning.guide == step }
+    (not marks.has(step) and is_beside_a_mark(paper, axis, marks, step))
+      == any warning in result { warning.guide == step }
   }
 
-  var found = List<Warning>()
-  for step in 0..paper.creases.size {
-    invariant every warning in found { warning.guide < step }
-
-    if warning_for(paper, axis, marks, step) is some(warning) { found.push(warning) }
-  }
-
-  found
+  guides(paper, marks).filter_map(guide => warning_for(paper, axis, marks, guide))
 }
 
 fn warning_for(paper: Paper, axis: Axis, marks: [Size], guide: Size) -> Warning? {
   require guide < paper.creases.size, every mark in marks { mark < paper.creases.size }
-  claim (result is not none) == is_guide_beside(paper, axis, marks, guide)
+  claim (result is not none) == is_beside_a_mark(paper, axis, marks, guide)
   claim if result is some(warning) { warning.guide == guide }
-
-  if marks.has(guide) { return none }
 
   (line, reach) = (paper.creases[guide].line, paper.sheet.reach)
   var nearest: Warning? = none
