@@ -6,7 +6,7 @@ import ./paper { Press }
 import ./ratio { Ratio }
 import ./recipe { has_room_at_edge, place_pinch }
 import ./run { Run }
-import ./sequence { Pinches, Sequence }
+import ./sequence { Place, Places, Sequence }
 import ./sheet { Edge, Sheet }
 import ./sketch { Sketch }
 
@@ -22,7 +22,7 @@ pub fn divide(sheet: Sheet, axis: Axis, parts: Parts) -> Marking {
     axis,
     parts,
     runs: own_runs(sheet, axis, parts),
-    pinches: possible_pinches(sheet, axis, parts),
+    places: possible_places(sheet, axis, parts),
   }
 
   sequence = job.without_stray_pinches(sheet, job.best_sequence())
@@ -31,20 +31,18 @@ pub fn divide(sheet: Sheet, axis: Axis, parts: Parts) -> Marking {
   }
 }
 
-// Returns where its own run would pinch each division, and then the opposite edge if that's free.
-fn possible_pinches(sheet: Sheet, axis: Axis, parts: Parts) -> Pinches {
-  far_edge = Edge.of(axis.other(), true)
-  var pinches = Pinches()
+// Gives each division that has room an opposite pinch too, if that has room.
+fn possible_places(sheet: Sheet, axis: Axis, parts: Parts) -> Places {
+  opposite_edge = Edge.of(axis.other(), true)
+  opposite = Press.pinch(:edge(opposite_edge))
+  var places = Places()
   for index, share in shares(parts) {
-    var presses: List<Press> = [place_pinch(sheet, axis, share) else continue]
-    if has_room_at_edge(sheet, axis, share, far_edge) {
-      presses.push_unique(:pinch(:edge(far_edge)))
-    }
-
-    pinches[index + 1] = presses
+    usual = place_pinch(sheet, axis, share) else continue
+    has_opposite = usual != opposite and has_room_at_edge(sheet, axis, share, opposite_edge)
+    places[index + 1] = Place { usual, opposite: if has_opposite { opposite } else { none } }
   }
 
-  pinches
+  places
 }
 
 // Returns the run for each division that has one.
@@ -57,13 +55,27 @@ fn own_runs(sheet: Sheet, axis: Axis, parts: Parts) -> Map<Int, Run> {
   runs
 }
 
-type Job { axis: Axis, parts: Parts, runs: Map<Int, Run>, pinches: Pinches }
+type Job { axis: Axis, parts: Parts, runs: Map<Int, Run>, places: Places }
 
-// The lower cost is the better. It counts the divisions that are unmarked though they have a run of
-// their own, then all that are unmarked, and then the folds.
-fn Job.cost(self, sequence: Sequence) -> (Int, Int, Int) {
-  missed = @runs.count((division, _) => not sequence.marks.has(division))
-  (missed, @parts - 1 - sequence.marks.size, sequence.steps.size)
+// The lower cost is the better, and an earlier field outweighs those after it.
+data Cost {
+  missed: Int,  // the divisions that are unmarked though they have a run of their own
+  unmarked: Int,
+  folds: Int,
+}
+
+Cost is Ordered
+
+fn Cost.is_nowhere_above(self, other: Cost) -> Bool {
+  @missed <= other.missed and @unmarked <= other.unmarked and @folds <= other.folds
+}
+
+fn Job.cost(self, sequence: Sequence) -> Cost {
+  Cost {
+    missed: @runs.count((division, _) => not sequence.marks.has(division)),
+    unmarked: @parts - 1 - sequence.marks.size,
+    folds: sequence.steps.size,
+  }
 }
 
 // The job as it would be with the opposite edge protected at each division in `spots`.
@@ -72,12 +84,12 @@ data Trial { job: Job, sketch: Sketch, spots: Set<Int> }
 // Protects each pinch at an opposite edge in turn, and then each that those trials make instead.
 // Returns the best sequence that has fewer such pinches than `first`, and is no worse in any way.
 fn Job.without_stray_pinches(self, sheet: Sheet, first: Sequence) -> Sequence {
-  if first.pinched_twice().is_empty() { return first }
+  if first.opposite_pinches().is_empty() { return first }
 
   var best = first, tries = most_tries
   var trials: List<Trial> = [Trial { job: self, sketch: Sketch(sheet, @axis), spots: Set() }]
   var waiting = Deque<(Size, Int)>()  // an earlier trial, and one more spot to protect
-  for division in first.pinched_twice() { waiting.push_back((0, division)) }
+  for division in first.opposite_pinches() { waiting.push_back((0, division)) }
 
   while trials.size <= most_trials and waiting.pop_front() is some((earlier, division)) {
     spots = trials[earlier].spots.union(Set.of([division]))
@@ -85,15 +97,15 @@ fn Job.without_stray_pinches(self, sheet: Sheet, first: Sequence) -> Sequence {
 
     trials.push(trials[earlier].protecting(sheet, division, edit tries))
     found = trials[trials.size - 1].job.best_sequence()
-    twice = found.pinched_twice()
+    twice = found.opposite_pinches()
     if @is_tidier(found, first)
-        and (@cost(found), twice.size) < (@cost(best), best.pinched_twice().size) {
+        and (@cost(found), twice.size) < (@cost(best), best.opposite_pinches().size) {
       // These are the pinches that the designer would see now, so they're tried next.
       for spot in twice { waiting.push_front((0, spot)) }
       best = found
     }
 
-    if best.pinched_twice().is_empty() { continue }
+    if best.opposite_pinches().is_empty() { continue }
     for spot in twice { waiting.push_back((trials.size - 1, spot)) }
   }
 
@@ -101,11 +113,8 @@ fn Job.without_stray_pinches(self, sheet: Sheet, first: Sequence) -> Sequence {
 }
 
 fn Job.is_tidier(self, sequence: Sequence, other: Sequence) -> Bool {
-  ((missed, unmarked, folds), most) = (@cost(sequence), @cost(other))
-  sequence.pinched_twice().size < other.pinched_twice().size
-    and missed <= most.0
-    and unmarked <= most.1
-    and folds <= most.2
+  sequence.opposite_pinches().size < other.opposite_pinches().size
+    and @cost(sequence).is_nowhere_above(@cost(other))
 }
 
 // Only the runs that pinch the new spot have to be searched for again.
@@ -113,8 +122,8 @@ fn Trial.protecting(self, sheet: Sheet, spot: Int, edit tries: Int) -> Trial {
   (axis, parts) = (@job.axis, @job.parts)
   var next = Trial { ..self, sketch: @sketch.protecting_far_end(Ratio(spot, parts)) }
   _ = next.spots.add(spot)
-  edit presses = next.job.pinches.get(spot) else panic("it was pinched twice")
-  lost = presses.pop() else panic("it was pinched twice")
+  edit place = next.job.places.get(spot) else panic("it had an opposite pinch")
+  lost = place.opposite.take() else panic("it had an opposite pinch")
 
   stale =
     @job.runs.filter_map((division, run) => if run.presses(spot, lost) { division } else { none })
@@ -130,19 +139,20 @@ fn Trial.protecting(self, sheet: Sheet, spot: Int, edit tries: Int) -> Trial {
   next
 }
 
-// Uses a pinch at an opposite edge only where these runs would do worse without it.
+// Uses an opposite pinch only where these runs would do worse without it.
 fn Job.best_sequence(self) -> Sequence {
-  plain = @choose_runs(Map.of(@pinches.entry_list(), entry => (entry.key, copy entry.value[..1])))
-  var best = @choose_runs(@pinches)
+  plain =
+    @choose_runs(Map.of(@places.entry_list(), entry => (entry.key, entry.value.without_opposite())))
+  var best = @choose_runs(@places)
   if @cost(plain) <= @cost(best) { return plain }
 
-  while @with_fewer_pinches(best) is some(tidier) { best = tidier }
+  while @with_fewer_opposites(best) is some(tidier) { best = tidier }
   best
 }
 
 // Follows the run that leads to the best sequence, for as long as any marks something new.
-fn Job.choose_runs(self, pinches: Pinches) -> Sequence {
-  var sequence = Sequence(@axis, @parts, pinches)
+fn Job.choose_runs(self, places: Places) -> Sequence {
+  var sequence = Sequence(@axis, @parts, places)
   loop {
     choices = @runs.filter_map((division, run) => {
       if sequence.marks.has(division) { return none }
@@ -155,23 +165,23 @@ fn Job.choose_runs(self, pinches: Pinches) -> Sequence {
   sequence
 }
 
-// Tries the same runs without each pinch at an opposite edge. Returns none if all are needed.
-fn Job.with_fewer_pinches(self, sequence: Sequence) -> Sequence? {
+// Follows the same runs without each opposite pinch in turn. Returns none if all are needed.
+fn Job.with_fewer_opposites(self, sequence: Sequence) -> Sequence? {
   var best = sequence
-  for division, presses in sequence.pinches {
-    if presses.size == 1 { continue }
+  for division, place in sequence.places {
+    if place.opposite is none { continue }
 
-    var pinches = copy best.pinches
-    pinches[division] = [presses[0]]
-    trial = @follow_again(best, pinches) else continue
-    if @cost(trial) <= @cost(best) { best = trial }
+    var places = copy best.places
+    places[division] = place.without_opposite()
+    without = @follow_again(best, places) else continue
+    if @cost(without) <= @cost(best) { best = without }
   }
 
-  if best.pinches == sequence.pinches { none } else { best }
+  if best.places == sequence.places { none } else { best }
 }
 
-fn Job.follow_again(self, earlier: Sequence, take pinches: Pinches) -> Sequence? {
-  var sequence = Sequence(@axis, @parts, pinches)
+fn Job.follow_again(self, earlier: Sequence, take places: Places) -> Sequence? {
+  var sequence = Sequence(@axis, @parts, places)
   for division in earlier.followed {
     sequence = try sequence.following(@runs.get(division) else panic("it was followed before"))
   }

@@ -6,7 +6,7 @@ import ./samples { area, sheet_of }
 
 fn steps_of(marking: Marking) -> List<Size?> { marking.divisions.map(division => division.step) }
 
-fn pinched_twice(marking: Marking) -> List<Ratio> {
+fn opposite_pinches(marking: Marking) -> List<Ratio> {
   marking.divisions
     .filter(
       division => division.step is some(step) and marking.paper.creases[step].step.presses.size > 1
@@ -36,7 +36,7 @@ test "a division isn't pinched at both edges if that saves nothing" {
   marking = divide(sheet_of(160, 100, [area(35, 0, 45, 30)]), :width, 8)
   expect steps_of(marking) == [2, 1, 4, 0, 3, 5, 6]
   expect fold_at(marking, 4) == :pinch_to_pinch(2, 3, :bottom)
-  expect pinched_twice(marking) == []
+  expect opposite_pinches(marking) == []
 }
 
 // 1/4 has room only at the top, and nothing to the right of 1/2 has any.
@@ -44,21 +44,21 @@ test "a division is pinched at both edges if a later one needs it" {
   marking = divide(sheet_of(160, 100, [area(35, 0, 45, 30), area(90, 0, 160, 100)]), :width, 8)
   expect steps_of(marking) == [2, 1, 3, 0, none, none, none]
   expect fold_at(marking, 3) == :pinch_to_pinch(1, 0, :top)
-  expect pinched_twice(marking) == [Ratio(1, 2)]
+  expect opposite_pinches(marking) == [Ratio(1, 2)]
 }
 
 // This is A4 with a 20 mm margin, in quarters of a millimetre.
 test "a division isn't pinched at both edges if another crossing does without that" {
   marking = divide(sheet_of(840, 1188, [area(80, 80, 760, 1108)], reach: 21), :width, 18)
   expect marking.is_complete() and marking.paper.creases.size <= 22
-  expect pinched_twice(marking) == []
+  expect opposite_pinches(marking) == []
 }
 
 test "doing without a pinch at the opposite edge can save a fold" {
   areas = [area(35, 0, 143, 20), area(65, 0, 136, 200), area(127, 0, 138, 180)]
   marking = divide(sheet_of(320, 200, areas, reach: 5), :width, 22)
   expect steps_of(marking).count(step => step is not none) == 15
-  expect marking.paper.creases.size <= 23 and pinched_twice(marking) == []
+  expect marking.paper.creases.size <= 23 and opposite_pinches(marking) == []
 }
 
 test "a division with no room is left out" {
@@ -70,7 +70,7 @@ test "sevenths of A4 take at most 13 folds, and thirteenths 19" {
   (parts, most) = each((7, 13), (13, 19))
   marking = divide(sheet_of(840, 1188, [area(80, 80, 760, 1108)], reach: 21), :width, parts)
   expect marking.is_complete() and marking.paper.creases.size <= most
-  expect pinched_twice(marking) == []
+  expect opposite_pinches(marking) == []
 }
 
 test "divisions that need no guides come before any guide" {

@@ -6,13 +6,25 @@ import ./paper { Fold, Press, Step }
 import ./run { Run, renumbered }
 import ./sheet { Edge }
 
-// Where to pinch each division that may be marked. Its usual place comes first.
-pub type Pinches = Map<Int, List<Press>>
+// Where a division is pinched. `usual` is where its own run would pinch it. If that's at an edge,
+// it may get an opposite pinch too, at the other end of its line.
+pub data Place { usual: Press, opposite: Press? }
+
+// The place for each division that may be marked.
+pub type Places = Map<Int, Place>
+
+pub fn Place.without_opposite(self) -> Place { Place { usual: @usual, opposite: none } }
+
+fn Place.has(self, press: Press) -> Bool { @usual == press or @opposite == press }
+
+fn Place.presses(self) -> List<Press> {
+  if @opposite is some(press) { [@usual, press] } else { [@usual] }
+}
 
 pub type Sequence {
   axis: Axis,
   parts: Parts,
-  pub readonly pinches: Pinches,
+  pub readonly places: Places,
   pub readonly marks: Map<Int, Size> = Map(),  // the step that marks each division
   guides: Map<Line, Size> = Map(),  // the step that folds each other line
   pub readonly followed: List<Int> = [],  // the divisions whose own runs were followed, in order
@@ -20,8 +32,8 @@ pub type Sequence {
 }
 
 // Starts with all of the divisions that need no guides.
-pub fn Sequence.new(axis: Axis, parts: Parts, take pinches: Pinches) -> Sequence {
-  var sequence = Sequence { axis, parts, pinches }
+pub fn Sequence.new(axis: Axis, parts: Parts, take places: Places) -> Sequence {
+  var sequence = Sequence { axis, parts, places }
   sequence.fill_in()
   sequence
 }
@@ -47,17 +59,15 @@ pub fn Sequence.following(self, run: Run) -> Sequence? {
   next
 }
 
-// Returns the marked divisions that are pinched at the opposite edge too, lowest first.
-pub fn Sequence.pinched_twice(self) -> List<Int> {
-  @marks
-    .filter_map((division, step) => if @steps[step].presses.size > 1 { division } else { none })
-    .sorted()
+// Returns the marked divisions that have an opposite pinch, lowest first.
+pub fn Sequence.opposite_pinches(self) -> List<Int> {
+  @marks.keys().filter(division => @places.get(division)?.opposite is not none).sorted()
 }
 
 // Returns the step that marks the division, which is this one if there's none yet.
 fn Sequence.reach(edit self, division: Int, step: Step) -> Size? {
-  presses = try @pinches.get(division)
-  if not step.presses.all(press => presses.has(press)) { return none }
+  place = try @places.get(division)
+  if not step.presses.all(press => place.has(press)) { return none }
   if not @marks.has(division) {
     @mark(division, step.fold)
     @fill_in()
@@ -86,14 +96,14 @@ fn Sequence.fill_in(edit self) {
 }
 
 fn Sequence.mark(edit self, division: Int, take fold: Fold) {
-  presses = @pinches.get(division) else panic("only a division that has room is marked")
+  place = @places.get(division) else panic("only a division that has room is marked")
   @marks[division] = @steps.size
-  @steps.push(Step { fold, presses })
+  @steps.push(Step { fold, presses: place.presses() })
 }
 
 fn Sequence.lowest_midway(self) -> (Int, Fold)? {
   for division in 1..@parts {
-    if @marks.has(division) or not @pinches.has(division) { continue }
+    if @marks.has(division) or not @places.has(division) { continue }
     fold = (@fold_from_edge(division) else @fold_between_pinches(division)) else continue
     return (division, fold)
   }
