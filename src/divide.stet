@@ -1,5 +1,5 @@
 // Finds one short sequence that marks all of a sheet's divisions into equal parts.
-import ./exact { find_each_exact, find_each_within }
+import ./exact { Budget, find_each_exact }
 import ./geometry { Axis }
 import ./marking { Marking, Parts, shares }
 import ./paper { Press }
@@ -18,14 +18,15 @@ const most_tries = 4_000_000
 pub fn divide(sheet: Sheet, axis: Axis, parts: Parts) -> Marking {
   claim result.paper.sheet == sheet and result.axis == axis and result.parts == parts
 
+  sketch = Sketch(sheet, axis)
   job = Job {
     axis,
     parts,
-    runs: own_runs(sheet, axis, parts),
+    runs: own_runs(sheet, sketch, axis, parts),
     places: possible_places(sheet, axis, parts),
   }
 
-  sequence = job.without_stray_pinches(sheet, job.best_sequence())
+  sequence = job.without_stray_pinches(sheet, sketch, job.best_sequence())
   Marking(sheet, axis, parts, sequence.steps) catch _ {
     panic("each step uses marks that are there, and is pinched where there's room")
   }
@@ -46,9 +47,9 @@ fn possible_places(sheet: Sheet, axis: Axis, parts: Parts) -> Places {
 }
 
 // Returns the run for each division that has one.
-fn own_runs(sheet: Sheet, axis: Axis, parts: Parts) -> Map<Int, Run> {
-  var runs = Map<Int, Run>()
-  for index, found in find_each_exact(sheet, axis, shares(parts)) {
+fn own_runs(sheet: Sheet, sketch: Sketch, axis: Axis, parts: Parts) -> Map<Int, Run> {
+  var runs = Map<Int, Run>(), budget = Budget.unlimited
+  for index, found in find_each_exact(sheet, sketch, axis, shares(parts), edit budget) {
     if found is some(plan) { runs[index + 1] = Run(plan, parts, index + 1) }
   }
 
@@ -83,11 +84,11 @@ data Trial { job: Job, sketch: Sketch, spots: Set<Int> }
 
 // Protects each pinch at an opposite edge in turn, and then each that those trials make instead.
 // Returns the best sequence that has fewer such pinches than `first`, and is no worse in any way.
-fn Job.without_stray_pinches(self, sheet: Sheet, first: Sequence) -> Sequence {
+fn Job.without_stray_pinches(self, sheet: Sheet, sketch: Sketch, first: Sequence) -> Sequence {
   if first.opposite_pinches().is_empty() { return first }
 
-  var best = first, tries = most_tries
-  var trials: List<Trial> = [Trial { job: self, sketch: Sketch(sheet, @axis), spots: Set() }]
+  var best = first, budget = Budget.tries(most_tries)
+  var trials: List<Trial> = [Trial { job: self, sketch, spots: Set() }]
   var waiting = Deque<(Size, Int)>()  // an earlier trial, and one more spot to protect
   for division in first.opposite_pinches() { waiting.push_back((0, division)) }
 
@@ -95,7 +96,7 @@ fn Job.without_stray_pinches(self, sheet: Sheet, first: Sequence) -> Sequence {
     spots = trials[earlier].spots.union(Set.of([division]))
     if trials.any(trial => trial.spots == spots) { continue }
 
-    trials.push(trials[earlier].protecting(sheet, division, edit tries))
+    trials.push(trials[earlier].protecting(sheet, division, edit budget))
     found = trials[trials.size - 1].job.best_sequence()
     twice = found.opposite_pinches()
     if @is_tidier(found, first)
@@ -118,7 +119,7 @@ fn Job.is_tidier(self, sequence: Sequence, other: Sequence) -> Bool {
 }
 
 // Only the runs that pinch the new spot have to be searched for again.
-fn Trial.protecting(self, sheet: Sheet, spot: Int, edit tries: Int) -> Trial {
+fn Trial.protecting(self, sheet: Sheet, spot: Int, edit budget: Budget) -> Trial {
   (axis, parts) = (@job.axis, @job.parts)
   var next = Trial { ..self, sketch: @sketch.protecting_far_end(Ratio(spot, parts)) }
   _ = next.spots.add(spot)
@@ -128,7 +129,7 @@ fn Trial.protecting(self, sheet: Sheet, spot: Int, edit tries: Int) -> Trial {
   stale =
     @job.runs.filter_map((division, run) => if run.presses(spot, lost) { division } else { none })
   targets = stale.map(division => Ratio(division, parts))
-  for index, found in find_each_within(sheet, next.sketch, axis, targets, edit tries) {
+  for index, found in find_each_exact(sheet, next.sketch, axis, targets, edit budget) {
     if found is some(plan) {
       next.job.runs[stale[index]] = Run(plan, parts, stale[index])
     } else {

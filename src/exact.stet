@@ -16,6 +16,16 @@ const places = 8
 // Listing a chord takes about as long as trying it at this many places.
 const tries_to_list = 8
 
+// How much more the searches may do. Trying a chord at one place is one try.
+pub type Budget = unlimited | tries(left: Int)
+
+// Returns false if there weren't enough. The budget is then overdrawn, and refuses all later work.
+fn Budget.spend(edit self, tries: Int) -> Bool {
+  :tries(left) = self else return true
+  self = :tries(left - tries)
+  left >= tries
+}
+
 // The target is a share of the axis, strictly between 0 and 1. The search tries every two chords
 // that take up to `effort` halvings each, and the crossings that are worked out from the fraction.
 // Of the shortest sequences, it picks the one whose crossing is steepest.
@@ -25,33 +35,19 @@ pub fn find_exact(sheet: Sheet, axis: Axis, target: Ratio, effort: Int = grid_de
     plan.paper.sheet == sheet and plan.axis == axis and lands_on(plan.paper, axis, target)
   }
 
-  find_each_exact(sheet, axis, [target], effort)[0]
+  var budget = Budget.unlimited
+  find_each_exact(sheet, Sketch(sheet, axis), axis, [target], edit budget, effort)[0]
 }
 
 // Searches for several targets at once. Their approaches mostly lead back to the same few places,
-// and the chords are crossed just once at each.
+// and the chords are crossed just once at each. The longer chords are left out if the budget runs
+// out. The sketch may protect more than the sheet does.
 pub fn find_each_exact(
-  sheet: Sheet,
-  axis: Axis,
-  targets: [Ratio],
-  effort: Int = grid_depth,
-) -> List<Plan?> {
-  require 0 <= effort <= grid_depth
-  claim result.size == targets.size
-  claim every index, found in result { is_answer(found, sheet, axis, targets[index]) }
-
-  var tries = Int.max_value()
-  find_each_within(sheet, Sketch(sheet, axis), axis, targets, edit tries, effort)
-}
-
-// The sketch may protect more than the sheet does. Trying a chord at one place uses up one of
-// `tries`, and the search leaves out its longer chords if there aren't enough.
-pub fn find_each_within(
   sheet: Sheet,
   sketch: Sketch,
   axis: Axis,
   targets: [Ratio],
-  edit tries: Int,
+  edit budget: Budget,
   effort: Int = grid_depth,
 ) -> List<Plan?> {
   require 0 <= effort <= grid_depth
@@ -59,7 +55,7 @@ pub fn find_each_within(
   claim every index, found in result { is_answer(found, sheet, axis, targets[index]) }
 
   var searches = targets.map(target => Search(sheet, sketch, axis, target))
-  cross_grid_chords(edit searches, sketch, effort, edit tries)
+  cross_grid_chords(edit searches, sketch, effort, edit budget)
   for edit search in searches { search.cross_directly(sketch) }
 
   List.filled_by(targets.size, index => checked(searches[index].best, sheet, axis, targets[index]))
@@ -141,7 +137,7 @@ fn columns_for(searches: [Search]) -> List<Column> {
   columns.values()
 }
 
-fn cross_grid_chords(edit searches: [Search], sketch: Sketch, effort: Int, edit tries: Int) {
+fn cross_grid_chords(edit searches: [Search], sketch: Sketch, effort: Int, edit budget: Budget) {
   var columns = columns_for(searches)
   for cost in 0..=effort {
     // A crossing takes at least the halvings for one of its chords, and one diagonal.
@@ -155,8 +151,7 @@ fn cross_grid_chords(edit searches: [Search], sketch: Sketch, effort: Int, edit 
     if columns.is_empty() { return }
 
     chords = chords_costing(sketch, cost)
-    tries -= chords.size * (columns.size + tries_to_list)
-    if tries < 0 { return }
+    if not budget.spend(chords.size * (columns.size + tries_to_list)) { return }
 
     for edit column in columns {
       for chord in chords { add_to_column(edit searches, sketch, edit column, chord) }

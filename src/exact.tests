@@ -48,8 +48,17 @@ test "a crossing stands in for a halving that has no room" {
 test "searches that are made together find what each would alone" {
   sheet = sheet_of(210, 297, [area(20, 20, 190, 277), area(100, 0, 110, 297)], reach: 5)
   targets = [Ratio(1, 7), Ratio(1, 4), Ratio(1, 2), Ratio(8, 13)]
-  expect find_each_exact(sheet, :width, targets).map(found => found?.paper.creases)
+  var budget = Budget.unlimited
+  together = find_each_exact(sheet, Sketch(sheet, :width), :width, targets, edit budget)
+  expect together.map(found => found?.paper.creases)
     == targets.map(target => find_exact(sheet, :width, target)?.paper.creases)
+}
+
+test "a budget can be spent to the last try, and one that's overdrawn refuses even the least" {
+  var exact = Budget.tries(5), overdrawn = Budget.tries(5), unlimited = Budget.unlimited
+  expect exact.spend(2) and exact.spend(3) and not exact.spend(1)
+  expect not overdrawn.spend(6) and not overdrawn.spend(0)
+  expect unlimited.spend(Int.max_value()) and unlimited.spend(1)
 }
 
 type Part = Int where 1 <= it <= 1_000_000
