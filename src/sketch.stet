@@ -66,8 +66,8 @@ pub fn Sketch.new(sheet: Sheet, axis: Axis) -> Sketch {
   }
 }
 
-// Returns the sketch with a speck protected too, where the fold at `x` meets the far edge.
-pub fn Sketch.protecting_far_end(self, x: Ratio) -> Sketch {
+// Returns the sketch with a speck protected too, where the fold at `x` would get an opposite pinch.
+pub fn Sketch.protecting_opposite_end(self, x: Ratio) -> Sketch {
   speck = Patch { x: Span.around(fixed.of(x), 4 * doubt), y: Span.around(fixed.one, 4 * doubt) }
   whole = Span { low: 0, high: fixed.one }
   Sketch {
