@@ -39,7 +39,7 @@ pub fn divide(sheet: Sheet, axis: Axis, parts: Parts) -> Marking {
 
 // Gives each division that has room an opposite pinch too, if that has room.
 fn possible_places(sheet: Sheet, axis: Axis, parts: Parts) -> Places {
-  opposite_edge = Edge.of(axis.other(), true)
+  opposite_edge = Edge.opposite_end(axis)
   opposite = Press.pinch(:edge(opposite_edge))
   var places = Places()
   for index, share in shares(parts) {

@@ -15,7 +15,7 @@ fn folded(reach: Int) -> Paper {
   for (edge, trace) in folds {
     paper.fold(Step {
       fold: :edge_to_line(edge, trace),
-      presses: [:pinch(:edge(Edge.of(edge.axis.other(), false)))],
+      presses: [:pinch(:edge(Edge.usual_end(edge.axis)))],
     })
   }
 

@@ -37,7 +37,7 @@ fn fold_text(paper: Paper, fold: Fold) -> Text {
       "Bring {from} to {to}, along the {edge.name} edge"
     }
     :square_to(axis, landmark) => {
-      edge = Edge.of(axis.other(), false)
+      edge = Edge.usual_end(axis)
       "Fold the {edge.name} edge onto itself, through {landmark_text(paper, landmark)}"
     }
     :through(start, end) =>

@@ -4,10 +4,7 @@ import ./samples { area, sheet_of }
 import ./sheet { Edge }
 
 fn bring(edge: Edge, trace: Trace) -> Step {
-  Step {
-    fold: :edge_to_line(edge, trace),
-    presses: [:pinch(:edge(Edge.of(edge.axis.other(), false)))],
-  }
+  Step { fold: :edge_to_line(edge, trace), presses: [:pinch(:edge(Edge.usual_end(edge.axis)))] }
 }
 
 // These lie at 1/2 up, and at 1/2, 1/4 and 1/8 across.

@@ -42,8 +42,7 @@ pub fn Crease.is_full(self) -> Bool { @step.presses.has(:full) }
 // Returns the edges that aren't pressed, at the ends of a crease that's square to the axis. The
 // bottom or left one comes first.
 pub fn Crease.bare_ends(self, axis: Axis) -> List<Edge> {
-  ends = [Edge.of(axis.other(), false), Edge.of(axis.other(), true)]
-  ends.filter(edge => not (@is_full() or @step.presses.has(:pinch(:edge(edge)))))
+  Edge.both_ends(axis).filter(edge => not (@is_full() or @step.presses.has(:pinch(:edge(edge)))))
 }
 
 pub type Refusal =

@@ -25,9 +25,9 @@ data Level { axis: Axis, share: Ratio }
 pub fn unhalve(axis: Axis, share: Ratio) -> (Edge, Ratio) {
   doubled = share.add(share)
   if Ratio(1).is_below(doubled) {
-    (Edge.of(axis, true), doubled.sub(Ratio(1)))
+    (Edge.far(axis), doubled.sub(Ratio(1)))
   } else {
-    (Edge.of(axis, false), doubled)
+    (Edge.near(axis), doubled)
   }
 }
 
@@ -57,8 +57,7 @@ pub fn has_room_at_edge(sheet: Sheet, axis: Axis, share: Ratio, edge: Edge) -> B
 }
 
 fn edge_with_room(sheet: Sheet, axis: Axis, share: Ratio) -> Edge? {
-  ends = [Edge.of(axis.other(), false), Edge.of(axis.other(), true)]
-  ends.first_where(edge => has_room_at_edge(sheet, axis, share, edge))
+  Edge.both_ends(axis).first_where(edge => has_room_at_edge(sheet, axis, share, edge))
 }
 
 // Fails if the paper refuses one of the steps.
@@ -86,8 +85,8 @@ fn Draft.add(edit self, take fold: Fold, take presses: List<Press> = []) -> Size
 
 // Returns the edge or the crease that's at this level, if there is one yet.
 fn Draft.trace_at(self, level: Level) -> Trace? {
-  if level.share.is_zero() { return :edge(Edge.of(level.axis, false)) }
-  if level.share == Ratio(1) { return :edge(Edge.of(level.axis, true)) }
+  if level.share.is_zero() { return :edge(Edge.near(level.axis)) }
+  if level.share == Ratio(1) { return :edge(Edge.far(level.axis)) }
   :crease(try @levels.get(level))
 }
 

@@ -69,7 +69,7 @@ fn side_text(sheet: Sheet, axis: Axis) -> Text {
 }
 
 fn distance_text(sheet: Sheet, axis: Axis, share: Ratio) -> Text {
-  "{measure(share.mul(sheet.length(axis)))} from the {Edge.of(axis, false).name} edge"
+  "{measure(share.mul(sheet.length(axis)))} from the {Edge.near(axis).name} edge"
 }
 
 fn opening(sheet: Sheet, target: Str) -> Text {

@@ -116,7 +116,7 @@ fn Sequence.fold_from_edge(self, division: Int) -> Fold? {
   is_far = 2 * division > @parts
   landing = if is_far { 2 * division - @parts } else { 2 * division }
   edge = Edge.of(@axis, is_far)
-  if landing == @parts { return :edge_to_line(edge, :edge(Edge.of(@axis, true))) }
+  if landing == @parts { return :edge_to_line(edge, :edge(Edge.far(@axis))) }
   :edge_to_line(edge, :crease(try @marks.get(landing)))
 }
 

@@ -23,6 +23,15 @@ pub fn Edge.of(axis: Axis, is_far: Bool) -> Edge {
   }
 }
 
+pub fn Edge.near(axis: Axis) -> Edge { Edge.of(axis, false) }
+pub fn Edge.far(axis: Axis) -> Edge { Edge.of(axis, true) }
+
+// A fold that's square to the axis ends at two edges. It's usually pinched at the bottom or left
+// one.
+pub fn Edge.usual_end(axis: Axis) -> Edge { Edge.near(axis.other()) }
+pub fn Edge.opposite_end(axis: Axis) -> Edge { Edge.far(axis.other()) }
+pub fn Edge.both_ends(axis: Axis) -> [Edge; 2] { [Edge.usual_end(axis), Edge.opposite_end(axis)] }
+
 // A pinch that's placed by eye is this many times as long, so that it can be a little off.
 const by_eye_factor = 2
 
