@@ -13,7 +13,7 @@ import ./geometry { Axis }
 import ./job { Job }
 import ./marking { Marking, Parts, shares }
 import ./paper { Press }
-import ./recipe { has_room_at_edge, place_pinch }
+import ./room { has_room_at_edge, place_pinch }
 import ./run { Run }
 import ./sequence { Place, Places }
 import ./sheet { Edge, Sheet }

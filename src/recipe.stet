@@ -1,10 +1,10 @@
 // The two constructions, and the steps that carry them out. Positions here are shares of the
 // sheet, from 0 to 1.
-import ./gaps { Gaps }
 import ./geometry { Axis, Line, Point }
 import ./paper { Fold, Landmark, Press, Refusal, Step, Trace }
 import ./plan { Plan }
 import ./ratio { Ratio }
+import ./room { place_pinch }
 import ./sheet { Edge, Sheet }
 
 // A line between two points of the border that repeated halving can reach. It's a diagonal, unless
@@ -29,35 +29,6 @@ pub fn unhalve(axis: Axis, share: Ratio) -> (Edge, Ratio) {
   } else {
     (Edge.near(axis), doubled)
   }
-}
-
-// Chooses where to pinch a fold that's square to the axis: at an edge if there's room, or else
-// between two protected areas. Returns none if there's no room anywhere along it.
-pub fn place_pinch(sheet: Sheet, axis: Axis, share: Ratio) -> Press? {
-  if edge_with_room(sheet, axis, share) is some(edge) { return :pinch(:edge(edge)) }
-
-  position = share.mul(sheet.length(axis))
-  :by_eye(Point(axis, position, try sheet.gaps_by_eye(axis).first_spot(position)))
-}
-
-// Returns false only if no sequence with pinches this long could mark the share. A gap that's too
-// narrow for a pinch by eye may still hold one of the usual length, made where it crosses another.
-pub fn has_room_to_mark(sheet: Sheet, axis: Axis, share: Ratio) -> Bool {
-  if edge_with_room(sheet, axis, share) is not none { return true }
-
-  gaps = Gaps(sheet.protected, axis, sheet.reach.mul(Ratio(2)))
-  gaps.first_spot(share.mul(sheet.length(axis))) is not none
-}
-
-// Returns true if a fold that's square to the axis may be pinched where it meets the edge.
-pub fn has_room_at_edge(sheet: Sheet, axis: Axis, share: Ratio, edge: Edge) -> Bool {
-  position = share.mul(sheet.length(axis))
-  center = Point(axis, position, sheet.position_of(edge))
-  sheet.may_crease(Line.square_to(axis, position), sheet.pinch_at(center))
-}
-
-fn edge_with_room(sheet: Sheet, axis: Axis, share: Ratio) -> Edge? {
-  Edge.both_ends(axis).first_where(edge => has_room_at_edge(sheet, axis, share, edge))
 }
 
 // Fails if the paper refuses one of the steps.

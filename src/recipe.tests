@@ -52,18 +52,6 @@ test "a pinch moves to the other edge, or between two areas, to stay clean" {
   ) fails :enters_protected_area
 }
 
-test "a gap that's too narrow for a pinch by eye can still be marked" {
-  sheet = sheet_of(100, 100, [area(40, 0, 60, 48), area(40, 52, 60, 100)])
-  steps = [
-    Step { fold: :edge_to_line(:bottom, :edge(:top)), presses: [:by_eye(at(50, 50))] },
-    Step { fold: :edge_to_line(:left, :edge(:right)), presses: [:pinch(:crease(0))] },
-  ]
-
-  expect Plan(sheet, :width, steps).share == Ratio(1, 2)
-  expect place_pinch(sheet, :width, Ratio(1, 2)) is none
-  expect has_room_to_mark(sheet, :width, Ratio(1, 2))
-}
-
 test "a plan knows its error" {
   plan = Recipe.halving(Ratio(3, 8)).plan(sheet_of(210, 297), :width)
   expect plan.is_exact(Ratio(3, 8)) and not plan.is_exact(Ratio(3, 7))

@@ -7,8 +7,8 @@ import ./finish { Extra }
 import ./paper { Paper }
 import ./plan { Plan, lands_on }
 import ./ratio { Ratio, parse }
-import ./recipe { has_room_to_mark }
-import ./sheet { Edge, Sheet, fits_no_pinch }
+import ./room { fits_no_pinch, fits_usual_pinch, has_free_stretch }
+import ./sheet { Edge, Sheet }
 import ./guides as warning { guides, warnings }
 
 const most_approximations = 3
@@ -183,9 +183,9 @@ fn no_exact(sheet: Sheet, axis: Axis, target: Ratio) -> Text {
   claim result.ends_with("may help.\n")
     or fits_no_pinch(sheet, axis, target.mul(sheet.length(axis)))
 
-  if not sheet.has_free_stretch(axis, target.mul(sheet.length(axis))) {
+  if not has_free_stretch(sheet, axis, target.mul(sheet.length(axis))) {
     "No exact sequence: the protected areas leave no room to mark {target} of the {axis.name}.\n"
-  } else if not has_room_to_mark(sheet, axis, target) {
+  } else if not fits_usual_pinch(sheet, axis, target) {
     "No exact sequence: the protected areas leave no room for a pinch this long at {target} of the {axis.name}. A shorter --pinch may help.\n"
   } else {
     "No exact sequence was found. A shorter --pinch, a lower --min-angle or less to keep clean may help.\n"

@@ -3,7 +3,7 @@ import ./angle { AngleLimit }
 import ./cluster { Cluster, holds_all }
 import ./gaps { Gaps }
 import ./geometry { Axis, Line, Point, Rect, is_around, is_inside, lies_at, stays_out }
-import ./ratio { Ratio, close_if_scaled, is_close, less, order_chains, same, smaller }
+import ./ratio { Ratio, close_if_scaled, is_close, smaller }
 import ./seams { covers_shared_borders, seams }
 
 pub table Edge | axis: Axis | is_far: Bool {
@@ -172,85 +172,4 @@ pub fn Sheet.may_crease(self, line: Line, extent: Rect) -> Bool {
   claim if result { keeps_clean(self, line, extent) }
 
   not @cluster.is_entered(line, extent)
-}
-
-// The line that's square to the axis at this position runs through the area, somewhere between
-// `from` and `to`.
-spec fn runs_through(area: Rect, axis: Axis, position: Ratio, from: Ratio, to: Ratio) -> Bool {
-  (near, far) = area.span(axis)
-  (low, high) = area.span(axis.other())
-  less(near, position)
-    and less(position, far)
-    and less(low, high)
-    and less(low, to)
-    and less(from, high)
-}
-
-// No pinch on that line would be clean, wherever it is on the sheet and however short.
-pub spec fn fits_no_pinch(sheet: Sheet, axis: Axis, position: Ratio) -> Bool {
-  every from: Ratio {
-    every to: Ratio {
-      if from.n() >= 0 and less(from, to) and less(from, sheet.length(axis.other())) {
-        any area in sheet.protected { runs_through(area, axis, position, from, to) }
-      }
-    }
-  }
-}
-
-// Returns true if some stretch of the line that's square to the axis at this position is on the
-// sheet and isn't protected, however short it is.
-pub fn Sheet.has_free_stretch(self, axis: Axis, position: Ratio) -> Bool {
-  claim if not result { fits_no_pinch(self, axis, position) }
-
-  var reached = Ratio(0), in_order = copy @protected.value
-  in_order.sort_with((a, b) => a.low(axis.other()).is_below(b.low(axis.other())))
-  for next in in_order {
-    // The line is protected from the near edge as far as `reached`.
-    invariant every from: Ratio {
-      every to: Ratio {
-        if from.n() >= 0 and less(from, to) and less(from, reached) {
-          any area in @protected { runs_through(area, axis, position, from, to) }
-        }
-      }
-    }
-
-    if not blocks(next, axis, position, reached) { continue }
-    (low, high) = next.span(axis.other())
-
-    // A stretch that starts from here on, but before this area's far side, runs through it.
-    prove every from: Ratio {
-      every to: Ratio {
-        if not less(from, reached) and less(from, to) and less(from, high) {
-          runs_through(next, axis, position, from, to)
-        }
-      }
-    } by {
-      order_chains(reached, from, to)
-      order_chains(low, reached, to)
-      order_chains(low, reached, high)
-    }
-
-    reached = high
-  }
-
-  if reached.is_below(@length(axis.other())) { return true }
-
-  // The walk has reached the far edge, so every stretch on the sheet starts behind it.
-  prove every from: Ratio {
-    if less(from, @length(axis.other())) { less(from, reached) }
-  } by {
-    order_chains(from, @length(axis.other()), reached)
-  }
-
-  false
-}
-
-// Returns true if the area protects that line just beyond `spot`.
-fn blocks(area: Rect, axis: Axis, position: Ratio, spot: Ratio) -> Bool {
-  (near, far) = area.span(axis)
-  (low, high) = area.span(axis.other())
-  near.is_below(position)
-    and position.is_below(far)
-    and not spot.is_below(low)
-    and spot.is_below(high)
 }

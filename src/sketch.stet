@@ -8,7 +8,7 @@ import ./fixed { Fixed, product }
 import ./gaps
 import ./geometry { Axis, Point, Rect }
 import ./ratio { Ratio }
-import ./recipe { place_pinch }
+import ./room { place_pinch }
 import ./sheet { Sheet, allowance_factor }
 
 // Both are well above the rounding error. For a share, that's up to 2,000 units, in the height of a
