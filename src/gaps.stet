@@ -53,12 +53,24 @@ pub fn Gaps.first_spot(self, position: Ratio) -> Ratio? {
   none
 }
 
-// The spot is midway from the end of an area to the start of the next. Of those before the gap, it
-// goes by the first that leaves the spot clear of the furthest.
+// Returns where to pinch the gap between `furthest` and `next`. `earlier` is all that come before
+// it.
+//
+// The rule is to try each area in turn, lowest first, and to take the first spot with room that's
+// midway from an area's end to the next start beyond it. The sweep is only a quicker way to that
+// answer. So where areas overlap, the spot may be measured from one that ends short of the gap, and
+// is then short of the gap's middle. It still has `length` of room, half on each side.
 fn Gaps.spot_between(self, earlier: [Bar], furthest: Bar, next: Bar) -> Ratio {
-  (start, end) = (@across[furthest.high], @across[next.low])
-  spare = end.sub(start).sub(@length)
-  least = max(rank(@across, start.sub(spare)), earlier[earlier.size - 1].low)
-  from = earlier.first_where(bar => bar.high >= least) else panic("the furthest will do")
-  @across[from.high].midway_to(end)
+  (gap_start, gap_end) = (@across[furthest.high], @across[next.low])
+
+  // In the middle, the spot has half of the slack to spare on each side. An area that ends short
+  // moves it back by half as much, and so may end short by all of the slack.
+  slack = gap_end.sub(gap_start).sub(@length)
+  lowest_end = rank(@across, gap_start.sub(slack))
+
+  // If an area ends before the last one starts, its next start isn't the one beyond this gap.
+  last_start = earlier[earlier.size - 1].low
+  from = earlier.first_where(bar => bar.high >= lowest_end and bar.high >= last_start)
+    else panic("the furthest will do")
+  @across[from.high].midway_to(gap_end)
 }

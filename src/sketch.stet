@@ -16,6 +16,11 @@ import ./sheet { Sheet, allowance_factor }
 const doubt: Fixed = 1 << 14
 const steepness_doubt = 1e-12
 
+// The sketch overlooks a patch that's entered by no more than the doubt, so a speck has to reach
+// well beyond that to block the fold through its center. It's still far too small to block a
+// neighbor.
+const speck_reach = 4 * doubt
+
 pub data Vector { x: Fixed, y: Fixed }
 
 pub fn Vector.of(point: Point) -> Vector { Vector { x: fixed.of(point.x), y: fixed.of(point.y) } }
@@ -37,14 +42,26 @@ type Patches = nothing | area(Patch) | pair(bounds: Patch, Patches, Patches)
 // The shares strictly between these two.
 data Stretch { low: Ratio, high: Ratio }
 
+// A crossing's angle is judged twice, so the sheet's proportions and the angle limit are held
+// twice. Floats rate it, and quickly refuse most that are too shallow. But they can't tell that one
+// misses the limit by a hair, as many do if a side was rounded, and the paper is slow to refuse
+// those. Fixed numbers can tell. In both, the proportions are the two sides as shares of their sum.
+data FloatAngles {
+  proportions: (F64, F64),
+  limit: F64,  // the steepness of the shallowest crossing
+}
+
+data FixedAngles {
+  proportions: Vector,
+  limit: Vector,  // the cosine and the sine of the shallowest crossing
+}
+
 pub type Sketch {
   protected: Frozen<Patches>,
   reach: Vector,
   allowance: Vector,
-  proportions: (F64, F64),
-  least_steepness: F64,
-  shape: Vector,  // the proportions again, but finer
-  limit: Vector,  // the cosine and the sine of the shallowest crossing
+  float_angles: FloatAngles,
+  fixed_angles: FixedAngles,
   blocked_x: List<Stretch>,
   blocked_y: List<Stretch>,
 }
@@ -52,15 +69,20 @@ pub type Sketch {
 pub fn Sketch.new(sheet: Sheet, axis: Axis) -> Sketch {
   (along, across) = (sheet.length(axis), sheet.length(axis.other()))
   (total, least) = (along.add(across), sheet.limit.least_steepness)
+  proportions = Point { x: along.div(total), y: across.div(total) }
   reach = Vector.of(Point { x: sheet.reach.div(along), y: sheet.reach.div(across) })
   Sketch {
     protected: Frozen.of(patches_of(sheet, sheet.cluster, axis)),
     reach,
     allowance: Vector { x: reach.x * allowance_factor, y: reach.y * allowance_factor },
-    proportions: (along.div(total).to_float(), across.div(total).to_float()),
-    least_steepness: least.to_float(),
-    shape: Vector.of(Point { x: along.div(total), y: across.div(total) }),
-    limit: Vector { x: fixed.square_root(Ratio(1).sub(least)), y: fixed.square_root(least) },
+    float_angles: FloatAngles {
+      proportions: (proportions.x.to_float(), proportions.y.to_float()),
+      limit: least.to_float(),
+    },
+    fixed_angles: FixedAngles {
+      proportions: Vector.of(proportions),
+      limit: Vector { x: fixed.square_root(Ratio(1).sub(least)), y: fixed.square_root(least) },
+    },
     blocked_x: blocked_stretches(sheet, axis),
     blocked_y: blocked_stretches(sheet, axis.other()),
   }
@@ -68,7 +90,7 @@ pub fn Sketch.new(sheet: Sheet, axis: Axis) -> Sketch {
 
 // Returns the sketch with a speck protected too, where the fold at `x` would get an opposite pinch.
 pub fn Sketch.protecting_opposite_end(self, x: Ratio) -> Sketch {
-  speck = Patch { x: Span.around(fixed.of(x), 4 * doubt), y: Span.around(fixed.one, 4 * doubt) }
+  speck = Patch { x: Span.around(fixed.of(x), speck_reach), y: Span.around(fixed.one, speck_reach) }
   whole = Span { low: 0, high: fixed.one }
   Sketch {
     ..self,
@@ -147,24 +169,23 @@ pub fn Sketch.can_mark(self, spot: Vector) -> Bool {
 // Returns the steepness of a crossing, if it may be made and used. Its first line is pinched by
 // eye, and so needs an allowance.
 pub fn Sketch.rate_crossing(self, center: Vector, first: Heading, second: Heading) -> F64? {
-  steepness = @steepness(first, second)
-  is_usable = steepness >= @least_steepness - steepness_doubt
-    and not @is_surely_shallow(first.way, second.way)
+  steepness = @float_angles.steepness(first, second)
+  is_usable = steepness >= @float_angles.limit - steepness_doubt
+    and not @fixed_angles.is_surely_shallow(first.way, second.way)
     and not @protected.is_entered(center, first.way, @allowance)
     and @can_pinch(center, second)
   if is_usable { steepness } else { none }
 }
 
-fn Sketch.steepness(self, first: Heading, second: Heading) -> F64 {
+fn FloatAngles.steepness(self, first: Heading, second: Heading) -> F64 {
   (ax, ay) = (first.run * @proportions.0, first.rise * @proportions.1)
   (bx, by) = (second.run * @proportions.0, second.rise * @proportions.1)
   (ax * by - ay * bx).powi(2) / ((ax * ax + ay * ay) * (bx * bx + by * by))
 }
 
-// Floats can't tell that a crossing misses the limit by a hair, as many do if a side was rounded.
-fn Sketch.is_surely_shallow(self, first: Vector, second: Vector) -> Bool {
-  (ax, ay) = (product(first.x, @shape.x), product(first.y, @shape.y))
-  (bx, by) = (product(second.x, @shape.x), product(second.y, @shape.y))
+fn FixedAngles.is_surely_shallow(self, first: Vector, second: Vector) -> Bool {
+  (ax, ay) = (product(first.x, @proportions.x), product(first.y, @proportions.y))
+  (bx, by) = (product(second.x, @proportions.x), product(second.y, @proportions.y))
   (cosine, sine) = (product(ax, bx) + product(ay, by), product(ax, by) - product(ay, bx))
   product(cosine.abs(), @limit.y) - product(sine.abs(), @limit.x) > doubt
 }
