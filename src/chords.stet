@@ -22,34 +22,33 @@ const tick_shares = List.filled_by(grid_size, tick => Ratio(tick, grid_size))
 
 fn share_of(ticks: Offset) -> Fixed { tick_size * ticks }
 
-// Returns how many halvings reach the tick.
-fn depth(tick: Tick) -> Int {
-  if tick == 0 { 0 } else { grid_depth - tick.trailing_zeros() }
-}
-
-// Returns how many halvings the ways to two ticks begin with in common. Each halving gives one
-// binary digit of a tick, starting from its last.
-fn shared_depth(a: Tick, b: Tick) -> Int {
-  if a == 0 or b == 0 { return 0 }
-  differences = (a >> a.trailing_zeros()) ^ (b >> b.trailing_zeros())
-  shallower = min(depth(a), depth(b))
-  if differences == 0 { shallower } else { min(shallower, differences.trailing_zeros()) }
-}
-
-// Returns how many folds it takes to mark all of the nodes.
-pub fn halvings(nodes: [Node]) -> Int {
+// Returns how many folds it takes to mark all of the nodes. This and its two helpers repeat
+// halving.stet for speed: a search counts millions of pairs, which would be far too slow in
+// fractions of any size.
+fn grid_halvings(nodes: [Node]) -> Int {
   var total = 0
   for index, node in nodes {
     var shared_x = 0, shared_y = 0
     for earlier in nodes[..index] {
-      shared_x = max(shared_x, shared_depth(node.x, earlier.x))
-      shared_y = max(shared_y, shared_depth(node.y, earlier.y))
+      shared_x = max(shared_x, shared_tick_depth(node.x, earlier.x))
+      shared_y = max(shared_y, shared_tick_depth(node.y, earlier.y))
     }
 
-    total += depth(node.x) - shared_x + depth(node.y) - shared_y
+    total += tick_depth(node.x) - shared_x + tick_depth(node.y) - shared_y
   }
 
   total
+}
+
+fn tick_depth(tick: Tick) -> Int {
+  if tick == 0 { 0 } else { grid_depth - tick.trailing_zeros() }
+}
+
+fn shared_tick_depth(a: Tick, b: Tick) -> Int {
+  if a == 0 or b == 0 { return 0 }
+  differences = (a >> a.trailing_zeros()) ^ (b >> b.trailing_zeros())
+  shallower = min(tick_depth(a), tick_depth(b))
+  if differences == 0 { shallower } else { min(shallower, differences.trailing_zeros()) }
 }
 
 // Returns the chords that take just this many halvings, and whose ends the sheet has room to mark.
@@ -61,18 +60,18 @@ pub fn chords_costing(sketch: Sketch, cost: Int) -> List<GridChord> {
     for side in [0, grid_size] {
       (at_end, at_side) = (Node { x: tick, y: side }, Node { x: side, y: tick })
       if can_mark(sketch, at_end) { nodes.push(at_end) }
-      if depth(tick) > 0 and can_mark(sketch, at_side) { nodes.push(at_side) }
+      if tick_depth(tick) > 0 and can_mark(sketch, at_side) { nodes.push(at_side) }
     }
 
     // A level chord is a halving fold itself, so it needs no marks at the edges.
-    if cost > 0 and depth(tick) == cost and has_way_to(tick, y => sketch.has_room_at_y(y)) {
+    if cost > 0 and tick_depth(tick) == cost and has_way_to(tick, y => sketch.has_room_at_y(y)) {
       chords.push(GridChord { start: Node { x: 0, y: tick }, end: Node { x: grid_size, y: tick } })
     }
   }
 
   for start in nodes {
     for end in nodes {
-      if start.x < end.x and start.y != end.y and halvings([start, end]) == cost {
+      if start.x < end.x and start.y != end.y and grid_halvings([start, end]) == cost {
         chords.push(GridChord { start, end })
       }
     }
@@ -89,7 +88,7 @@ fn can_mark(sketch: Sketch, node: Node) -> Bool {
 
 // Returns true if there's room for each of the halvings that lead to the tick.
 fn has_way_to(tick: Tick, has_room: fn(Ratio) -> Bool) -> Bool {
-  for doublings in 0..depth(tick) {
+  for doublings in 0..tick_depth(tick) {
     if not has_room(tick_shares[(tick << doublings) % grid_size]) { return false }
   }
 
@@ -114,7 +113,7 @@ fn Node.point(self, axis: Axis) -> Point { Point(axis, Ratio(@x, grid_size), Rat
 
 // Returns how many folds it takes to cross `first` with the diagonal `second`.
 pub fn folds_to_cross(first: GridChord, second: GridChord) -> Int {
-  halvings([first.start, first.end, second.start, second.end]) + Int(first.is_diagonal()) + 1
+  grid_halvings([first.start, first.end, second.start, second.end]) + Int(first.is_diagonal()) + 1
 }
 
 // No two chords cross at an x whose denominator is above this.

@@ -1,3 +1,4 @@
+import ./halving { halvings }
 import ./recipe { Recipe }
 import ./samples { area, sheet_of }
 
@@ -24,8 +25,14 @@ fn folds_to(ticks: [Tick]) -> Set<Int> {
 }
 
 test "a halving that several marks need is counted once" (nodes: [Node; 4]) {
-  expect halvings(nodes)
+  expect grid_halvings(nodes)
     == folds_to(nodes.map(node => node.x)).size + folds_to(nodes.map(node => node.y)).size
+}
+
+test "the grid's quick count of halvings agrees with the one in fractions" (nodes: [Node; 4]) {
+  points = nodes.map(node => node.point(:width))
+  expect grid_halvings(nodes)
+    == halvings(points.map(point => point.x)) + halvings(points.map(point => point.y))
 }
 
 test "the cheapest chords are the two diagonals, and then those from a midpoint" {

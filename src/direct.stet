@@ -3,6 +3,7 @@
 import big { Integer }
 import ./approach { Approach }
 import ./geometry { Axis, Point }
+import ./halving { halvings }
 import ./ratio { Ratio }
 import ./recipe { Chord, Recipe }
 import ./sheet { Sheet }
@@ -105,25 +106,6 @@ fn Cross.ends(self) -> [Point; 4] { [@first.start, @first.end, @second.start, @s
 fn Cross.fold_count(self) -> Int {
   ends = @ends()
   halvings(ends.map(end => end.x)) + halvings(ends.map(end => end.y)) + 2
-}
-
-// A halving that several marks need is made once. As on the grid, each gives one binary digit of a
-// numerator, starting from its last.
-fn halvings(marks: [Ratio]) -> Int {
-  var total = 0
-  for index, mark in marks {
-    shared = marks[..index].map(earlier => shared_depth(mark, earlier)).max() else 0
-    total += depth_of(mark) - shared
-  }
-
-  total
-}
-
-fn depth_of(mark: Ratio) -> Int { bits(mark.denominator) - 1 }
-
-fn shared_depth(a: Ratio, b: Ratio) -> Int {
-  shallower = min(depth_of(a), depth_of(b))
-  min(shallower, a.numerator.sub(b.numerator).magnitude.trailing_zeros() else shallower)
 }
 
 fn shares(chord: Chord) -> List<Ratio> { [chord.start.x, chord.start.y, chord.end.x, chord.end.y] }

@@ -1,6 +1,7 @@
 // The two constructions, and the steps that carry them out. Positions here are shares of the
 // sheet, from 0 to 1.
 import ./geometry { Axis, Line, Point }
+import ./halving { unhalve }
 import ./paper { Fold, Landmark, Press, Refusal, Step, Trace }
 import ./plan { Plan }
 import ./ratio { Ratio }
@@ -20,16 +21,6 @@ pub type Recipe =
 
 // A line that's square to an axis.
 data Level { axis: Axis, share: Ratio }
-
-// Returns the edge to fold over to make a crease at `share`, and where to bring it.
-pub fn unhalve(axis: Axis, share: Ratio) -> (Edge, Ratio) {
-  doubled = share.add(share)
-  if Ratio(1).is_below(doubled) {
-    (Edge.far(axis), doubled.sub(Ratio(1)))
-  } else {
-    (Edge.near(axis), doubled)
-  }
-}
 
 // Fails if the paper refuses one of the steps.
 pub fn Recipe.plan(self, sheet: Sheet, axis: Axis) -> Plan {
