@@ -1,7 +1,7 @@
 // A crossing needn't lie on the target. It can be anywhere that more halving leads there from.
 import ./geometry { Axis }
-import ./ratio { Ratio }
 import ./halving { unhalve }
+import ./ratio { Ratio }
 import ./sheet { Edge }
 import ./sketch { Sketch }
 

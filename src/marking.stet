@@ -1,7 +1,7 @@
 // A whole sequence of folds that divides a sheet into equal parts, and which step marks each
 // division.
-import ./geometry { Axis, Line, lies_at }
 import ./finish { Finish, is_finish_of }
+import ./geometry { Axis, Line, lies_at }
 import ./paper { Paper, Step }
 import ./ratio { Ratio }
 import ./sheet { Sheet }

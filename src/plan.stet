@@ -1,6 +1,6 @@
 // A whole sequence of folds, and the share of the sheet that its last crease marks.
-import ./geometry { Axis, Point, coordinate, is_on }
 import ./finish { Finish, is_finish_of }
+import ./geometry { Axis, Point, coordinate, is_on }
 import ./paper { Paper, Refusal, Step }
 import ./ratio { Ratio, keeps_sign, same }
 import ./sheet { Sheet }

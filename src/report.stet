@@ -1,15 +1,15 @@
 // All that the command prints on standard output.
 import ./approximate { approximates }
+import ./finish { Extra }
 import ./geometry { Axis }
+import ./guides { guides, warnings }
 import ./instructions { instructions, mark_name }
 import ./marking { Division, Marking }
-import ./finish { Extra }
 import ./paper { Paper }
 import ./plan { Plan, lands_on }
 import ./ratio { Ratio, parse }
 import ./room { fits_no_pinch, fits_usual_pinch, has_free_stretch }
 import ./sheet { Edge, Sheet }
-import ./guides as warning { guides, warnings }
 
 const most_approximations = 3
 
