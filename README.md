@@ -147,7 +147,7 @@ of it.
 The proofs rely on both, and the program stops if either check fails.
 
 ## What's only tested
-test/replay.py, test/replay_divide.py and test/replay_both_ends.py follow the printed steps on a
+test/replay_fraction.py, test/replay_divide.py and test/replay_both_ends.py follow the printed steps on a
 separate model, and check every rule there.
 - That the printed words and numbers match the model, including each error and length, and that a
   percentage is fine enough to place its pinch.

@@ -1,5 +1,5 @@
 #!/usr/bin/env python3
-"""Works out what --both-ends should print from what $PROGRAM prints without it, on replay.py's paper.
+"""Works out what --both-ends should print from what $PROGRAM prints without it, on a model of paper.
 
 Everything but the extra pinches, and the sentences about protected ends, has to stay the same.
 """
@@ -8,8 +8,10 @@ import re
 from collections import Counter
 from fractions import Fraction as F
 
-from replay import Broken, Job, Paper, need, options, random_job, split_warnings
-from replay_divide import ENDS, free_edges, notched_job, output_of
+from support.harness import Broken, need, output_of
+from support.jobs import Job, notched_job, options, random_job
+from support.paper import ENDS, Paper, free_edges
+from support.sentences import split_warnings
 
 LAST_FOLD = "The last fold isn't pinched at both ends, since that would enter a protected area."
 DIVISION = "Pinching both ends would enter a protected area."

@@ -1,43 +1,26 @@
 #!/usr/bin/env python3
-"""Follows what $PROGRAM prints for --divide on replay.py's paper, and compares it with single runs.
+"""Follows what $PROGRAM prints for --divide on a model of paper, and compares it with single runs.
 
 A job's target is the size of one part, so 1/7 asks for sevenths.
 """
 import math
-import os
 import random
 import re
-import subprocess
 from collections import Counter, namedtuple
 from fractions import Fraction as F
 
-from replay import (AXES, DIRECTIONS, Broken, Job, Paper, check_length, check_warnings, is_clean,
-                    need, options, part_way, pinch, point, random_job, read, split_warnings)
+from support.harness import Broken, need, output_of, read
+from support.jobs import AXES, Job, notched_job, options, point, random_job
+from support.paper import DIRECTIONS, ENDS, Paper, free_edges, is_clean, line_at, part_way, pinch
+from support.sentences import check_length, check_warnings, split_warnings
 
 # `share` is none for a step that's slanted, or that's measured along the other axis.
 Step = namedtuple("Step", "number how presses share")
-ENDS = [("left", "right"), ("bottom", "top")]
 seen = Counter()
-
-
-def output_of(arguments):
-    return subprocess.run([os.environ["PROGRAM"], *arguments], capture_output=True, text=True,
-                          timeout=10)
 
 
 def divisions(job):
     return [count * job.target for count in range(1, job.target.denominator)]
-
-
-def line_at(job, share):
-    return Paper(job).straight(job.axis, share * job.size[job.axis])
-
-
-def free_edges(job, share):
-    centers = [point(job.axis, share * job.size[job.axis], far * job.size[1 - job.axis])
-               for far in (0, 1)]
-    return [edge for edge, center in zip(ENDS[1 - job.axis], centers)
-            if is_clean(pinch(line_at(job, share), center, job.reach), job.areas)]
 
 
 def can_pinch(job, share):
@@ -244,18 +227,6 @@ def check_the_model():
             assert str(broken) == rule, (broken, rule)
         else:
             raise SystemExit(f"the model didn't notice that it {rule}")
-
-
-def notched_job(rng):
-    """Blocks some divisions at one edge, at both, or all along."""
-    parts, axis, areas = rng.choice([6, 7, 8, 9, 10, 12, 15, 16]), rng.randrange(2), []
-    spans = rng.choice([[(0, 5)], [(0, 5), (95, 100)], [(0, 5), (95, 100), (0, 100)]])
-    for count in range(1, parts):
-        for low, high in spans:
-            if rng.random() < 0.25:
-                middle = F(120 * count, parts)
-                areas.append(point(axis, middle - 1, low) + point(axis, middle + 1, high))
-    return Job(F(1, parts), point(axis, F(120), F(100)), axis, areas, 30, 2, False)
 
 
 def main():
