@@ -8,7 +8,7 @@ import re
 from collections import Counter
 from fractions import Fraction as F
 
-from support.harness import Broken, need, output_of
+from support.harness import checking, need, run
 from support.jobs import Job, notched_job, options, random_job
 from support.paper import ENDS, Paper, free_edges
 from support.sentences import split_warnings
@@ -40,7 +40,8 @@ def for_fraction(job, sections):
         seen[lines[0].split(",")[0]] += 1
         places = [place for place, line in enumerate(lines) if line.startswith(" ")]
         steps = [lines[place] for place in places]
-        if pinch_ends(job, Paper(job).follow(steps), steps, len(steps) // 2):
+        last = Paper(job).follow(steps)[-1]
+        if pinch_ends(job, last.share, steps, last.number):
             lines.insert(len(split_warnings(lines)[0]), LAST_FOLD)
         Paper(job).follow(steps)
         lines[places[0]:places[-1] + 1] = steps
@@ -58,19 +59,16 @@ def for_divisions(job, sections):
     sections[1][1:] = steps
 
 
-def run(job, divides):
+def replay(job, divides):
     target = ["-d", str(job.target.denominator)] if divides else [str(job.target)]
     arguments = [*target, *options(job)]
-    without, done = output_of(arguments), output_of([*arguments, "-b"])
+    without, done = run(arguments), run([*arguments, "-b"])
     sections = [part.splitlines() for part in without.stdout.split("\n\n")]
-    try:
-        need(without.returncode in (0, 1), "crashes")
+    with checking(done):
         need(done.returncode == without.returncode, "has another exit code")
         (for_divisions if divides else for_fraction)(job, sections)
         expected = "\n\n".join("\n".join(lines) for lines in sections) + "\n"
         need(done.stdout == expected, f"should print\n{expected}\nbut prints")
-    except Broken as rule:
-        raise SystemExit(f"{' '.join(arguments)} -b: {rule}\n{done.stdout}{done.stderr}")
 
 
 def check_narrow_margins():
@@ -79,18 +77,18 @@ def check_narrow_margins():
         for area in (0, margin, 100, 50), (0, 50, 100, 100 - margin):
             for axis, turned in enumerate([area, (area[1], area[0], area[3], area[2])]):
                 for divides in False, True:
-                    run(Job(F(1, 4), (F(100), F(100)), axis, [turned], 30, 2, False), divides)
+                    replay(Job(F(1, 4), (F(100), F(100)), axis, [turned], 30, 2, False), divides)
 
 
 def main():
     check_narrow_margins()
     rng = random.Random(4)
     for _ in range(120):
-        run(random_job(rng), divides=False)
+        replay(random_job(rng), divides=False)
     for _ in range(80):
-        run(notched_job(rng)._replace(crease=rng.random() < 0.3), divides=True)
+        replay(notched_job(rng)._replace(crease=rng.random() < 0.3), divides=True)
     for _ in range(40):
-        run(random_job(rng)._replace(target=F(1, rng.randint(2, 14))), divides=True)
+        replay(random_job(rng)._replace(target=F(1, rng.randint(2, 14))), divides=True)
 
     for kind in ("Exact", "Approximate", "full crease", "0 free, 1 pinched", "1 free, 1 pinched",
                  "2 free, 1 pinched", "2 free, 2 pinched"):

@@ -6,16 +6,14 @@ A job's target is the size of one part, so 1/7 asks for sevenths.
 import math
 import random
 import re
-from collections import Counter, namedtuple
+from collections import Counter
 from fractions import Fraction as F
 
-from support.harness import Broken, need, output_of, read
+from support.harness import checking, expect_broken, need, read, run
 from support.jobs import AXES, Job, notched_job, options, point, random_job
 from support.paper import DIRECTIONS, ENDS, Paper, free_edges, is_clean, line_at, part_way, pinch
 from support.sentences import check_length, check_warnings, split_warnings
 
-# `share` is none for a step that's slanted, or that's measured along the other axis.
-Step = namedtuple("Step", "number how presses share")
 seen = Counter()
 
 
@@ -30,17 +28,6 @@ def can_pinch(job, share):
     return free_edges(job, share) or any(
         is_clean(pinch(line, part_way(line, spot / length), allowance), job.areas)
         for spot in spots if spot < length)
-
-
-def follow(job, lines):
-    if lines:
-        Paper(job).follow(lines)
-    steps = []
-    for number, (how, where) in enumerate(zip(lines[::2], lines[1::2]), 1):
-        said = re.search(rf"\((\S+) {DIRECTIONS[job.axis]}\)\.$", how)  # The paper checked this.
-        presses = read(r" +\w+ (.+)\.", where)[0].split(", and ")
-        steps.append(Step(number, how.split(". ", 1)[1], presses, said and F(said[1])))
-    return steps
 
 
 def check_list(job, steps, lines, alone):
@@ -74,7 +61,10 @@ def check_list(job, steps, lines, alone):
 
 
 def midway_fold(job, share, made):
-    """Returns how the ticket says to fold a division from those that are made, if it can be."""
+    """Returns how to fold a division from those that are made, if it can be.
+
+    An edge is used if one will do, or else the closest two pinches that are at the same edge.
+    """
     near, far = ENDS[job.axis]
     if share == F(1, 2):
         return f"Bring the {near} edge to the {far} edge"
@@ -141,10 +131,10 @@ def check(job, output, alone):
         check_length(words, length)
 
     heading, *lines = middle[0] if middle else [None]
-    steps = follow(job, lines)
+    steps = Paper(job).follow(lines)
     listing, warnings = split_warnings(listing)
     marks = check_list(job, steps, listing, alone)
-    check_warnings(job, lines, {step.number: share for share, step in marks.items()}, warnings)
+    check_warnings(job, steps, marks.values(), warnings)
     seen["warnings"] += bool(warnings)
     folds = f"{len(steps)} fold{'s' * (len(steps) != 1)}"
     need(heading == (f"Exact, in {folds}: {len(marks)} of {parts - 1} marked" if marks else None),
@@ -158,49 +148,51 @@ def check(job, output, alone):
 
 def single_runs(job):
     """Returns the lines of each division's own verdict, with its steps if it has any."""
-    outputs = {share: output_of([str(share), *options(job)]).stdout for share in divisions(job)}
+    outputs = {share: run([str(share), *options(job)]).stdout for share in divisions(job)}
     return {share: split_warnings(output.split("\n\n")[1].splitlines())[0]
             for share, output in outputs.items()}
 
 
-def score(job):
-    """Returns the divisions that are pinched at both edges, how many are marked, and the folds."""
-    output = output_of(["-d", str(job.target.denominator), *options(job)]).stdout
-    steps = follow(job, [line for line in output.splitlines() if line.startswith(" ")])
+def divide(job):
+    return run(["-d", str(job.target.denominator), *options(job)])
+
+
+def score(job, done):
+    """Returns the divisions that have an opposite pinch, how many are marked, and the folds."""
+    with checking(done):
+        steps = Paper(job).follow([line for line in done.stdout.splitlines() if line.startswith(" ")])
     marks = [step for step in steps if step.share in divisions(job)]
     return [step.share for step in marks if len(step.presses) > 1], len(marks), len(steps)
 
 
-def check_stray_pinches(job):
-    """Protecting a division's pinch at the opposite edge mustn't lead to a tidier sequence."""
-    twice, marked, folds = score(job)
+def check_opposite_pinches(job):
+    """Protecting a division's opposite pinch mustn't lead to a tidier sequence."""
+    done = divide(job)
+    opposite, marked, folds = score(job, done)
     hair, far = min(job.size) / 10**9, job.size[1 - job.axis]
-    for share in twice:
+    for share in opposite:
         at = share * job.size[job.axis]
-        spot = point(job.axis, at - hair, far - hair) + point(job.axis, at + hair, far)
-        other_twice, other_marked, other_folds = score(job._replace(areas=[*job.areas, spot]))
+        speck = point(job.axis, at - hair, far - hair) + point(job.axis, at + hair, far)
+        trial = job._replace(areas=[*job.areas, speck])
+        other_opposite, other_marked, other_folds = score(trial, divide(trial))
         seen["needed at both edges"] += 1
-        if len(other_twice) < len(twice) and other_marked >= marked and other_folds <= folds:
-            raise SystemExit(f"-d {job.target.denominator} {' '.join(options(job))}: "
-                             f"pinches {share} at both edges for nothing")
+        with checking(done):
+            need(len(other_opposite) >= len(opposite) or other_marked < marked or other_folds > folds,
+                 f"pinches {share} at both edges for nothing")
 
 
-def run(job):
+def replay(job):
     """Checks the job with and without --crease, and returns its steps."""
     alone, folds = single_runs(job._replace(crease=False)), []
     for variant in job._replace(crease=True), job._replace(crease=False):
-        arguments = ["-d", str(job.target.denominator), *options(variant)]
-        done = output_of(arguments)
-        try:
-            need(done.returncode in (0, 1), "crashes")
+        done = divide(variant)
+        with checking(done):
             steps, is_complete = check(variant, done.stdout, alone)
             need(done.returncode == (0 if is_complete else 1), "has the wrong exit code")
             folds.append([step.how.replace("crease", "pinch") for step in steps])
             need(folds[0] == folds[-1], "has other folds with --crease")
-        except Broken as rule:
-            raise SystemExit(f"{' '.join(arguments)}: {rule}\n{done.stdout}{done.stderr}")
 
-    check_stray_pinches(job._replace(crease=False))
+    check_opposite_pinches(job._replace(crease=False))
     seen["complete" if is_complete else "incomplete"] += 1
     seen["several crossings"] += sum("the crossing" in step.how for step in steps) > 1
     return steps
@@ -209,7 +201,7 @@ def run(job):
 def check_the_model():
     """The model has to object when a sequence is spoiled."""
     job = Job(F(1, 8), (F(160), F(100)), 0, [], 30, F(5, 2), False)
-    output, alone = output_of(["-d", "8", *options(job)]).stdout, single_runs(job)
+    output, alone = divide(job).stdout, single_runs(job)
     for old, new, rule in [
         ("along the bottom", "along the top", "uses a mark that isn't there"),
         ("pinch 2 to pinch 1", "pinch 1 to pinch 2", "names the higher pinch first"),
@@ -221,20 +213,15 @@ def check_the_model():
          "pinches in an unusual place"),
         ("bottom edge.\n\n", "bottom edge, and at the top edge.\n\n", "makes a needless pinch"),
     ]:
-        try:
-            check(job, output.replace(old, new), alone)
-        except Broken as broken:
-            assert str(broken) == rule, (broken, rule)
-        else:
-            raise SystemExit(f"the model didn't notice that it {rule}")
+        expect_broken(rule, check, job, output.replace(old, new), alone)
 
 
 def main():
     check_the_model()
 
     a4 = Job(F(1, 7), (F(210), F(297)), 0, [(20, 20, 190, 277)], 30, F(21, 4), False)
-    assert len(run(a4)) <= 13 and len(run(a4._replace(target=F(1, 13)))) <= 19
-    run(a4._replace(target=F(1, 63), axis=1))
+    assert len(replay(a4)) <= 13 and len(replay(a4._replace(target=F(1, 13)))) <= 19
+    replay(a4._replace(target=F(1, 63), axis=1))
 
     # Only the left half of the bottom edge is free. If 15/32 has room only by eye, it's still marked,
     # but can't be brought to 1/2 for 31/64.
@@ -242,18 +229,18 @@ def main():
     by_eye = [(0, 2, 149, 100), (151, 2, 320, 100), (160, 0, 320, 2), (148, 0, 152, 40),
               (148, 60, 152, 100)]
     for parts, areas, folds in (32, half, 16), (64, half, 32), (32, by_eye, 16), (64, by_eye, 31):
-        assert len(run(Job(F(1, parts), (F(320), F(100)), 0, areas, 30, 2, False))) == folds
+        assert len(replay(Job(F(1, parts), (F(320), F(100)), 0, areas, 30, 2, False))) == folds
     assert seen["longer than the runs"] == 4, seen
 
     # With a long pinch, a guide is beside several divisions, and 1/2 is midway between two.
     for parts in range(5, 16):
-        run(Job(F(1, parts), (F(100), F(100)), parts // 2 % 2, [], 30, 30, False))
+        replay(Job(F(1, parts), (F(100), F(100)), parts // 2 % 2, [], 30, 30, False))
 
     rng = random.Random(3)
     for _ in range(80):
-        run(notched_job(rng))
+        replay(notched_job(rng))
     for _ in range(40):
-        run(random_job(rng)._replace(target=F(1, rng.randint(2, 14))))
+        replay(random_job(rng)._replace(target=F(1, rng.randint(2, 14))))
 
     # A run can only pinch a division at both edges if halving reaches it, so these are all even.
     for width, height in (100, 100), (210, 297), (400, 120):
@@ -261,7 +248,7 @@ def main():
             areas = [(margin, margin, width - margin, height - margin)] * (margin > 0)
             for parts in 6, 10, 12, 14, 18, 20, 24, 28, 40, 48:
                 size = F(width), F(height)
-                check_stray_pinches(Job(F(1, parts), size, 0, areas, 30, min(size) / 40, False))
+                check_opposite_pinches(Job(F(1, parts), size, 0, areas, 30, min(size) / 40, False))
 
     for kind in ("complete", "incomplete", "one edge", "both edges", "several crossings", "warnings",
                  "needed at both edges"):

@@ -1,14 +1,12 @@
 #!/usr/bin/env python3
 """Follows what $PROGRAM prints for one fraction on a model of paper, and checks every rule there."""
 import math
-import os
 import random
-import subprocess
 from fractions import Fraction as F
 
-from support.harness import Broken, need, read
+from support.harness import checking, expect_broken, need, read, run
 from support.jobs import AXES, Job, options, point, random_job
-from support.paper import Paper, is_clean, part_way, pinch, protected_stretches
+from support.paper import Paper, is_clean, line_at, part_way, pinch, protected_stretches
 from support.sentences import SIDES, check_length, check_warnings, split_warnings
 
 
@@ -32,7 +30,7 @@ def check_error(job, error, line):
 
 
 def check_full_crease(job, share, lines):
-    fits = is_clean(Paper(job).straight(job.axis, share * job.size[job.axis]), job.areas)
+    fits = is_clean(line_at(job, share), job.areas)
     need(not any("edge to edge" in line for line in lines[:-1]), "creases an early fold in full")
     need(("edge to edge" in lines[-1], lines[-1].startswith("The last fold stays a pinch"))
          == (job.crease and fits, job.crease and not fits), "is wrong about the full crease")
@@ -55,7 +53,7 @@ def check_no_exact(job, lines):
                 f"{job.target} of the {AXES[job.axis]}. A shorter --pinch may help.")
     not_found = ("No exact sequence was found. "
                  "A shorter --pinch, a lower --min-angle or less to keep clean may help.")
-    fold = Paper(job).straight(job.axis, job.target * job.size[job.axis])
+    fold = line_at(job, job.target)
     if all(protected_stretches(fold, job.areas)):
         verdict = no_room
     else:
@@ -75,9 +73,10 @@ def check(job, output):
     for section in sections:
         (heading, *lines), warnings = split_warnings(section.splitlines())
         kind, folds, said = read(r"(Exact|Approximate), in (\d+) folds?: (\S+)", heading)
-        steps = [line for line in lines if line.startswith(" ")]
-        share = Paper(job).follow(steps)
-        need(share == F(said) and len(steps) == 2 * int(folds), "has the wrong heading")
+        printed = [line for line in lines if line.startswith(" ")]
+        steps = Paper(job).follow(printed)
+        share = steps[-1].share
+        need(share == F(said) and len(printed) == 2 * int(folds), "has the wrong heading")
         if kind == "Exact":
             need(share == job.target, "isn't exact")
             has_exact = True
@@ -86,7 +85,7 @@ def check(job, output):
             need(int(folds) <= 7, "has too long an approximation")
 
         check_full_crease(job, share, lines)
-        check_warnings(job, steps, {int(folds): share}, warnings)
+        check_warnings(job, steps, steps[-1:], warnings)
         error = abs(share - job.target)
         need(int(folds) < last_folds and error > last_error, "isn't simpler than the one before")
         last_folds, last_error = int(folds), error
@@ -96,20 +95,17 @@ def check(job, output):
     return has_exact
 
 
-def run(job):
-    arguments = [str(job.target), *options(job)]
-    done = subprocess.run([os.environ["PROGRAM"], *arguments], capture_output=True, text=True)
-    try:
+def replay(job):
+    done = run([str(job.target), *options(job)])
+    with checking(done):
         need(done.returncode == (0 if check(job, done.stdout) else 1), "has the wrong exit code")
-    except Broken as rule:
-        raise SystemExit(f"{' '.join(arguments)}: {rule}\n{done.stdout}{done.stderr}")
     return done
 
 
 def check_the_model():
     """The model has to object when a job's folds are used for a stricter one."""
     job = Job(F(1, 7), (F(8), F(8)), 0, [], 30, F(1, 5), False)
-    output = run(job).stdout
+    output = replay(job).stdout
     blocked = job._replace(areas=[(1, 0, 2, 8)])
     square_only = job._replace(target=F(1, 3), limit=90)
     third = Job(F(1, 3), (F(120), F(120)), 0, [], 30, 2, False)
@@ -118,9 +114,9 @@ def check_the_model():
         (job, output.replace("to pinch 1", "to pinch 3"), "uses a mark that isn't there"),
         (job._replace(target=F(2, 7)), output, "isn't exact"),
         (job._replace(areas=[(0, 3, 1, 4), (0, 4, 1, 5)]), output, "creases a protected area"),
-        (third._replace(areas=[(45, 70, 50, 75)]), run(third).stdout,
+        (third._replace(areas=[(45, 70, 50, 75)]), replay(third).stdout,
          "leaves no allowance for the eye"),
-        (in_gap._replace(areas=[(0, 0, 120, 55)]), run(in_gap).stdout,
+        (in_gap._replace(areas=[(0, 0, 120, 55)]), replay(in_gap).stdout,
          "leaves no allowance for the eye"),
         (job._replace(limit=60), output, "uses a shallow crossing"),
         (job, output.replace("-1/56", "1/56"), "misstates an error"),
@@ -129,18 +125,13 @@ def check_the_model():
         (job, output.replace("%", "1%"), "misstates a percentage"),
         (job, output.replace("14.3%", "14%"), "rounds a percentage too far"),
         (job, "", "gives no verdict"),
-        (job, run(blocked).stdout, "is wrong about the room"),
-        (job._replace(areas=[(1, 0, 2, F(79, 10))]), run(blocked).stdout,
+        (job, replay(blocked).stdout, "is wrong about the room"),
+        (job._replace(areas=[(1, 0, 2, F(79, 10))]), replay(blocked).stdout,
          "is wrong about the room"),
-        (square_only._replace(areas=[(2, 0, 3, 8)]), run(square_only).stdout,
+        (square_only._replace(areas=[(2, 0, 3, 8)]), replay(square_only).stdout,
          "is wrong about the room"),
     ]:
-        try:
-            check(stricter, text)
-        except Broken as broken:
-            assert str(broken) == rule, (broken, rule)
-        else:
-            raise SystemExit(f"the model didn't notice that it {rule}")
+        expect_broken(rule, check, stricter, text)
 
 
 def check_narrow_gaps():
@@ -162,7 +153,7 @@ def check_narrow_gaps():
                          for near, far in columns
                          for start, end in [(high, 100), (0, low)] if start < end]
                 job = Job(F(1, 2), (F(100), F(100)), axis, areas, 30, 2, False)
-                assert verdict in run(job).stdout, job
+                assert verdict in replay(job).stdout, job
 
 
 def check_close_guides():
@@ -171,7 +162,7 @@ def check_close_guides():
         for target in F(1, 4), F(3, 4):
             for reach, count in (50, 0), (50 + F(1, 10**20), 1):
                 job = Job(target, (F(100), F(100)), axis, [], 30, reach, False)
-                assert run(job).stdout.count("only a guide") == count, job
+                assert replay(job).stdout.count("only a guide") == count, job
 
 
 def crowded_job(rng):
@@ -190,7 +181,7 @@ def crowded_job(rng):
 
 def check_crowded_lines():
     rng = random.Random(2)
-    outputs = [run(crowded_job(rng)).stdout for _ in range(100)]
+    outputs = [replay(crowded_job(rng)).stdout for _ in range(100)]
     for verdict in "no room to mark", "this long":
         assert sum(verdict in output for output in outputs) >= 15, verdict
 
@@ -206,10 +197,10 @@ def main():
         for count in range(1, parts):
             for axis in (0, 1):
                 job = Job(F(count, parts), (F(210), F(297)), axis, [(20, 20, 190, 277)], 30, 5, True)
-                assert run(job).returncode == 0, job
+                assert replay(job).returncode == 0, job
 
     rng = random.Random(1)
-    results = [run(random_job(rng)) for _ in range(200)]
+    results = [replay(random_job(rng)) for _ in range(200)]
     exact = sum(done.returncode == 0 for done in results)
     assert sum("only a guide" in done.stdout for done in results) >= 20
     assert exact >= 130, f"only {exact} of the jobs had an exact sequence"

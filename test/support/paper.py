@@ -12,6 +12,9 @@ from .harness import need, read
 from .jobs import point
 
 Segment = namedtuple("Segment", "start end")
+
+# `share` is none for a step that's slanted, or that's measured along the other axis.
+Step = namedtuple("Step", "number how presses share")
 EDGES = {"left": (0, 0), "right": (0, 1), "bottom": (1, 0), "top": (1, 1)}
 ENDS = [("left", "right"), ("bottom", "top")]
 DIRECTIONS = ["across", "up"]
@@ -162,18 +165,24 @@ class Paper:
         return pinch(fold, meet(fold, met[0]), self.job.reach)
 
     def follow(self, lines):
-        """Returns the share of the sheet that the last fold marks."""
-        for count, (how, where) in enumerate(zip(lines[::2], lines[1::2]), 1):
-            fold = self.line_up(*read(rf" +{count}\. (.+)", how))
-            verb, presses = read(r" +(Pinch|Crease) (.+)\.", where)
-            need((verb == "Crease") == (presses == "from edge to edge"), "has the wrong verb")
-            creases = [self.press(fold, words) for words in presses.split(", and ")]
+        """Makes the steps, each of which has two lines, and returns them."""
+        steps, axis = [], self.job.axis
+        for number, (first, second) in enumerate(zip(lines[::2], lines[1::2]), 1):
+            how, = read(rf" +{number}\. (.+)", first)
+            fold = self.line_up(how)
+            verb, where = read(r" +(Pinch|Crease) (.+)\.", second)
+            need((verb == "Crease") == (where == "from edge to edge"), "has the wrong verb")
+            presses = where.split(", and ")
+            creases = [self.press(fold, words) for words in presses]
             need(all(is_clean(c, self.job.areas) for c in creases), "creases a protected area")
-            self.marks[f"{verb.lower()} {count}"] = creases
+            self.marks[f"{verb.lower()} {number}"] = creases
 
-        axis = self.job.axis
-        need(fold.start[axis] == fold.end[axis], "ends on a slant")
-        return fold.start[axis] / self.job.size[axis]
+            is_square = fold.start[axis] == fold.end[axis]
+            share = fold.start[axis] / self.job.size[axis] if is_square else None
+            steps.append(Step(number, how, presses, share))
+
+        need(not steps or steps[-1].share is not None, "ends on a slant")
+        return steps
 
 
 def check_percentage(said, share, side, reach):

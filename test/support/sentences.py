@@ -1,9 +1,7 @@
 """Checks the lengths and the warnings, which are worded alike for one fraction and for --divide."""
-import re
 from fractions import Fraction as F
 
 from .harness import need, read
-from .paper import DIRECTIONS
 
 SIDES = [["left of", "right of"], ["below", "above"]]
 
@@ -21,15 +19,14 @@ def split_warnings(lines):
 
 
 def check_warnings(job, steps, marks, warnings):
-    """`marks` has the share that each mark's step lies on, by its number."""
+    """`marks` are some of the steps."""
     expected = []
-    for number, how in enumerate(steps[::2], 1):
-        said = re.search(rf"\((\S+) {DIRECTIONS[job.axis]}\)\.$", how)  # The paper checked this.
-        if said and number not in marks:
-            share = F(said[1])
-            gap, mark = min((abs(share - mark) * job.size[job.axis], mark) for mark in marks.values())
+    for step in steps:
+        if step.share is not None and step not in marks:
+            distance, nearest = min((abs(step.share - mark.share), mark.share) for mark in marks)
+            gap, side = distance * job.size[job.axis], SIDES[job.axis][step.share > nearest]
             if 2 * gap < job.reach:
-                expected.append((number, gap, f"{SIDES[job.axis][share > mark]} {mark}"))
+                expected.append((step.number, gap, f"{side} {nearest}"))
 
     need(len(warnings) >= len(expected), "doesn't warn of a guide beside a mark")
     need(len(warnings) == len(expected), "warns of a step that isn't a guide beside a mark")
