@@ -1,5 +1,5 @@
 #!/usr/bin/env python3
-"""Works out what --both-ends should print from what $PROGRAM prints without it, on a model of paper.
+"""Works out what --both-ends should print from what $PROGRAM prints without it.
 
 Everything but the extra pinches, and the sentences about protected ends, has to stay the same.
 """
@@ -9,7 +9,7 @@ from collections import Counter
 from fractions import Fraction as F
 
 from support.harness import checking, need, run
-from support.jobs import Job, notched_job, options, random_job
+from support.jobs import SQUARE, Job, notched_job, random_job
 from support.paper import ENDS, Paper, free_edges
 from support.sentences import split_warnings
 
@@ -59,14 +59,12 @@ def for_divisions(job, sections):
     sections[1][1:] = steps
 
 
-def replay(job, divides):
-    target = ["-d", str(job.target.denominator)] if divides else [str(job.target)]
-    arguments = [*target, *options(job)]
-    without, done = run(arguments), run([*arguments, "-b"])
+def replay(job):
+    without, done = run(job.arguments()), run([*job.arguments(), "-b"])
     sections = [part.splitlines() for part in without.stdout.split("\n\n")]
     with checking(done):
         need(done.returncode == without.returncode, "has another exit code")
-        (for_divisions if divides else for_fraction)(job, sections)
+        (for_divisions if job.parts else for_fraction)(job, sections)
         expected = "\n\n".join("\n".join(lines) for lines in sections) + "\n"
         need(done.stdout == expected, f"should print\n{expected}\nbut prints")
 
@@ -76,19 +74,20 @@ def check_narrow_margins():
     for margin in 2 - F(1, 10**20), 2:
         for area in (0, margin, 100, 50), (0, 50, 100, 100 - margin):
             for axis, turned in enumerate([area, (area[1], area[0], area[3], area[2])]):
-                for divides in False, True:
-                    replay(Job(F(1, 4), (F(100), F(100)), axis, [turned], 30, 2, False), divides)
+                job = Job(SQUARE, reach=2, fraction=F(1, 4), axis=axis, areas=[turned])
+                replay(job)
+                replay(job.dividing(4))
 
 
 def main():
     check_narrow_margins()
     rng = random.Random(4)
     for _ in range(120):
-        replay(random_job(rng), divides=False)
+        replay(random_job(rng))
     for _ in range(80):
-        replay(notched_job(rng)._replace(crease=rng.random() < 0.3), divides=True)
+        replay(notched_job(rng)._replace(crease=rng.random() < 0.3))
     for _ in range(40):
-        replay(random_job(rng)._replace(target=F(1, rng.randint(2, 14))), divides=True)
+        replay(random_job(rng).dividing(rng.randint(2, 14)))
 
     for kind in ("Exact", "Approximate", "full crease", "0 free, 1 pinched", "1 free, 1 pinched",
                  "2 free, 1 pinched", "2 free, 2 pinched"):

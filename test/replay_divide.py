@@ -1,8 +1,5 @@
 #!/usr/bin/env python3
-"""Follows what $PROGRAM prints for --divide on a model of paper, and compares it with single runs.
-
-A job's target is the size of one part, so 1/7 asks for sevenths.
-"""
+"""Follows what $PROGRAM prints for --divide on the model, and compares it with single runs."""
 import math
 import random
 import re
@@ -10,7 +7,7 @@ from collections import Counter
 from fractions import Fraction as F
 
 from support.harness import checking, expect_broken, need, read, run
-from support.jobs import AXES, Job, notched_job, options, point, random_job
+from support.jobs import A4, A4_FACE, AXES, SQUARE, Job, notched_job, point, random_job
 from support.paper import DIRECTIONS, ENDS, Paper, free_edges, is_clean, line_at, part_way, pinch
 from support.sentences import check_length, check_warnings, split_warnings
 
@@ -18,7 +15,7 @@ seen = Counter()
 
 
 def divisions(job):
-    return [count * job.target for count in range(1, job.target.denominator)]
+    return [F(count, job.parts) for count in range(1, job.parts)]
 
 
 def can_pinch(job, share):
@@ -113,21 +110,20 @@ def check_fold_count(job, count, marks, alone):
     need(count <= sum(runs.values()) + len(marks.keys() - runs), "is longer than its limit")
     seen["longer than the runs"] += count > sum(runs.values())
 
-    parts = job.target.denominator
-    shortest = min((runs[share] for share in runs if share.denominator == parts), default=math.inf)
+    shortest = min((runs[share] for share in runs if share.denominator == job.parts),
+                   default=math.inf)
     if any(all(edge in free_edges(job, share) for share in divisions(job))
            for edge in ENDS[1 - job.axis]):
         seen["one edge"] += 1
-        need(count <= shortest + parts - 2, "takes too many folds")
+        need(count <= shortest + job.parts - 2, "takes too many folds")
 
 
 def check(job, output, alone):
     """Returns the steps, and whether every division is marked."""
     introduction, *middle, listing = (part.splitlines() for part in output.split("\n\n"))
-    parts = job.target.denominator
-    said = read(rf"Target: {parts} equal parts of the {AXES[job.axis]} of a (.+) x (.+) sheet, "
+    said = read(rf"Target: {job.parts} equal parts of the {AXES[job.axis]} of a (.+) x (.+) sheet, "
                 r"each (.+)\.", introduction[0])
-    for words, length in zip(said, [*job.size, job.target * job.size[job.axis]]):
+    for words, length in zip(said, [*job.size, job.size[job.axis] / job.parts]):
         check_length(words, length)
 
     heading, *lines = middle[0] if middle else [None]
@@ -137,47 +133,45 @@ def check(job, output, alone):
     check_warnings(job, steps, marks.values(), warnings)
     seen["warnings"] += bool(warnings)
     folds = f"{len(steps)} fold{'s' * (len(steps) != 1)}"
-    need(heading == (f"Exact, in {folds}: {len(marks)} of {parts - 1} marked" if marks else None),
-         "has the wrong heading")
+    expected = f"Exact, in {folds}: {len(marks)} of {job.parts - 1} marked" if marks else None
+    need(heading == expected, "has the wrong heading")
     if not job.crease:
         check_pinches(job, steps, marks, alone)
         check_order(job, steps, marks)
         check_fold_count(job, len(steps), marks, alone)
-    return steps, len(marks) == parts - 1
+    return steps, len(marks) == job.parts - 1
 
 
 def single_runs(job):
     """Returns the lines of each division's own verdict, with its steps if it has any."""
-    outputs = {share: run([str(share), *options(job)]).stdout for share in divisions(job)}
+    outputs = {share: run(job.marking(share).arguments()).stdout for share in divisions(job)}
     return {share: split_warnings(output.split("\n\n")[1].splitlines())[0]
             for share, output in outputs.items()}
-
-
-def divide(job):
-    return run(["-d", str(job.target.denominator), *options(job)])
 
 
 def score(job, done):
     """Returns the divisions that have an opposite pinch, how many are marked, and the folds."""
     with checking(done):
-        steps = Paper(job).follow([line for line in done.stdout.splitlines() if line.startswith(" ")])
+        lines = [line for line in done.stdout.splitlines() if line.startswith(" ")]
+        steps = Paper(job).follow(lines)
     marks = [step for step in steps if step.share in divisions(job)]
     return [step.share for step in marks if len(step.presses) > 1], len(marks), len(steps)
 
 
 def check_opposite_pinches(job):
     """Protecting a division's opposite pinch mustn't lead to a tidier sequence."""
-    done = divide(job)
+    done = run(job.arguments())
     opposite, marked, folds = score(job, done)
     hair, far = min(job.size) / 10**9, job.size[1 - job.axis]
     for share in opposite:
         at = share * job.size[job.axis]
         speck = point(job.axis, at - hair, far - hair) + point(job.axis, at + hair, far)
         trial = job._replace(areas=[*job.areas, speck])
-        other_opposite, other_marked, other_folds = score(trial, divide(trial))
+        other_opposite, other_marked, other_folds = score(trial, run(trial.arguments()))
         seen["needed at both edges"] += 1
+        is_no_worse = other_marked >= marked and other_folds <= folds
         with checking(done):
-            need(len(other_opposite) >= len(opposite) or other_marked < marked or other_folds > folds,
+            need(not (len(other_opposite) < len(opposite) and is_no_worse),
                  f"pinches {share} at both edges for nothing")
 
 
@@ -185,7 +179,7 @@ def replay(job):
     """Checks the job with and without --crease, and returns its steps."""
     alone, folds = single_runs(job._replace(crease=False)), []
     for variant in job._replace(crease=True), job._replace(crease=False):
-        done = divide(variant)
+        done = run(variant.arguments())
         with checking(done):
             steps, is_complete = check(variant, done.stdout, alone)
             need(done.returncode == (0 if is_complete else 1), "has the wrong exit code")
@@ -200,8 +194,8 @@ def replay(job):
 
 def check_the_model():
     """The model has to object when a sequence is spoiled."""
-    job = Job(F(1, 8), (F(160), F(100)), 0, [], 30, F(5, 2), False)
-    output, alone = divide(job).stdout, single_runs(job)
+    job = Job((F(160), F(100)), reach=F(5, 2), parts=8)
+    output, alone = run(job.arguments()).stdout, single_runs(job)
     for old, new, rule in [
         ("along the bottom", "along the top", "uses a mark that isn't there"),
         ("pinch 2 to pinch 1", "pinch 1 to pinch 2", "names the higher pinch first"),
@@ -219,9 +213,9 @@ def check_the_model():
 def main():
     check_the_model()
 
-    a4 = Job(F(1, 7), (F(210), F(297)), 0, [(20, 20, 190, 277)], 30, F(21, 4), False)
-    assert len(replay(a4)) <= 13 and len(replay(a4._replace(target=F(1, 13)))) <= 19
-    replay(a4._replace(target=F(1, 63), axis=1))
+    a4 = Job(A4, reach=F(21, 4), parts=7, areas=[A4_FACE])
+    assert len(replay(a4)) <= 13 and len(replay(a4.dividing(13))) <= 19
+    replay(a4._replace(parts=63, axis=1))
 
     # Only the left half of the bottom edge is free. If 15/32 has room only by eye, it's still marked,
     # but can't be brought to 1/2 for 31/64.
@@ -229,18 +223,18 @@ def main():
     by_eye = [(0, 2, 149, 100), (151, 2, 320, 100), (160, 0, 320, 2), (148, 0, 152, 40),
               (148, 60, 152, 100)]
     for parts, areas, folds in (32, half, 16), (64, half, 32), (32, by_eye, 16), (64, by_eye, 31):
-        assert len(replay(Job(F(1, parts), (F(320), F(100)), 0, areas, 30, 2, False))) == folds
+        assert len(replay(Job((F(320), F(100)), reach=2, parts=parts, areas=areas))) == folds
     assert seen["longer than the runs"] == 4, seen
 
     # With a long pinch, a guide is beside several divisions, and 1/2 is midway between two.
     for parts in range(5, 16):
-        replay(Job(F(1, parts), (F(100), F(100)), parts // 2 % 2, [], 30, 30, False))
+        replay(Job(SQUARE, reach=30, parts=parts, axis=parts // 2 % 2))
 
     rng = random.Random(3)
     for _ in range(80):
         replay(notched_job(rng))
     for _ in range(40):
-        replay(random_job(rng)._replace(target=F(1, rng.randint(2, 14))))
+        replay(random_job(rng).dividing(rng.randint(2, 14)))
 
     # A run can only pinch a division at both edges if halving reaches it, so these are all even.
     for width, height in (100, 100), (210, 297), (400, 120):
@@ -248,7 +242,7 @@ def main():
             areas = [(margin, margin, width - margin, height - margin)] * (margin > 0)
             for parts in 6, 10, 12, 14, 18, 20, 24, 28, 40, 48:
                 size = F(width), F(height)
-                check_opposite_pinches(Job(F(1, parts), size, 0, areas, 30, min(size) / 40, False))
+                check_opposite_pinches(Job(size, reach=min(size) / 40, parts=parts, areas=areas))
 
     for kind in ("complete", "incomplete", "one edge", "both edges", "several crossings", "warnings",
                  "needed at both edges"):

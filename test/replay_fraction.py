@@ -1,11 +1,11 @@
 #!/usr/bin/env python3
-"""Follows what $PROGRAM prints for one fraction on a model of paper, and checks every rule there."""
+"""Follows what $PROGRAM prints for one fraction on the model, and checks every rule there."""
 import math
 import random
 from fractions import Fraction as F
 
 from support.harness import checking, expect_broken, need, read, run
-from support.jobs import AXES, Job, options, point, random_job
+from support.jobs import A4, A4_FACE, AXES, SQUARE, Job, point, random_job
 from support.paper import Paper, is_clean, line_at, part_way, pinch, protected_stretches
 from support.sentences import SIDES, check_length, check_warnings, split_warnings
 
@@ -15,8 +15,8 @@ def check_introduction(job, text):
         rf"Target: (\S+) of the {AXES[job.axis]} of a (.+) x (.+) sheet, "
         rf"(.+) from the {['left', 'bottom'][job.axis]} edge\.\n.+\n"
         r"A pinch runs (.+) each way from its center, or (.+) if it's placed by eye\.", text)
-    need(F(target) == job.target, "misstates the target")
-    lengths = [*job.size, job.target * job.size[job.axis], job.reach, 2 * job.reach]
+    need(F(target) == job.fraction, "misstates the target")
+    lengths = [*job.size, job.fraction * job.size[job.axis], job.reach, 2 * job.reach]
     for words, length in zip(said, lengths):
         check_length(words, length)
 
@@ -48,12 +48,12 @@ def has_room(job, fold):
 
 def check_no_exact(job, lines):
     no_room = ("No exact sequence: the protected areas leave no room to mark "
-               f"{job.target} of the {AXES[job.axis]}.")
+               f"{job.fraction} of the {AXES[job.axis]}.")
     too_long = ("No exact sequence: the protected areas leave no room for a pinch this long at "
-                f"{job.target} of the {AXES[job.axis]}. A shorter --pinch may help.")
+                f"{job.fraction} of the {AXES[job.axis]}. A shorter --pinch may help.")
     not_found = ("No exact sequence was found. "
                  "A shorter --pinch, a lower --min-angle or less to keep clean may help.")
-    fold = line_at(job, job.target)
+    fold = line_at(job, job.fraction)
     if all(protected_stretches(fold, job.areas)):
         verdict = no_room
     else:
@@ -78,15 +78,15 @@ def check(job, output):
         share = steps[-1].share
         need(share == F(said) and len(printed) == 2 * int(folds), "has the wrong heading")
         if kind == "Exact":
-            need(share == job.target, "isn't exact")
+            need(share == job.fraction, "isn't exact")
             has_exact = True
         else:
-            check_error(job, share - job.target, lines[0])
+            check_error(job, share - job.fraction, lines[0])
             need(int(folds) <= 7, "has too long an approximation")
 
         check_full_crease(job, share, lines)
         check_warnings(job, steps, steps[-1:], warnings)
-        error = abs(share - job.target)
+        error = abs(share - job.fraction)
         need(int(folds) < last_folds and error > last_error, "isn't simpler than the one before")
         last_folds, last_error = int(folds), error
 
@@ -96,7 +96,7 @@ def check(job, output):
 
 
 def replay(job):
-    done = run([str(job.target), *options(job)])
+    done = run(job.arguments())
     with checking(done):
         need(done.returncode == (0 if check(job, done.stdout) else 1), "has the wrong exit code")
     return done
@@ -104,15 +104,15 @@ def replay(job):
 
 def check_the_model():
     """The model has to object when a job's folds are used for a stricter one."""
-    job = Job(F(1, 7), (F(8), F(8)), 0, [], 30, F(1, 5), False)
+    job = Job((F(8), F(8)), reach=F(1, 5), fraction=F(1, 7))
     output = replay(job).stdout
     blocked = job._replace(areas=[(1, 0, 2, 8)])
-    square_only = job._replace(target=F(1, 3), limit=90)
-    third = Job(F(1, 3), (F(120), F(120)), 0, [], 30, 2, False)
-    in_gap = third._replace(target=F(1, 2), areas=[(0, 0, 120, 54), (0, 66, 120, 120)])
+    square_only = job._replace(fraction=F(1, 3), limit=90)
+    third = Job((F(120), F(120)), reach=2, fraction=F(1, 3))
+    in_gap = third._replace(fraction=F(1, 2), areas=[(0, 0, 120, 54), (0, 66, 120, 120)])
     for stricter, text, rule in [
         (job, output.replace("to pinch 1", "to pinch 3"), "uses a mark that isn't there"),
-        (job._replace(target=F(2, 7)), output, "isn't exact"),
+        (job._replace(fraction=F(2, 7)), output, "isn't exact"),
         (job._replace(areas=[(0, 3, 1, 4), (0, 4, 1, 5)]), output, "creases a protected area"),
         (third._replace(areas=[(45, 70, 50, 75)]), replay(third).stdout,
          "leaves no allowance for the eye"),
@@ -152,16 +152,16 @@ def check_narrow_gaps():
                 areas = [point(axis, near, start) + point(axis, far, end)
                          for near, far in columns
                          for start, end in [(high, 100), (0, low)] if start < end]
-                job = Job(F(1, 2), (F(100), F(100)), axis, areas, 30, 2, False)
+                job = Job(SQUARE, reach=2, fraction=F(1, 2), axis=axis, areas=areas)
                 assert verdict in replay(job).stdout, job
 
 
 def check_close_guides():
     """Step 1 is 25 from the mark, and so it's beside it once the pinch is over 50."""
     for axis in (0, 1):
-        for target in F(1, 4), F(3, 4):
+        for fraction in F(1, 4), F(3, 4):
             for reach, count in (50, 0), (50 + F(1, 10**20), 1):
-                job = Job(target, (F(100), F(100)), axis, [], 30, reach, False)
+                job = Job(SQUARE, reach=reach, fraction=fraction, axis=axis)
                 assert replay(job).stdout.count("only a guide") == count, job
 
 
@@ -176,7 +176,7 @@ def crowded_job(rng):
         areas += [point(axis, near, start) + point(axis, far, end) for near, far in columns]
 
     rng.shuffle(areas)
-    return Job(F(1, 2), (F(100), F(100)), axis, areas, 30, 2, False)
+    return Job(SQUARE, reach=2, fraction=F(1, 2), axis=axis, areas=areas)
 
 
 def check_crowded_lines():
@@ -196,7 +196,8 @@ def main():
     for parts in (7, 13):
         for count in range(1, parts):
             for axis in (0, 1):
-                job = Job(F(count, parts), (F(210), F(297)), axis, [(20, 20, 190, 277)], 30, 5, True)
+                job = Job(A4, reach=5, fraction=F(count, parts), axis=axis, areas=[A4_FACE],
+                          crease=True)
                 assert replay(job).returncode == 0, job
 
     rng = random.Random(1)
