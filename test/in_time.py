@@ -1,96 +1,63 @@
 #!/usr/bin/env python3
-"""Gives $PROGRAM the most awkward jobs that it has to answer in 10 seconds.
+"""Gives $PROGRAM the slowest jobs that are known. The harness allows each 10 seconds.
 
-They have up to 1,000 areas, and borders of up to 17 digits. The sheet is 1000 x 1000, so a pinch
-runs 25 each way unless a job says otherwise. slow/in_time_steep.py adds a steep limit to each.
+slow/in_time_steep.py adds a steep limit to each of the awkward layouts.
 """
-import os
-import random
-import subprocess
-
-HAIR = 2.0 ** -43  # This changes the last digit of a float from 512 to 1000.
-rng = random.Random(5)
+from support.harness import checking, need, run
+from support.layouts import run_on_each_layout
 
 
-def about(low, high):
-    return rng.uniform(low, high)
+def expect(exit_code, text, command):
+    done = run(command.split())
+    with checking(done):
+        need(done.returncode == exit_code, "has the wrong exit code")
+        need(text in done.stdout, f"doesn't say {text!r}")
 
 
-def turned(areas):
-    return [(bottom, left, top, right) for left, bottom, right, top in areas]
+def check_many_searches():
+    """It has to be in time even if all 60 searches find nothing, or have many areas to avoid."""
+    expect(0, "Exact, in 63 folds: 63 of 63 marked", "--divide 64")
+    expect(1, "60/61: No exact sequence was found", "--divide 61 --sheet 210x297 --min-angle 90")
+
+    tiles = " ".join(f"--keep-clean {x},{y},{x + 4},{y + 4}"
+                     for x in range(10, 90, 4) for y in range(10, 90, 4))
+    expect(0, "Exact, in", f"3/7 --sheet 100x100 {tiles}")
+    job = f"--divide 61 --sheet 100x100 --min-angle 90 {tiles}"
+    expect(0, "60 of 60 marked", job)
+    expect(0, "60 of 60 marked", f"{job} --both-ends")
+
+    stack = " ".join(f"--keep-clean 100,{y},900,{y + 1}" for y in range(1000))
+    job = f"--divide 64 --sheet 1000x1000 {stack}"
+    expect(1, "no room to mark 1/2", job)
+    expect(1, "and at the top edge", f"{job} --both-ends")
 
 
-def frame(depth):
-    sides = [(0, 0, depth, 1000), (1000 - depth, 0, 1000, 1000)]
-    return sides + turned(sides)
+def check_rounded_numbers():
+    # A spreadsheet's 210 * 11 / 13 is a hair short, so this area just covers that division.
+    panel = "--sheet 210x297 --keep-clean 177.69230769230768,0,193.84615384615384,297"
+    expect(1, "Exact, in 15 folds: 10 of 12 marked", f"--divide 13 {panel}")
+    expect(1, "no room to mark 11/13", f"11/13 {panel}")
+
+    # This height is 1000 times the root of 2, so many crossings miss a right angle by a hair.
+    expect(1, "15 of 47 marked", "--divide 48 --sheet 1000x1414.2135623730951 --pinch 300 -a 90")
 
 
-def staircases(count):
-    """No area holds another, and each on the left shares a border with each on the right."""
-    steps = [(about(0, 1) + step) * 400 / count for step in range(count // 2)]
-    return ([(100 + step, 300 - step, 500, 600 + step) for step in steps]
-            + [(500, 301 - step, 900 - step, 601 + step) for step in steps])
+def check_shared_borders():
+    """Each area on the left shares some of a border with each on the right."""
+    def panels(tops):
+        return " ".join(f"-k 100,100,500,{top} -k 500,100,900,{top}" for top in tops)
+
+    expect(0, "Exact, in 67 folds: 60 of 60 marked",
+           f"--divide 61 --sheet 1000x1000 {panels(range(400, 600))}")
+    expect(0, "Exact, in", f"1/61 --sheet 1000x1000 {panels(range(101, 601))}")
 
 
-def quarters(count):
-    """Each area has a corner in the middle of the sheet."""
-    corners = [(about(30, 970), about(30, 970)) for _ in range(count)]
-    return [(min(x, 500), min(y, 500), max(x, 500), max(y, 500)) for x, y in corners]
-
-
-def strewn(count, size, low=0, high=1000):
-    spots = [(about(low, high - size), about(low, high - size)) for _ in range(count)]
-    return [(x, y, x + about(0, size), y + about(0, size)) for x, y in spots]
-
-
-def stripes(count, filled):
-    """These run nearly from side to side, and leave gaps unless they fill their share."""
-    pitch = 980 / count
-    return [(about(0, 9), 10 + pitch * row, about(991, 1000), 10 + pitch * (row + filled))
-            for row in reversed(range(count))]
-
-
-def corridors(parts, half_width):
-    """Leaves a lane around each division, a hair narrower than it's said to be."""
-    return [(1000 * count / parts + half_width - HAIR, 0,
-             1000 * (count + 1) / parts - half_width + HAIR, 1000) for count in range(parts)]
-
-
-def jobs():
-    """Yields a name, the areas, and any options."""
-    yield "staircases", staircases(1000), []
-    yield "two pairs of staircases", staircases(500) + turned(staircases(500)), []
-    yield "quarters", quarters(1000), []
-    yield "specks", strewn(1000, 10), ["-p", "2"]
-    yield "a heap of specks", strewn(1000, 1, 490, 510), ["-p", "200"]
-    yield "a frame that hides every edge", strewn(996, 5, 100, 200) + frame(1), []
-    yield "narrow gaps", stripes(1000, 0.5), ["-p", "0.1"]
-    yield "no gaps", stripes(998, 1.01) + turned(frame(11)[:2]), []
-    yield "a lattice", stripes(500, 0.1) + turned(stripes(500, 0.1)), ["-p", "0.1"]
-    yield "room only by eye", stripes(998, 0.1) + [
-        (30, 0, 970, 1), (30, 999, 970, 1000)], ["-p", "0.1"]
-    yield "slivers on the divisions", strewn(940, 3) + [
-        (1000 * count / 61 - HAIR, 0, 1000 * count / 61 + HAIR, 1000) for count in range(1, 61)], []
-    yield "slivers on the halves", strewn(998, 3, 100, 200) + [
-        (500 - HAIR, 0, 500 + HAIR, 1000), (0, 500 - HAIR, 1000, 500 + HAIR)], []
-    yield "a margin that's a hair too narrow", [
-        (25 - HAIR, 25 - HAIR, 975 + HAIR, about(900, 980)) for _ in range(1000)], []
-    yield "lanes that are a hair too narrow", corridors(61, 6) * 16, ["-p", "2"]
-
-
-def check(*targets):
-    for name, areas, options in jobs():
-        assert len(areas) <= 1000, name
-        for area in areas:
-            options += ["-k", ",".join(f"{side:.14f}" for side in area)]
-        for target in targets:
-            try:
-                done = subprocess.run([os.environ["PROGRAM"], *target, "-s", "1000x1000", *options],
-                                      capture_output=True, text=True, timeout=10)
-            except subprocess.TimeoutExpired:
-                raise SystemExit(f"{' '.join(target)}, with {name}: took over 10 seconds")
-            assert done.returncode in (0, 1), (name, target, done.stderr)
+def main():
+    check_many_searches()
+    check_rounded_numbers()
+    check_shared_borders()
+    run_on_each_layout("-d 61", "-d 48 --along height -b -c", "1/61")
 
 
 if __name__ == "__main__":
-    check(["-d", "61"], ["-d", "48", "--along", "height", "-b", "-c"], ["1/61"])
+    main()
