@@ -1,8 +1,7 @@
-import ./geometry { Point }
+import ./samples { at }
 
 fn slope(run: Int, rise: Int) -> Line {
-  Line.through(Point { x: Ratio(0), y: Ratio(0) }, Point { x: Ratio(run), y: Ratio(rise) })
-    else panic("the points differ")
+  Line.through(at(0, 0), at(run, rise)) else panic("the points differ")
 }
 
 fn allows(degrees: Ratio, run: Int, rise: Int) -> Bool {

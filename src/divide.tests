@@ -2,7 +2,7 @@ import ./exact { find_exact }
 import ./guides { guides }
 import ./paper { Fold }
 import ./ratio { Ratio }
-import ./samples { area, sheet_of }
+import ./samples { a4_with_margin, area, sheet_of }
 
 fn steps_of(marking: Marking) -> List<Size?> { marking.divisions.map(division => division.step) }
 
@@ -47,9 +47,8 @@ test "a division is pinched at both edges if a later one needs it" {
   expect opposite_pinches(marking) == [Ratio(1, 2)]
 }
 
-// This is A4 with a 20 mm margin, in quarters of a millimetre.
 test "a division isn't pinched at both edges if another crossing does without that" {
-  marking = divide(sheet_of(840, 1188, [area(80, 80, 760, 1108)], reach: 21), :width, 18)
+  marking = divide(a4_with_margin(), :width, 18)
   expect marking.is_complete() and marking.paper.creases.size <= 22
   expect opposite_pinches(marking) == []
 }
@@ -65,10 +64,9 @@ test "a division with no room is left out" {
   expect steps_of(divide(sheet_of(400, 120, [area(280, 0, 320, 120)]), :width, 4)) == [1, 0, none]
 }
 
-// This is A4 with a 20 mm margin, in quarters of a millimetre.
 test "sevenths of A4 take at most 13 folds, and thirteenths 19" {
   (parts, most) = each((7, 13), (13, 19))
-  marking = divide(sheet_of(840, 1188, [area(80, 80, 760, 1108)], reach: 21), :width, parts)
+  marking = divide(a4_with_margin(), :width, parts)
   expect marking.is_complete() and marking.paper.creases.size <= most
   expect opposite_pinches(marking) == []
 }

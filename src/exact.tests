@@ -1,6 +1,6 @@
 import ./geometry { Point, Rect }
 import ./recipe { Chord }
-import ./samples { area, sheet_of }
+import ./samples { a4_with_margin, area, sheet_of }
 import ./sheet { Edge }
 
 fn folds_for(sheet: Sheet, target: Ratio, axis: Axis = :width, effort: Int = grid_depth) -> Int? {
@@ -26,15 +26,14 @@ test "the crossing moves into the margin to keep a face clean" {
   expect find_exact(sheet, each(Axis.all), Ratio(3, each(7, 13))) is not none
 }
 
-// This is A4 with a 20 mm margin, in quarters of a millimetre.
-test "fifths take seven folds, and their pinch by eye can be a pinch length off" {
-  sheet = sheet_of(840, 1188, [area(80, 80, 760, 1108)], reach: 21)
+test "fifths of A4 take seven folds, and their pinch by eye can be a pinch length off" {
+  sheet = a4_with_margin()
   plan = find_exact(sheet, :width, Ratio(1, 5)) else panic("there's room in the margin")
   expect plan.fold_count() == 7
   for crease in plan.paper.creases {
     for press in crease.step.presses {
       :by_eye(center) = press else continue
-      expect sheet.may_crease(crease.line, Rect.around(center, Ratio(3 * 21)))
+      expect sheet.may_crease(crease.line, Rect.around(center, sheet.reach.mul(Ratio(3))))
     }
   }
 }

@@ -1,11 +1,7 @@
-fn point(x: Int, y: Int) -> Point { Point { x: Ratio(x), y: Ratio(y) } }
+import ./samples { area, at }
 
 fn line(x: Int, y: Int, to_x: Int, to_y: Int) -> Line {
-  Line.through(point(x, y), point(to_x, to_y)) else panic("the points differ")
-}
-
-fn rect(left: Int, bottom: Int, right: Int, top: Int) -> Rect {
-  Rect { left: Ratio(left), bottom: Ratio(bottom), right: Ratio(right), top: Ratio(top) }
+  Line.through(at(x, y), at(to_x, to_y)) else panic("the points differ")
 }
 
 test "two diagonals cross at an exact fraction" {
@@ -14,7 +10,7 @@ test "two diagonals cross at an exact fraction" {
 
 test "parallel lines have no crossing, and one point makes no line" {
   expect line(0, 0, 2, 1).crossing(line(0, 1, 4, 3)) is none
-  expect Line.through(point(1, 2), point(1, 2)) is none
+  expect Line.through(at(1, 2), at(1, 2)) is none
 }
 
 test "only a line that's square to an axis has a position on it" {
@@ -32,15 +28,17 @@ test "steepness is the squared sine of the smaller angle" {
 }
 
 test "a line that only touches a rectangle doesn't cut it" {
-  area = rect(1, 1, 3, 3)
-  expect line(0, 0, 1, 1).cuts(area) and line(0, 3, 3, 0).cuts(area) and line(2, 0, 2, 1).cuts(area)
-  expect not line(0, 2, 2, 0).cuts(area)
-  expect not line(3, 0, 3, 1).cuts(area)
+  square = area(1, 1, 3, 3)
+  expect line(0, 0, 1, 1).cuts(square)
+    and line(0, 3, 3, 0).cuts(square)
+    and line(2, 0, 2, 1).cuts(square)
+  expect not line(0, 2, 2, 0).cuts(square)
+  expect not line(3, 0, 3, 1).cuts(square)
 }
 
 test "only the part of a line that's inside its extent counts" {
   diagonal = line(0, 0, 1, 1)
-  expect not diagonal.enters(Rect.around(point(2, 2), Ratio(1)), rect(3, 3, 5, 5))
-  expect diagonal.enters(Rect.around(point(2, 2), Ratio(101, 100)), rect(3, 3, 5, 5))
-  expect not diagonal.enters(Rect.around(point(2, 2), Ratio(2)), rect(3, 0, 5, 3))
+  expect not diagonal.enters(Rect.around(at(2, 2), Ratio(1)), area(3, 3, 5, 5))
+  expect diagonal.enters(Rect.around(at(2, 2), Ratio(101, 100)), area(3, 3, 5, 5))
+  expect not diagonal.enters(Rect.around(at(2, 2), Ratio(2)), area(3, 0, 5, 3))
 }

@@ -1,24 +1,13 @@
-import ./paper { Step, Trace }
-import ./samples { sheet_of }
-import ./sheet { Edge }
+import ./samples { bring, sheet_of }
 
 // These lie at 1/2 up, and at 40, 20, 60 and 30 across a sheet that's 80 wide.
 fn folded(reach: Int) -> Paper {
   var paper = Paper(sheet_of(80, 80, reach: reach))
-  folds: List<(Edge, Trace)> = [
-    (:bottom, :edge(:top)),
-    (:left, :edge(:right)),
-    (:left, :crease(1)),
-    (:right, :crease(1)),
-    (:left, :crease(3)),
-  ]
-  for (edge, trace) in folds {
-    paper.fold(Step {
-      fold: :edge_to_line(edge, trace),
-      presses: [:pinch(:edge(Edge.usual_end(edge.axis)))],
-    })
-  }
-
+  paper.fold(bring(:bottom, :edge(:top)))
+  paper.fold(bring(:left, :edge(:right)))
+  paper.fold(bring(:left, :crease(1)))
+  paper.fold(bring(:right, :crease(1)))
+  paper.fold(bring(:left, :crease(3)))
   paper
 }
 

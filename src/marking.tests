@@ -1,11 +1,5 @@
 import ./guides { guides }
-import ./paper { Trace }
-import ./samples { area, sheet_of }
-import ./sheet { Edge }
-
-fn bring(edge: Edge, trace: Trace) -> Step {
-  Step { fold: :edge_to_line(edge, trace), presses: [:pinch(:edge(Edge.usual_end(edge.axis)))] }
-}
+import ./samples { area, bring, sheet_of }
 
 // These lie at 1/2 up, and at 1/2, 1/4 and 1/8 across.
 fn halvings() -> List<Step> {

@@ -1,11 +1,6 @@
-import ./paper { Trace }
-import ./samples { area, sheet_of }
+import ./samples { area, bring, sheet_of }
 
-fn bring_left_to(trace: Trace) -> Step {
-  Step { fold: :edge_to_line(:left, trace), presses: [:pinch(:edge(:bottom))] }
-}
-
-fn to_a_quarter() -> List<Step> { [bring_left_to(:edge(:right)), bring_left_to(:crease(0))] }
+fn to_a_quarter() -> List<Step> { [bring(:left, :edge(:right)), bring(:left, :crease(0))] }
 
 test "a step can't use a crease that a later one makes" {
   expect Plan(sheet_of(100, 100), :width, to_a_quarter().reversed()) fails :no_such_mark
