@@ -30,11 +30,8 @@ fn halved(press: Str) -> CommandResult {
 }
 
 test "marks three eighths by halving" with scenarios {
-  expected = """
-    Target: 3/8 of the height of a 8.5 x 11 sheet, 4.125 from the bottom edge.
-    Line each fold up loosely, press only where it says, and unfold.
-    A pinch runs 0.25 each way from its center, or 0.5 if it's placed by eye.
-
+  target = "3/8 of the height of a 8.5 x 11 sheet, 4.125 from the bottom edge"
+  expected = opening(target, pinch: 0.25) + """
     Exact, in 3 folds: 3/8
       1. Bring the bottom edge to the top edge (1/2 up).
          Pinch at the right edge.
@@ -191,11 +188,8 @@ test "says so if the target itself is protected" with scenarios {
 }
 
 test "suggests a shorter pinch if the margin is too narrow for this one" with scenarios {
-  stdout = """
-    Target: 1/7 of the width of a 210 x 297 sheet, 30 from the left edge.
-    Line each fold up loosely, press only where it says, and unfold.
-    A pinch runs 5.25 each way from its center, or 10.5 if it's placed by eye.
-
+  target = "1/7 of the width of a 210 x 297 sheet, 30 from the left edge"
+  stdout = opening(target, pinch: 5.25) + """
     No exact sequence: the protected areas leave no room for a pinch this long at 1/7 of the width. A shorter --pinch may help.
 
     """
@@ -240,11 +234,7 @@ test "a percentage is fine enough to place a pinch on a long strip" with scenari
 }
 
 test "divides a sheet into eighths" with scenarios {
-  stdout = """
-    Target: 8 equal parts of the width of a 160 x 100 sheet, each 20.
-    Line each fold up loosely, press only where it says, and unfold.
-    A pinch runs 2.5 each way from its center, or 5 if it's placed by eye.
-
+  stdout = opening("8 equal parts of the width of a 160 x 100 sheet, each 20", pinch: 2.5) + """
     Exact, in 7 folds: 7 of 7 marked
       1. Bring the left edge to the right edge (1/2 across).
          Pinch at the bottom edge.
@@ -276,11 +266,7 @@ test "divides a sheet into eighths" with scenarios {
 }
 
 test "a division waits for two pinches at the same edge" with scenarios {
-  stdout = """
-    Target: 8 equal parts of the width of a 160 x 100 sheet, each 20.
-    Line each fold up loosely, press only where it says, and unfold.
-    A pinch runs 2.5 each way from its center, or 5 if it's placed by eye.
-
+  stdout = opening("8 equal parts of the width of a 160 x 100 sheet, each 20", pinch: 2.5) + """
     Exact, in 7 folds: 7 of 7 marked
       1. Bring the left edge to the right edge (1/2 across).
          Pinch at the bottom edge.
@@ -340,11 +326,8 @@ test "a division is pinched at the opposite edge too if that reaches another" wi
 }
 
 test "sixths of a square need no pinch at the top edge" with scenarios {
-  stdout = """
-    Target: 6 equal parts of the width of a 100 x 100 sheet, each 50/3 (about 16.667).
-    Line each fold up loosely, press only where it says, and unfold.
-    A pinch runs 2.5 each way from its center, or 5 if it's placed by eye.
-
+  target = "6 equal parts of the width of a 100 x 100 sheet, each 50/3 (about 16.667)"
+  stdout = opening(target, pinch: 2.5) + """
     Exact, in 7 folds: 5 of 5 marked
       1. Bring the left edge to the right edge (1/2 across).
          Pinch at the bottom edge.
@@ -375,11 +358,7 @@ test "sixths of a square need no pinch at the top edge" with scenarios {
 }
 
 test "an unmarked division gets its own run's sentence" with scenarios {
-  stdout = """
-    Target: 4 equal parts of the width of a 400 x 120 sheet, each 100.
-    Line each fold up loosely, press only where it says, and unfold.
-    A pinch runs 3 each way from its center, or 6 if it's placed by eye.
-
+  stdout = opening("4 equal parts of the width of a 400 x 120 sheet, each 100", pinch: 3.0) + """
     Exact, in 2 folds: 2 of 3 marked
       1. Bring the left edge to the right edge (1/2 across).
          Pinch at the bottom edge.
@@ -397,11 +376,7 @@ test "an unmarked division gets its own run's sentence" with scenarios {
 }
 
 test "a division can be pinched by eye" with scenarios {
-  stdout = """
-    Target: 2 equal parts of the width of a 100 x 100 sheet, each 50.
-    Line each fold up loosely, press only where it says, and unfold.
-    A pinch runs 2 each way from its center, or 4 if it's placed by eye.
-
+  stdout = opening("2 equal parts of the width of a 100 x 100 sheet, each 50", pinch: 2.0) + """
     Exact, in 1 fold: 1 of 1 marked
       1. Bring the left edge to the right edge (1/2 across).
          Pinch by eye around 1/2 across (50%) and 1/2 up (50%).
@@ -416,11 +391,8 @@ test "a division can be pinched by eye" with scenarios {
 }
 
 test "with no division marked, there's no heading" with scenarios {
-  stdout = """
-    Target: 3 equal parts of the width of a 200 x 300 sheet, each 200/3 (about 66.667).
-    Line each fold up loosely, press only where it says, and unfold.
-    A pinch runs 6 each way from its center, or 12 if it's placed by eye.
-
+  target = "3 equal parts of the width of a 200 x 300 sheet, each 200/3 (about 66.667)"
+  stdout = opening(target, pinch: 6.0) + """
     1/3: No exact sequence: the protected areas leave no room for a pinch this long at 1/3 of the width. A shorter --pinch may help.
     2/3: No exact sequence: the protected areas leave no room for a pinch this long at 2/3 of the width. A shorter --pinch may help.
 
@@ -432,11 +404,7 @@ test "with no division marked, there's no heading" with scenarios {
 }
 
 test "each division is creased in full at its own step, if that stays clean" with scenarios {
-  stdout = """
-    Target: 4 equal parts of the height of a 100 x 120 sheet, each 30.
-    Line each fold up loosely, press only where it says, and unfold.
-    A pinch runs 2.5 each way from its center, or 5 if it's placed by eye.
-
+  stdout = opening("4 equal parts of the height of a 100 x 120 sheet, each 30", pinch: 2.5) + """
     Exact, in 3 folds: 3 of 3 marked
       1. Bring the bottom edge to the top edge (1/2 up).
          Crease from edge to edge.
@@ -485,11 +453,8 @@ test "a crease is brought to another along the edge that their pinches would sha
 }
 
 test "dividing goes on past the length of the single runs together" with scenarios {
-  var stdout = """
-    Target: 32 equal parts of the width of a 320 x 200 sheet, each 10.
-    Line each fold up loosely, press only where it says, and unfold.
-    A pinch runs 5 each way from its center, or 10 if it's placed by eye.
-
+  target = "32 equal parts of the width of a 320 x 200 sheet, each 10"
+  var stdout = opening(target, pinch: 5.0) + """
     Exact, in 16 folds: 16 of 31 marked
        1. Bring the left edge to the right edge (1/2 across).
           Pinch at the bottom edge.
@@ -556,11 +521,7 @@ test "dividing goes on past the length of the single runs together" with scenari
 }
 
 test "the last fold is pinched at both ends" with scenarios {
-  stdout = """
-    Target: 1/2 of the width of a 100 x 60 sheet, 50 from the left edge.
-    Line each fold up loosely, press only where it says, and unfold.
-    A pinch runs 1.5 each way from its center, or 3 if it's placed by eye.
-
+  stdout = opening("1/2 of the width of a 100 x 60 sheet, 50 from the left edge", pinch: 1.5) + """
     Exact, in 1 fold: 1/2
       1. Bring the left edge to the right edge (1/2 across).
          Pinch at the bottom edge, and at the top edge.
@@ -573,11 +534,8 @@ test "the last fold is pinched at both ends" with scenarios {
 
 test "an approximation gets both ends too, and along the height the left comes first"
     with scenarios {
-  stdout = """
-    Target: 3/8 of the height of a 100 x 160 sheet, 60 from the bottom edge.
-    Line each fold up loosely, press only where it says, and unfold.
-    A pinch runs 2.5 each way from its center, or 5 if it's placed by eye.
-
+  target = "3/8 of the height of a 100 x 160 sheet, 60 from the bottom edge"
+  stdout = opening(target, pinch: 2.5) + """
     Exact, in 3 folds: 3/8
       1. Bring the bottom edge to the top edge (1/2 up).
          Pinch at the left edge.
@@ -598,11 +556,8 @@ test "an approximation gets both ends too, and along the height the left comes f
 }
 
 test "a fold that can't be creased in full gets both ends, and still says why" with scenarios {
-  stdout = """
-    Target: 1/4 of the width of a 210 x 297 sheet, 52.5 from the left edge.
-    Line each fold up loosely, press only where it says, and unfold.
-    A pinch runs 5.25 each way from its center, or 10.5 if it's placed by eye.
-
+  target = "1/4 of the width of a 210 x 297 sheet, 52.5 from the left edge"
+  stdout = opening(target, pinch: 5.25) + """
     Exact, in 2 folds: 1/4
       1. Bring the left edge to the right edge (1/2 across).
          Pinch at the bottom edge.
@@ -651,11 +606,7 @@ test "a protected end isn't pinched, and the usual pinch stays" with scenarios {
 }
 
 test "each division is pinched at both ends, and the guides aren't" with scenarios {
-  stdout = """
-    Target: 7 equal parts of the width of a 210 x 297 sheet, each 30.
-    Line each fold up loosely, press only where it says, and unfold.
-    A pinch runs 5.25 each way from its center, or 10.5 if it's placed by eye.
-
+  stdout = opening("7 equal parts of the width of a 210 x 297 sheet, each 30", pinch: 5.25) + """
     Exact, in 13 folds: 6 of 6 marked
        1. Bring the left edge to the right edge (1/2 across).
           Pinch at the bottom edge.
@@ -700,11 +651,7 @@ test "each division is pinched at both ends, and the guides aren't" with scenari
 }
 
 test "only a division that stays a pinch gets both ends" with scenarios {
-  stdout = """
-    Target: 4 equal parts of the height of a 100 x 120 sheet, each 30.
-    Line each fold up loosely, press only where it says, and unfold.
-    A pinch runs 2.5 each way from its center, or 5 if it's placed by eye.
-
+  stdout = opening("4 equal parts of the height of a 100 x 120 sheet, each 30", pinch: 2.5) + """
     Exact, in 3 folds: 3 of 3 marked
       1. Bring the bottom edge to the top edge (1/2 up).
          Crease from edge to edge.
@@ -725,11 +672,7 @@ test "only a division that stays a pinch gets both ends" with scenarios {
 }
 
 test "both ends leaves an unmarked division and the exit code alone" with scenarios {
-  stdout = """
-    Target: 4 equal parts of the width of a 400 x 120 sheet, each 100.
-    Line each fold up loosely, press only where it says, and unfold.
-    A pinch runs 3 each way from its center, or 6 if it's placed by eye.
-
+  stdout = opening("4 equal parts of the width of a 400 x 120 sheet, each 100", pinch: 3.0) + """
     Exact, in 2 folds: 2 of 3 marked
       1. Bring the left edge to the right edge (1/2 across).
          Pinch at the bottom edge, and at the top edge.
@@ -809,11 +752,8 @@ test "an extra pinch never lines up a fold, even where it would let one come soo
 const step_6 = "Step 6 is only a guide, and lies 25/28 (about 0.893)"
 
 test "the list of divisions ends with a warning of a guide beside one" with scenarios {
-  stdout = """
-    Target: 7 equal parts of the width of a 400 x 120 sheet, each 400/7 (about 57.143).
-    Line each fold up loosely, press only where it says, and unfold.
-    A pinch runs 3 each way from its center, or 6 if it's placed by eye.
-
+  target = "7 equal parts of the width of a 400 x 120 sheet, each 400/7 (about 57.143)"
+  stdout = opening(target, pinch: 3.0) + """
     Exact, in 14 folds: 6 of 6 marked
        1. Bring the left edge to the right edge (1/2 across).
           Pinch at the bottom edge.
@@ -884,21 +824,21 @@ test "an approximation's warning names its own mark, after any other sentence" w
 }
 
 test "a full crease gets its warning too" with scenarios {
-  stdout =
-    opening("1/4 of the width of a 100 x 100 sheet, 25 from the left edge", pinch: 51.0) + """
-      Exact, in 2 folds: 1/4
-        1. Bring the left edge to the right edge (1/2 across).
-           Pinch at the bottom edge.
-        2. Bring the left edge to pinch 1 (1/4 across).
-           Crease from edge to edge.
-      Step 1 is only a guide, and lies 25 right of 1/4.
+  target = "1/4 of the width of a 100 x 100 sheet, 25 from the left edge"
+  stdout = opening(target, pinch: 51.0) + """
+    Exact, in 2 folds: 1/4
+      1. Bring the left edge to the right edge (1/2 across).
+         Pinch at the bottom edge.
+      2. Bring the left edge to pinch 1 (1/4 across).
+         Crease from edge to edge.
+    Step 1 is only a guide, and lies 25 right of 1/4.
 
-      Approximate, in 1 fold: 1/2
-      Error: 1/4 of the width, which is 25 right of the target.
-        1. Bring the left edge to the right edge (1/2 across).
-           Crease from edge to edge.
+    Approximate, in 1 fold: 1/2
+    Error: 1/4 of the width, which is 25 right of the target.
+      1. Bring the left edge to the right edge (1/2 across).
+         Crease from edge to edge.
 
-      """
+    """
   with_tool(() => {
     expect run_command("1/4 -s 100x100 -p 51 -c") == CommandResult { exit_code: 0, stdout }
   })
