@@ -171,6 +171,8 @@ fn print_help(request: cli.Error) -> u8 {
 
 // All of the output goes through here. Returns the exit code, which is 3 if any was lost.
 fn print(text: Str, exit_code: u8) -> u8 {
+  claim result == exit_code or result == 3
+
   io.with_stdout(add => add(text)) catch e {
     return io.report(3, "foldmark: the output is incomplete: {e}")
   }
